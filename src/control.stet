@@ -1,0 +1,63 @@
+// Both ends of the supervisor's socket. A connection carries one order and its outcome, each as a
+// line of JSON.
+import error
+import json { Json }
+import net
+import streams
+import system
+import tasks
+import unix
+import server/listener
+import server/rules
+import ./state { database }
+import ./supervisor { Order, Refused }
+
+const max_order_bytes = 1 << 20  // The largest plan takes about 140 KB.
+
+pub const options: listener.Options = listener.Options { max_connections: 16, shutdown_timeout: 4s }
+
+pub type Outcome = done(Text) | failed(Text)
+Outcome is Json
+
+pub fn handle_connection(edit connection: listener.Connection) {
+  line = connection.read_line(max_order_bytes)
+
+  // The socket's mode already keeps other users out. This holds even if someone loosens that.
+  is_trusted = Sockets.peer_credentials(connection.socket) is :known(peer)
+    and (peer.user == Process.user() or peer.user == 0)
+  outcome: Outcome = if is_trusted {
+    respond(line)
+  } else {
+    :failed("only the daemon's user may supervise")
+  }
+
+  connection.send("{json.encode(outcome)}\n")
+}
+
+fn respond(line: [u8]) -> Outcome {
+  // allow(mass-assignment): the supervisor sets every field of a plan.
+  order = json.decode_strict<Order>(line) catch e { return :failed("that isn't an order: {e}") }
+  shown = database.change(
+    rules.no_caller(),
+    (state, _) => supervisor.carry_out(edit state, order),
+  ) catch e {
+    return match e {
+      Refused(refused) => :failed(refused.why)
+      error.Error(failure) if failure.had_no_effect() => :failed("nothing was saved: {failure}")
+      error.Error(failure) => :failed("it may or may not have been saved: {failure}")
+    }
+  }
+
+  :done(shown)
+}
+
+// Sends an order to the daemon, and waits for its outcome.
+pub fn ask(socket: Path, order: Order) -> Outcome {
+  tasks.limit_waits(1m, () => {
+    daemon = net.connect_at(socket)
+    daemon.add("{json.encode(order)}\n")
+    var lines = streams.LineReader.new(system.no_limit)
+    if not daemon.next_line(edit lines) { fail error.other("it closed the connection") }
+    json.decode<Outcome>(lines.line())
+  })
+}

@@ -1,0 +1,62 @@
+// The command line. `serve` is the daemon, and each other command sends it one order.
+import cli
+import io
+import json
+import system
+import ./control
+import ./daemon
+import ./plan { Plan }
+import ./supervisor { Order }
+
+// Keeps each student's exam clock through dead terminals and power cuts.
+data Options {
+  control: cli.File?,  // the supervisor's socket (supervisor.sock by default)
+  command: Command,
+}
+
+Options is cli.Cli { control as "--control SOCKET", command as "COMMAND" }
+
+type Command =
+  | serve(Serve)          // run the daemon
+  | load(file: cli.File)  // load an exam
+
+data Serve {
+  data: cli.File?,  // where clocks and answers are saved (data by default)
+}
+
+Serve is cli.Cli { data as "--data FOLDER" }
+
+fn main() -> u8 {
+  system.private_file_modes()
+  options = cli.read<Options>("timekeeper") catch e { return cli.report(e) }
+  control_socket: Path = options.control?.path() else "supervisor.sock"
+  order: Order = match options.command {
+    :serve(serve) => {
+      daemon.run(serve.data?.path() else "data", control_socket)
+      return 0
+    }
+    // allow(mass-assignment): the supervisor sets every field of a plan.
+    :load(file) => :load(json.decode_strict<Plan>(io.read(file.path())) catch e {
+      return complain(2, "can't use the exam's file: {e}")
+    })
+  }
+
+  send(control_socket, order)
+}
+
+fn send(socket: Path, order: Order) -> u8 {
+  outcome = control.ask(socket, order) catch e {
+    return complain(1, "no answer from the daemon: {e}")
+  }
+
+  match outcome {
+    :failed(why) => return complain(1, why)
+    :done(shown) => io.write_stdout(shown) catch e { return complain(1, "output was lost: {e}") }
+  }
+
+  0
+}
+
+fn complain(exit_code: u8, message: Str) -> u8 {
+  io.report(exit_code, "timekeeper: {system.unquoted_line(message)}")
+}

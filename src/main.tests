@@ -1,0 +1,53 @@
+// The supervisor's commands, against the real main on a simulated machine.
+import server/scenarios { CommandResult, main_host, power_loss, run_command, wait, write_file }
+
+with scenarios
+
+const exam =
+  `{"name":"mock","sections":[{"name":"physics","minutes":10,"questions":5}],"students":["asha"]}`
+
+fn with_daemon(scene: fn()) {
+  scenarios.run(main, autostart: false, files: [("exam.json", exam)], () => {
+    main_host().start_service("serve")
+    wait(1s)
+    scene()
+  })
+}
+
+test "a loaded exam outlasts a power cut" {
+  with_daemon(() => {
+    expect run_command("load exam.json").exit_code == 0
+    power_loss()
+    main_host().start()
+    wait(1s)
+    expect run_command("load exam.json")
+      == CommandResult { exit_code: 1, stderr: "timekeeper: there is already an exam named mock\n" }
+  })
+}
+
+test "a mistake in the exam's file is named" {
+  with_daemon(() => {
+    for (right, wrong, message) in [
+      (`"asha"`, `"asha","asha"`, "lists a student twice"),
+      (`"asha"`, `"asha rao"`, "must be 1 to 64 letters"),
+      (`"minutes":10`, `"minutes":0`, "must be 1 to 1440"),
+      (`"minutes":10`, `"minutes":10,"brake":1`, "the name at column 59 isn't allowed"),
+      (`}]`, `,"break_minutes":1}]`, "can't end with a break"),
+      (`}]`, `},{"name":"physics","minutes":1,"questions":1}]`, "two sections of the same name"),
+    ] {
+      write_file("bad.json", exam.replace(right, wrong))
+      refusal = run_command("load bad.json")
+      expect refusal.exit_code == 2
+      expect refusal.stderr.contains(message)
+    }
+  })
+}
+
+test "a command says so when the daemon is down" {
+  with_daemon(() => {
+    power_loss()
+    refusal = run_command("load exam.json")
+    expect refusal.exit_code == 1
+    expect refusal.stderr.starts_with("timekeeper: no answer from the daemon")
+  })
+}
