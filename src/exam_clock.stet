@@ -1,0 +1,129 @@
+// One student's clock. It counts the exam's seconds in order, and books each to exactly one use. A
+// second that has been counted is never looked at again, so none can be restored twice.
+import server/store
+
+// A length of time, or a time since the exam's start.
+pub type Seconds = Int where it >= 0
+
+// A limit, an allowance or an amount of extra time, which is at most a day.
+pub type Limit = Int where 0 <= it <= 86_400
+
+// Where the student was during some seconds.
+pub type Presence = not_arrived | connected | cut_off_alone | cut_off_with_room
+
+// What a second was booked to. Only those that are charged count against a stage's limit.
+pub table Use   | is_charged: Bool {
+  waiting       | false
+  worked        | true
+  rested        | true
+  restored_room | false
+  restored_own  | false
+  not_restored  | true
+}
+
+// The center's policy, for one second.
+table use_of(presence: Presence, is_break: Bool, has_allowance: Bool) -> Use {
+  :not_arrived       | _     | _     => :waiting
+  :cut_off_with_room | _     | _     => :restored_room
+  _                  | true  | _     => :rested
+  :connected         | false | _     => :worked
+  :cut_off_alone     | false | true  => :restored_own
+  :cut_off_alone     | false | false => :not_restored
+}
+
+// A section or a break.
+pub data Stage { is_break: Bool, limit: Limit, extra: Limit = 0, used: Seconds = 0 }
+
+pub fn Stage.left(self) -> Int { @limit + @extra - @used }
+
+// Consecutive seconds of one stage that had the same use.
+pub data Entry { stage: Size, use: Use, seconds: Seconds }
+
+pub type ExamClock {
+  pub readonly stages: List<Stage>,
+  pub readonly current: Size = 0,  // The stages before this one are closed.
+  pub readonly allowance: Limit,
+  pub readonly allowance_left: Limit,
+  pub readonly counted: Seconds = 0,
+  pub readonly ledger: List<Entry> = [],
+}
+  claim @current <= @stages.size
+
+  // The ledger explains every second that was counted, and no more.
+  claim @ledger.sum(entry => entry.seconds) == @counted
+
+  // Whatever is restored for the student's own disconnections comes out of the allowance.
+  claim @ledger.sum(entry => if entry.use is :restored_own { entry.seconds } else { 0 })
+    == @allowance - @allowance_left
+
+  // No stage runs past its limit and its approved extra time.
+  claim every stage in @stages { stage.used <= stage.limit + stage.extra }
+
+  // A closed stage never opens again.
+  claim every method {
+    @current >= old @current and @stages.size == old @stages.size
+  }
+
+pub ExamClock is store.Row
+
+pub fn ExamClock.new(take stages: List<Stage>, allowance: Limit) -> ExamClock {
+  require every stage in stages { stage.used == 0 }
+
+  ExamClock { stages, allowance, allowance_left: allowance }
+}
+
+pub fn ExamClock.is_finished(self) -> Bool { @current == @stages.size }
+
+pub fn ExamClock.total(self, use: Use) -> Int {
+  @ledger.sum(entry => if entry.use == use { entry.seconds } else { 0 })
+}
+
+// Counts the seconds before `until` that haven't been counted yet.
+pub fn ExamClock.count(edit self, until: Int, presence: Presence) {
+  claim old @counted <= @counted <= max(until, old @counted)
+  claim @counted >= until or @is_finished()
+
+  // An outage of the room costs the student nothing.
+  claim if presence is :cut_off_with_room {
+    @stages == old @stages and @current == old @current and @allowance_left == old @allowance_left
+  }
+
+  // Nor does a disconnection cost any of a section's time, if the allowance covers it.
+  claim if presence is :cut_off_alone
+      and old (not @is_finished()
+        and not @stages[@current].is_break
+        and until - @counted <= @allowance_left) {
+    @stages == old @stages and @current == old @current
+  }
+
+  // A student who is connected gets no second for free.
+  claim if presence is :connected {
+    @counted - @stages.sum(stage => stage.used) == old (@counted - @stages.sum(stage => stage.used))
+  }
+
+  while @counted < until and not @is_finished() {
+    edit stage = @stages[@current]
+    use = use_of(presence, stage.is_break, @allowance_left > 0)
+    var seconds = until - @counted
+    if use.is_charged {
+      seconds = min(seconds, stage.left())
+      stage.used += seconds
+    } else if use is :restored_own {
+      seconds = min(seconds, @allowance_left)
+      @allowance_left -= seconds
+    }
+
+    has_run_out = use.is_charged and stage.left() == 0
+    book(edit @ledger, Entry { stage: @current, use, seconds })
+    @counted += seconds
+    if has_run_out { @current += 1 }
+  }
+}
+
+fn book(edit ledger: List<Entry>, entry: Entry) {
+  if ledger.last() is some(last) and last.stage == entry.stage and last.use == entry.use {
+    ledger[ledger.size - 1].seconds += entry.seconds
+  } else {
+    ledger.push(entry)
+  }
+}

@@ -1,0 +1,53 @@
+// Two sections of 100 s with a break of 20 s between them, and an allowance of 30 s.
+fn sample() -> ExamClock {
+  section = Stage { is_break: false, limit: 100 }
+  ExamClock([section, Stage { is_break: true, limit: 20 }, section], 30)
+}
+
+test "each stage closes on its last second" {
+  var clock = sample()
+  for (until, current) in [(99, 0), (100, 1), (119, 1), (120, 2), (219, 2), (220, 3), (900, 3)] {
+    clock.count(until, :connected)
+    expect clock.current == current
+  }
+
+  expect clock.counted == 220
+}
+
+test "a second that was restored isn't restored again" {
+  var clock = sample()
+  clock.count(50, :cut_off_with_room)
+  clock.count(40, :cut_off_with_room)
+  clock.count(60, :cut_off_alone)
+  expect (clock.total(:restored_room), clock.total(:restored_own)) == (50, 10)
+}
+
+test "a disconnection is restored up to the allowance, and a break uses none of it" {
+  var clock = sample()
+  clock.count(100, :connected)
+  clock.count(160, :cut_off_alone)
+  expect (clock.total(:rested), clock.total(:restored_own), clock.total(:not_restored))
+    == (20, 30, 10)
+  expect clock.stages[2].left() == 90
+}
+
+test "it agrees with a countdown that takes one second at a time" (steps: List<(u8, Presence)>) {
+  var clock = sample(), now = 0, left = 220, allowance = 30
+  for (seconds, presence) in steps {
+    now += seconds
+    clock.count(now, presence)
+    for _ in 0..seconds {
+      if left == 0 or presence is :not_arrived | :cut_off_with_room { continue }
+      is_break = 100 < left <= 120
+      if presence is :cut_off_alone and not is_break and allowance > 0 {
+        allowance -= 1
+      } else {
+        left -= 1
+      }
+    }
+
+    expect clock.stages.sum(stage => stage.left()) == left
+    expect clock.allowance_left == allowance
+    expect clock.is_finished() == (left == 0)
+  }
+}
