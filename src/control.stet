@@ -11,6 +11,7 @@ import server/listener
 import server/rules
 import ./state { database }
 import ./supervisor { Order, Refused }
+import ./timeline { Reading }
 
 const max_order_bytes = 1 << 20  // The largest plan takes about 140 KB.
 
@@ -19,14 +20,14 @@ pub const options: listener.Options = listener.Options { max_connections: 16, sh
 pub type Outcome = done(Text) | failed(Text)
 Outcome is Json
 
-pub fn handle_connection(edit connection: listener.Connection) {
+pub fn handle_connection(edit connection: listener.Connection, run: Int) {
   line = connection.read_line(max_order_bytes)
 
   // The socket's mode already keeps other users out. This holds even if someone loosens that.
   is_trusted = Sockets.peer_credentials(connection.socket) is :known(peer)
     and (peer.user == Process.user() or peer.user == 0)
   outcome: Outcome = if is_trusted {
-    respond(line)
+    respond(line, timeline.read_clocks(run))
   } else {
     :failed("only the daemon's user may supervise")
   }
@@ -34,12 +35,12 @@ pub fn handle_connection(edit connection: listener.Connection) {
   connection.send("{json.encode(outcome)}\n")
 }
 
-fn respond(line: [u8]) -> Outcome {
+fn respond(line: [u8], reading: Reading) -> Outcome {
   // allow(mass-assignment): the supervisor sets every field of a plan.
   order = json.decode_strict<Order>(line) catch e { return :failed("that isn't an order: {e}") }
   shown = database.change(
     rules.no_caller(),
-    (state, _) => supervisor.carry_out(edit state, order),
+    (state, _) => supervisor.carry_out(edit state, order, reading),
   ) catch e {
     return match e {
       Refused(refused) => :failed(refused.why)

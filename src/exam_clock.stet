@@ -31,8 +31,8 @@ table use_of(presence: Presence, is_break: Bool, has_allowance: Bool) -> Use {
   :cut_off_alone     | false | false => :not_restored
 }
 
-// A section or a break.
-pub data Stage { is_break: Bool, limit: Limit, extra: Limit = 0, used: Seconds = 0 }
+// A section, by its position in the exam, or the break that follows it.
+pub data Stage { section: Size, is_break: Bool, limit: Limit, extra: Limit = 0, used: Seconds = 0 }
 
 pub fn Stage.left(self) -> Int { @limit + @extra - @used }
 

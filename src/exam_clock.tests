@@ -1,7 +1,10 @@
 // Two sections of 100 s with a break of 20 s between them, and an allowance of 30 s.
 fn sample() -> ExamClock {
-  section = Stage { is_break: false, limit: 100 }
-  ExamClock([section, Stage { is_break: true, limit: 20 }, section], 30)
+  first = Stage { section: 0, is_break: false, limit: 100 }
+  ExamClock(
+    [first, Stage { ..first, is_break: true, limit: 20 }, Stage { ..first, section: 1 }],
+    30,
+  )
 }
 
 test "each stage closes on its last second" {

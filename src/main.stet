@@ -18,7 +18,9 @@ Options is cli.Cli { control as "--control SOCKET", command as "COMMAND" }
 
 type Command =
   | serve(Serve)          // run the daemon
-  | load(file: cli.File)  // load an exam
+  | load(file: cli.File)  // load an exam, and print each student's code
+  | codes                 // print the codes again
+  | start                 // start the exam
 
 data Serve {
   data: cli.File?,  // where clocks and answers are saved (data by default)
@@ -32,13 +34,15 @@ fn main() -> u8 {
   control_socket: Path = options.control?.path() else "supervisor.sock"
   order: Order = match options.command {
     :serve(serve) => {
-      daemon.run(serve.data?.path() else "data", control_socket)
+      daemon.serve(serve.data?.path() else "data", control_socket)
       return 0
     }
     // allow(mass-assignment): the supervisor sets every field of a plan.
     :load(file) => :load(json.decode_strict<Plan>(io.read(file.path())) catch e {
       return complain(2, "can't use the exam's file: {e}")
     })
+    :codes => :codes
+    :start => :start
   }
 
   send(control_socket, order)

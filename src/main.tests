@@ -16,10 +16,12 @@ fn with_daemon(scene: fn()) {
 
 test "a loaded exam outlasts a power cut" {
   with_daemon(() => {
-    expect run_command("load exam.json").exit_code == 0
+    codes = run_command("load exam.json").stdout
+    expect codes.starts_with("asha ") and codes.size == 14
     power_loss()
     main_host().start()
     wait(1s)
+    expect run_command("codes").stdout == codes
     expect run_command("load exam.json")
       == CommandResult { exit_code: 1, stderr: "timekeeper: there is already an exam named mock\n" }
   })
@@ -49,5 +51,17 @@ test "a command says so when the daemon is down" {
     refusal = run_command("load exam.json")
     expect refusal.exit_code == 1
     expect refusal.stderr.starts_with("timekeeper: no answer from the daemon")
+  })
+}
+
+test "the room holds one exam at a time, which starts once" {
+  with_daemon(() => {
+    expect run_command("start").stderr == "timekeeper: no exam has been loaded\n"
+    expect run_command("load exam.json").exit_code == 0
+    expect run_command("start") == CommandResult { stdout: "mock has started\n" }
+    expect run_command("start").stderr == "timekeeper: mock is already running\n"
+
+    write_file("next.json", exam.replace("mock", "next"))
+    expect run_command("load next.json").stderr == "timekeeper: mock has to be ended first\n"
   })
 }

@@ -1,9 +1,18 @@
 // The saved data, and the rules that every change to it has to follow.
 import server/saved_state
 import server/store
-import ./plan { Name, Plan }
+import ./exam { Exam }
+import ./plan { Name }
+import ./seat { Seat }
 
-pub type State { pub plans: store.Table<Name, Plan> = store.Table() }
+// An exam's name, and then a student's.
+pub type SeatKey = (Name, Name)
+
+pub type State {
+  pub latest: Name? = none,  // The exam that was loaded last. All the others have ended.
+  pub exams: store.Table<Name, Exam> = store.Table(),
+  pub seats: store.Table<SeatKey, Seat> = store.Table(),
+}
 
 pub State is store.Tables
 
@@ -11,6 +20,14 @@ pub const database = saved_state.Database<State>.new()
 
 pub State is saved_state.Stored {
   fn rules(before: State, after: State, edit tx: saved_state.Tx) {
-    tx.guard_rule("a plan never changes", after.plans.all_old_rows(before.plans, _ => false))
+    clocks_go_forward = after.seats.all_changes(before.seats, (_, old_seat, new_seat) => {
+      was = old_seat else return true
+      seat = new_seat else return false
+      seat.clock.current >= was.clock.current and seat.clock.counted >= was.clock.counted
+    })
+
+    tx.guard_rule("no clock is removed or set back", clocks_go_forward)
   }
 }
+
+pub fn State.latest_exam(self) -> Exam? { @exams.get(try @latest) }

@@ -1,25 +1,63 @@
 // What the supervisor can ask of the daemon. Nothing here waits or reads the time.
 import json { Json }
+import ./exam { Exam }
 import ./plan { Plan }
+import ./seat { Seat, new_code }
 import ./state { State }
+import ./timeline { Reading, Timeline }
 
-pub type Order = load(Plan)
+pub type Order = load(Plan) | codes | start
 pub Order is Json
 
 pub data Refused { why: Text }
 
-// Returns what the supervisor is shown.
-pub fn carry_out(edit state: State, order: Order) -> Text fails Refused {
+// Returns what the supervisor is shown. The caller has to discard the edits of a refused order.
+pub fn carry_out(edit state: State, order: Order, reading: Reading) -> Text fails Refused {
   match order {
-    :load(plan) => load(edit state, plan)
+    :load(plan) => load(edit state, plan, reading)
+    :codes => codes(state)
+    :start => start(edit state, reading)
   }
 }
 
-fn load(edit state: State, plan: Plan) -> Text {
-  if state.plans.has(plan.name) {
+fn latest_exam(state: State) -> Exam {
+  state.latest_exam() else fail Refused { why: "no exam has been loaded" }
+}
+
+fn load(edit state: State, plan: Plan, reading: Reading) -> Text {
+  if state.exams.has(plan.name) {
     fail Refused { why: "there is already an exam named {plan.name}" }
   }
 
-  state.plans.insert(plan.name, plan)
-  "loaded {plan.name}\n"
+  if state.latest_exam() is some(latest) and latest.phase is not :ended {
+    fail Refused { why: "{latest.name} has to be ended first" }
+  }
+
+  exam = Exam { name: plan.name, sections: plan.sections, timeline: Timeline(reading) }
+  for student in plan.students {
+    state.seats.insert((plan.name, student), Seat(new_code(), exam.new_clock()))
+  }
+
+  state.exams.insert(plan.name, exam)
+  state.latest = plan.name
+  codes(state)
+}
+
+fn codes(state: State) -> Text {
+  var lines = ""
+  for row in state.seats.all().under(latest_exam(state).name) {
+    lines.add("{row.key().1} {row.value().code}\n")
+  }
+
+  lines
+}
+
+fn start(edit state: State, reading: Reading) -> Text {
+  exam = latest_exam(state)
+  if exam.phase is not :loaded {
+    fail Refused { why: "{exam.name} is already {exam.phase.name}" }
+  }
+
+  state.exams.put(exam.name, Exam { ..exam, phase: :running, timeline: Timeline(reading) })
+  "{exam.name} has started\n"
 }

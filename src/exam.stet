@@ -1,0 +1,20 @@
+// What all the students of one exam share.
+import ./exam_clock { ExamClock, Stage }
+import ./plan { Name, Section }
+import ./timeline { Timeline }
+
+pub type Phase = loaded | running | ended
+
+pub data Exam { name: Name, sections: List<Section>, phase: Phase = :loaded, timeline: Timeline }
+
+pub fn Exam.new_clock(self) -> ExamClock {
+  var stages = List<Stage>()
+  for position, section in @sections {
+    stages.push(Stage { section: position, is_break: false, limit: section.minutes * 60 })
+    if section.break_minutes > 0 {
+      stages.push(Stage { section: position, is_break: true, limit: section.break_minutes * 60 })
+    }
+  }
+
+  ExamClock(stages, allowance: 0)
+}

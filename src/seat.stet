@@ -1,0 +1,44 @@
+// One student's place in an exam: who may sit at it, and their clock.
+import server/store
+import ./exam_clock { ExamClock, Seconds }
+import ./plan { Name }
+
+pub type Link = not_arrived | connected
+
+pub type Seat {
+  pub readonly code: Text,
+  pub readonly session: Size = 0,  // The number of the latest sign-in, which alone may act.
+  pub readonly terminal: Name? = none,
+  pub readonly link: Link = :not_arrived,
+  pub readonly clock: ExamClock,
+}
+  // A session that was shut out never comes back, and nor does a stage that has closed.
+  claim every method {
+    @session >= old @session and @clock.current >= old @clock.current
+  }
+
+pub Seat is store.Row
+
+pub fn Seat.new(take code: Text, take clock: ExamClock) -> Seat { Seat { code, clock } }
+
+// Makes a code of 40 random bits, without the characters that look alike on paper.
+pub fn new_code() -> Text {
+  alphabet = "23456789ABCDEFGHJKLMNPQRSTUVWXYZ"
+  var code = ""
+  for _ in 0..8 { code.push(alphabet[Random.below(alphabet.size)]) }
+  code
+}
+
+pub fn Seat.sign_in(edit self, terminal: Name) {
+  // The same clock continues, under a session that no earlier connection has.
+  claim @clock == old @clock and @link == old @link and @session > old @session
+
+  @session += 1
+  @terminal = terminal
+}
+
+// Notes that the student's terminal was heard from, which starts their clock if it hasn't started.
+pub fn Seat.check_in(edit self, now: Seconds) {
+  @clock.count(now, if @link is :not_arrived { :not_arrived } else { :connected })
+  @link = :connected
+}
