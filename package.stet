@@ -2,6 +2,6 @@ stet 55 sha384:26ddffcae810c9e652173bd82c143449b901fbec22662ef3d37be99e9c436ea6b
 
 limits src/main.stet
   may connect to $--control, ./supervisor.sock
-  may listen on $--control, ./supervisor.sock
-  may read $BACKUP_SENT, args
+  may listen on $--control, ./supervisor.sock, $--socket, ./terminals.sock
+  may read $BACKUP_SENT, args, terminals.sock
   may edit $--data, data

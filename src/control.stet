@@ -23,7 +23,7 @@ Outcome is Json
 pub fn handle_connection(edit connection: listener.Connection, run: Int) {
   line = connection.read_line(max_order_bytes)
 
-  // The socket's mode already keeps other users out. This holds even if someone loosens that.
+  // The socket's mode follows the umask, which may let other users connect.
   is_trusted = Sockets.peer_credentials(connection.socket) is :known(peer)
     and (peer.user == Process.user() or peer.user == 0)
   outcome: Outcome = if is_trusted {

@@ -1,18 +1,28 @@
 // Opens the store and the sockets, and serves them until SIGTERM.
+import error
 import net
 import tasks
+import server/config
 import server/listener
 import server/saved_state
 import ./control
 import ./state { database }
+import ./terminals
 import ./timeline
 
-pub fn serve(folder: Path, control_socket: Path) {
+pub fn serve(folder: Path, control_socket: Path, terminal_socket: Path) {
   run = timeline.new_run()
 
   // The store locks its folder, so a second daemon stops here, before it touches any socket.
   with saved_state.Store = database.open_in(folder) {
-    database.upkeep().run(() => serve_supervisor(control_socket, run))
+    // Terminals run as other users, and can do nothing without a student's code.
+    config.any_socket_world_access(terminal_socket)
+    database.upkeep().run(() => {
+      _ = tasks.all(
+        () => serve_supervisor(control_socket, run),
+        () => serve_terminals(terminal_socket, run),
+      )
+    })
   }
 }
 
@@ -25,5 +35,17 @@ fn serve_supervisor(socket: Path, run: Int) {
     connection => control.handle_connection(edit connection, run),
     (_, _) => {},
   )
-  if not has_listened { tasks.quit(1) }
+  if not has_listened { fail error.other("can't listen for the supervisor") }
+}
+
+fn serve_terminals(socket: Path, run: Int) {
+  has_listened = listener.serve(
+    net.socket_at(socket),
+    0,
+    terminals.options,
+    _ => Log.line("ready for terminals"),
+    connection => terminals.handle_connection(edit connection, run),
+    terminals.send_goodbye,
+  )
+  if not has_listened { fail error.other("can't listen for terminals") }
 }

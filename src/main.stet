@@ -23,18 +23,23 @@ type Command =
   | start                 // start the exam
 
 data Serve {
-  data: cli.File?,  // where clocks and answers are saved (data by default)
+  data: cli.File?,    // where clocks and answers are saved (data by default)
+  socket: cli.File?,  // the terminals' socket (terminals.sock by default)
 }
 
-Serve is cli.Cli { data as "--data FOLDER" }
+Serve is cli.Cli { data as "--data FOLDER", socket as "--socket SOCKET" }
 
-fn main() -> u8 {
+pub fn main() -> u8 {
   system.private_file_modes()
   options = cli.read<Options>("timekeeper") catch e { return cli.report(e) }
   control_socket: Path = options.control?.path() else "supervisor.sock"
   order: Order = match options.command {
     :serve(serve) => {
-      daemon.serve(serve.data?.path() else "data", control_socket)
+      daemon.serve(
+        serve.data?.path() else "data",
+        control_socket,
+        serve.socket?.path() else "terminals.sock",
+      )
       return 0
     }
     // allow(mass-assignment): the supervisor sets every field of a plan.

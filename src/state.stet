@@ -4,6 +4,7 @@ import server/store
 import ./exam { Exam }
 import ./plan { Name }
 import ./seat { Seat }
+import ./timeline { Reading }
 
 // An exam's name, and then a student's.
 pub type SeatKey = (Name, Name)
@@ -31,3 +32,11 @@ pub State is saved_state.Stored {
 }
 
 pub fn State.latest_exam(self) -> Exam? { @exams.get(try @latest) }
+
+// Brings the running exam up to the time of this reading.
+pub fn State.catch_up(edit self, reading: Reading) {
+  var exam = @latest_exam() else return
+  if exam.phase is not :running or not exam.timeline.is_behind(reading) { return }
+  exam.timeline.advance(reading)
+  @exams.put(exam.name, exam)
+}

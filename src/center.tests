@@ -1,0 +1,80 @@
+// Helpers that play the center's supervisor and terminals, against the real main on a simulated
+// machine.
+import net
+import streams
+import tasks
+import server/scenarios { main_host, run_command, wait }
+import ./main
+
+const exam = """
+  \{"name": "mock", "students": ["asha", "bala", "chitra", "dev"], "sections": [
+    \{"name": "physics", "minutes": 2, "questions": 5, "break_minutes": 1},
+    \{"name": "maths", "minutes": 1, "questions": 5}]}
+  """
+
+// Runs a scene in which the exam has been loaded.
+pub fn with_exam(scene: fn()) {
+  scenarios.run(main.main, autostart: false, files: [("exam.json", exam)], () => {
+    main_host().start_service("serve")
+    wait(1s)
+    _ = supervise("load exam.json")
+    scene()
+  })
+}
+
+pub fn with_running_exam(scene: fn()) {
+  with_exam(() => {
+    _ = supervise("start")
+    scene()
+  })
+}
+
+// Runs a command that has to succeed, and returns its output.
+pub fn supervise(command: Str) -> Text {
+  outcome = run_command(command)
+  expect (outcome.exit_code, outcome.stderr) == (0, "")
+  outcome.stdout
+}
+
+pub fn code_of(student: Str) -> Text {
+  for line in supervise("codes").lines() {
+    if line.strip_prefix("{student} ") is some(code) { return code }
+  }
+
+  panic("there's no such student")
+}
+
+pub type Desk { socket: net.Conn, lines: streams.LineReader }
+
+pub fn connect() -> Desk {
+  socket = main_host().run_function(() => net.connect_at("terminals.sock"))
+  Desk { socket, lines: streams.LineReader.new(4_096) }
+}
+
+pub fn sit(student: Str) -> Desk {
+  var desk = connect()
+  expect desk.ask("SIGNIN {student} {code_of(student)} pc-{student}").starts_with("OK ")
+  desk
+}
+
+// Returns the next line, or "" if the connection has ended.
+pub fn Desk.hear(edit self) -> Text {
+  has_line = tasks.limit_waits(5m, () => @socket.next_line(edit @lines)) catch _ { return "" }
+  if has_line { @lines.line().utf8_lossy() } else { "" }
+}
+
+pub fn Desk.ask(edit self, request: Str) -> Text {
+  @socket.add("{request}\n") catch _ { return "" }
+  @hear()
+}
+
+// Lets time pass with a check-in every 5 s, and returns the last reply.
+pub fn Desk.work(edit self, time: Duration) -> Text {
+  var reply = ""
+  for _ in 0..time / 5s {
+    wait(5s)
+    reply = @ask("CHECKIN")
+  }
+
+  reply
+}

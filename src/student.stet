@@ -1,0 +1,50 @@
+// What a student's terminal can ask of the daemon. Nothing here waits or reads the time.
+import sha256
+import ./exam { Exam }
+import ./protocol { Reply, Request, SignIn }
+import ./seat { Seat }
+import ./state { SeatKey, State }
+import ./timeline { Reading }
+
+// A connection's right to act for a student, which lasts until their next sign-in.
+pub type Session { key: SeatKey, number: Size }
+
+pub fn Session.is_replaced(self, state: State) -> Bool { state.seats.get(@key)?.session != @number }
+
+// Returns none unless the code is that student's, for the latest exam.
+pub fn sign_in(edit state: State, given: SignIn, reading: Reading) -> (Session, Reply)? {
+  key: SeatKey = (try state.latest, given.student)
+  edit seat = state.seats.get_to_edit(key) else return none
+  if not sha256.constant_time_eq(seat.code, given.code) { return none }
+  seat.sign_in(given.terminal)
+  session = Session { key, number: seat.session }
+  reply = respond(edit state, session, :check_in, reading)
+  (session, reply)
+}
+
+// Every request counts as a check-in. The caller has to save the edits even after a refusal, or a
+// section that the student was told is closed could open again.
+pub fn respond(edit state: State, session: Session, request: Request, reading: Reading) -> Reply {
+  // The earlier connection is shut out, and it alone.
+  claim (result is :refused(:replaced)) == session.is_replaced(old state)
+  claim if session.is_replaced(old state) { identical(state, old state) }
+
+  if session.is_replaced(state) { return :refused(:replaced) }
+  state.catch_up(reading)
+  exam = state.exams.get(session.key.0) else panic("exams are never removed")
+  var seat = state.seats.get(session.key) else panic("seats are never removed")
+  if exam.phase is :running { seat.check_in(exam.timeline.now) }
+  reply: Reply = match request {
+    :check_in => :ok(status(exam, seat))
+  }
+
+  state.seats.put(session.key, seat)
+  reply
+}
+
+fn status(exam: Exam, seat: Seat) -> Text {
+  if exam.phase is :loaded { return "waiting" }
+  stage = seat.clock.stages.get(seat.clock.current) else return "finished"
+  if stage.is_break { return "break {stage.left()}" }
+  "section {exam.sections[stage.section].name} {stage.left()}"
+}

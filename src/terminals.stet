@@ -1,0 +1,85 @@
+// Serves one terminal's connection. Each reply is sent only once what it reports is on the disk.
+import net
+import tasks
+import server/listener
+import server/rules
+import ./protocol { Refusal, Reply, Request }
+import ./state { database }
+import ./student { Session }
+import ./timeline
+
+const max_line_bytes = 1_024
+
+pub const options: listener.Options = listener.Options {
+  idle_timeout: 10m,
+  shutdown_timeout: 4s,
+  files_per_connection: 0,
+}
+
+pub fn handle_connection(edit connection: listener.Connection, run: Int) {
+  session = sign_in(edit connection, run) catch Refusal(refusal) {
+    return refuse(edit connection, refusal)
+  }
+
+  loop {
+    news = database.watch(state => session.is_replaced(state)) catch _ {
+      fail listener.EndReason.aborted
+    }
+
+    // This tells an idle terminal at once. Each request is checked again as it's saved.
+    if session.is_replaced(database.state()) { return refuse(edit connection, :replaced) }
+
+    connection.mark_idle()
+    line = connection.read_line_or(max_line_bytes, news.key, () => news.is_due()) else continue
+    request = protocol.parse_request(line) else return refuse(edit connection, :bad_request)
+    reply = save(session, request, run)
+    connection.send(reply.line())
+    if reply is :refused(refusal) and refusal.ends_connection { return }
+    connection.flush()
+  }
+}
+
+fn sign_in(edit connection: listener.Connection, run: Int) -> Session {
+  connection.mark_idle()
+  given = protocol.parse_sign_in(connection.read_line(max_line_bytes)) else fail Refusal.bad_request
+  reading = timeline.read_clocks(run)
+  outcome = database.change(
+    rules.no_caller(),
+    (state, _) => student.sign_in(edit state, given, reading),
+  ) catch _ {
+    fail Refusal.not_saved
+  }
+
+  (session, reply) = outcome else {
+    _ = tasks.sleep(1s)  // This slows down guessing.
+    fail Refusal.denied
+  }
+
+  if Sockets.peer_credentials(connection.socket) is :known(peer) {
+    Log.line(
+      "{given.student} signed in at {given.terminal} (user {peer.user}, process {peer.process})"
+    )
+  }
+
+  connection.send(reply.line())
+  session
+}
+
+// The store logs why a change wasn't saved.
+fn save(session: Session, request: Request, run: Int) -> Reply {
+  reading = timeline.read_clocks(run)
+  database.change(
+    rules.no_caller(),
+    (state, _) => student.respond(edit state, session, request, reading),
+  ) catch _ {
+    :refused(:not_saved)
+  }
+}
+
+fn refuse(edit connection: listener.Connection, refusal: Refusal) {
+  connection.send(Reply.refused(refusal).line())
+}
+
+pub fn send_goodbye(socket: net.Conn, reason: listener.EndReason) {
+  if reason is :too_long { _ = Net.write(socket, Reply.refused(:bad_request).line()) }
+}
