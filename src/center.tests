@@ -29,6 +29,14 @@ pub fn with_running_exam(scene: fn()) {
   })
 }
 
+// The daemon is back, and listening, a second after the power is.
+pub fn cut_power(time: Duration) {
+  main_host().power_loss()
+  wait(time)
+  main_host().start()
+  wait(1s)
+}
+
 // Runs a command that has to succeed, and returns its output.
 pub fn supervise(command: Str) -> Text {
   outcome = run_command(command)
@@ -44,7 +52,7 @@ pub fn code_of(student: Str) -> Text {
   panic("there's no such student")
 }
 
-pub type Desk { socket: net.Conn, lines: streams.LineReader }
+pub type Desk { socket: net.Conn, lines: streams.LineReader, pub readonly last_reply: Text = "" }
 
 pub fn connect() -> Desk {
   socket = main_host().run_function(() => net.connect_at("terminals.sock"))
@@ -64,8 +72,10 @@ pub fn Desk.hear(edit self) -> Text {
 }
 
 pub fn Desk.ask(edit self, request: Str) -> Text {
+  @last_reply = ""
   @socket.add("{request}\n") catch _ { return "" }
-  @hear()
+  @last_reply = @hear()
+  @last_reply
 }
 
 // Lets time pass with a check-in every 5 s, and returns the last reply.

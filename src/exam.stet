@@ -18,3 +18,7 @@ pub fn Exam.new_clock(self) -> ExamClock {
 
   ExamClock(stages, allowance: 0)
 }
+
+pub fn Exam.find_section(self, name: Name) -> Size? {
+  @sections.find_where(section => section.name == name)
+}

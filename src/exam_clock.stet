@@ -36,6 +36,15 @@ pub data Stage { section: Size, is_break: Bool, limit: Limit, extra: Limit = 0, 
 
 pub fn Stage.left(self) -> Int { @limit + @extra - @used }
 
+fn are_in_order(stages: [Stage]) -> Bool {
+  every later in 0..stages.size {
+    every earlier in 0..later {
+      stages[earlier].section < stages[later].section
+        or (stages[earlier].section == stages[later].section and stages[later].is_break)
+    }
+  }
+}
+
 // Consecutive seconds of one stage that had the same use.
 pub data Entry { stage: Size, use: Use, seconds: Seconds }
 
@@ -48,6 +57,7 @@ pub type ExamClock {
   pub readonly ledger: List<Entry> = [],
 }
   claim @current <= @stages.size
+  claim are_in_order(@stages)
 
   // The ledger explains every second that was counted, and no more.
   claim @ledger.sum(entry => entry.seconds) == @counted
@@ -59,20 +69,37 @@ pub type ExamClock {
   // No stage runs past its limit and its approved extra time.
   claim every stage in @stages { stage.used <= stage.limit + stage.extra }
 
-  // A closed stage never opens again.
+  // A closed section never opens again.
+  claim every method { @current >= old @current }
   claim every method {
-    @current >= old @current and @stages.size == old @stages.size
+    every section: Size {
+      if old @standing(section) is :closed { @standing(section) is :closed }
+    }
   }
 
 pub ExamClock is store.Row
 
 pub fn ExamClock.new(take stages: List<Stage>, allowance: Limit) -> ExamClock {
+  require are_in_order(stages)
   require every stage in stages { stage.used == 0 }
 
   ExamClock { stages, allowance, allowance_left: allowance }
 }
 
 pub fn ExamClock.is_finished(self) -> Bool { @current == @stages.size }
+
+pub type Standing = not_open_yet | open | closed
+
+pub fn ExamClock.standing(self, section: Size) -> Standing {
+  stage = @stages.get(@current) else return :closed
+  if section > stage.section { return :not_open_yet }
+  if section == stage.section and not stage.is_break { :open } else { :closed }
+}
+
+// Closes a section early. The time that it had left is given up.
+pub fn ExamClock.submit(edit self, section: Size) {
+  if @standing(section) is :open { @current += 1 }
+}
 
 pub fn ExamClock.total(self, use: Use) -> Int {
   @ledger.sum(entry => if entry.use == use { entry.seconds } else { 0 })

@@ -1,6 +1,6 @@
 // One student's place in an exam: who may sit at it, and their clock.
 import server/store
-import ./exam_clock { ExamClock, Seconds }
+import ./exam_clock { ExamClock, Seconds, Standing }
 import ./plan { Name }
 
 pub type Link = not_arrived | connected
@@ -42,3 +42,13 @@ pub fn Seat.check_in(edit self, now: Seconds) {
   @clock.count(now, if @link is :not_arrived { :not_arrived } else { :connected })
   @link = :connected
 }
+
+pub fn Seat.standing(self, section: Size) -> Standing {
+  if @link is :not_arrived and not @clock.is_finished() {
+    :not_open_yet
+  } else {
+    @clock.standing(section)
+  }
+}
+
+pub fn Seat.submit(edit self, section: Size) { @clock.submit(section) }

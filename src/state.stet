@@ -2,17 +2,22 @@
 import server/saved_state
 import server/store
 import ./exam { Exam }
-import ./plan { Name }
+import ./plan { Name, Question }
+import ./protocol { Choice }
 import ./seat { Seat }
 import ./timeline { Reading }
 
 // An exam's name, and then a student's.
 pub type SeatKey = (Name, Name)
 
+// A seat, a section's position and a question.
+pub type AnswerKey = (Name, Name, Size, Question)
+
 pub type State {
   pub latest: Name? = none,  // The exam that was loaded last. All the others have ended.
   pub exams: store.Table<Name, Exam> = store.Table(),
   pub seats: store.Table<SeatKey, Seat> = store.Table(),
+  pub answers: store.Table<AnswerKey, Choice> = store.Table(),
 }
 
 pub State is store.Tables
@@ -28,6 +33,15 @@ pub State is saved_state.Stored {
     })
 
     tx.guard_rule("no clock is removed or set back", clocks_go_forward)
+
+    are_in_time = after.answers.all_changes(before.answers, (key, _, choice) => {
+      choice is not none and after.seats.get((key.0, key.1))?.standing(key.2) == :open
+    })
+
+    tx.guard_rule(
+      "an answer is never removed, and only changes while its section is open",
+      are_in_time,
+    )
   }
 }
 

@@ -1,9 +1,10 @@
 // What a student's terminal can ask of the daemon. Nothing here waits or reads the time.
 import sha256
 import ./exam { Exam }
-import ./protocol { Reply, Request, SignIn }
+import ./plan { Name, Question }
+import ./protocol { Choice, Reply, Request, SignIn }
 import ./seat { Seat }
-import ./state { SeatKey, State }
+import ./state { AnswerKey, SeatKey, State }
 import ./timeline { Reading }
 
 // A connection's right to act for a student, which lasts until their next sign-in.
@@ -36,10 +37,54 @@ pub fn respond(edit state: State, session: Session, request: Request, reading: R
   if exam.phase is :running { seat.check_in(exam.timeline.now) }
   reply: Reply = match request {
     :check_in => :ok(status(exam, seat))
+    :answer(section, question, choice) =>
+      answer(edit state, session, exam, seat, section, question, choice)
+    :list_answers(section) => list_answers(state, session, exam, section)
+    :submit(section) => submit(exam, edit seat, section)
   }
 
   state.seats.put(session.key, seat)
   reply
+}
+
+fn answer(
+  edit state: State,
+  session: Session,
+  exam: Exam,
+  seat: Seat,
+  name: Name,
+  question: Question,
+  choice: Choice,
+) -> Reply {
+  section = exam.find_section(name) else return :refused(:no_such_section)
+  if question > exam.sections[section].questions { return :refused(:no_such_question) }
+  key: AnswerKey = (session.key.0, session.key.1, section, question)
+  match seat.standing(section) {
+    :not_open_yet => return :refused(:not_open_yet)
+    :open => state.answers.put(key, choice)
+    // A terminal that missed its acknowledgment sends the answer again, and learns that it counted.
+    :closed => if state.answers.get(key) != choice { return :refused(:closed) }
+  }
+
+  :ok(status(exam, seat))
+}
+
+fn list_answers(state: State, session: Session, exam: Exam, name: Name) -> Reply {
+  section = exam.find_section(name) else return :refused(:no_such_section)
+  var listing = "answers"
+  for row in state.answers.all().under((session.key.0, session.key.1, section)) {
+    if row.value() != "" { listing.add(" {row.key().3}={row.value()}") }
+  }
+
+  :ok(listing)
+}
+
+// The request names its section, so a repeat can't close the next one.
+fn submit(exam: Exam, edit seat: Seat, name: Name) -> Reply {
+  section = exam.find_section(name) else return :refused(:no_such_section)
+  if seat.standing(section) is :not_open_yet { return :refused(:not_open_yet) }
+  seat.submit(section)
+  :ok(status(exam, seat))
 }
 
 fn status(exam: Exam, seat: Seat) -> Text {

@@ -1,5 +1,5 @@
 import server/scenarios { wait }
-import ./center { code_of, connect, sit, supervise, with_exam, with_running_exam }
+import ./center { Desk, code_of, connect, cut_power, sit, supervise, with_exam, with_running_exam }
 
 with scenarios
 
@@ -58,5 +58,93 @@ test "a stranger can't take a seat, or shut its student out" {
     }
 
     expect asha.ask("CHECKIN").starts_with("OK section physics")
+  })
+}
+
+test "answers can be changed and cleared, and follow the student to another terminal" {
+  with_running_exam(() => {
+    var asha = sit("asha"), bala = sit("bala")
+    for request in [
+      "ANSWER physics 1 A",
+      "ANSWER physics 5 -2.5",
+      "ANSWER physics 1 C",
+      "ANSWER physics 2 D",
+      "CLEAR physics 2",
+    ] {
+      expect asha.ask(request) == "OK section physics 120"
+    }
+
+    asha = sit("asha")
+    expect asha.ask("ANSWERS physics") == "OK answers 1=C 5=-2.5"
+    expect bala.ask("ANSWERS physics") == "OK answers"
+  })
+}
+
+test "only the open section takes answers" {
+  with_exam(() => {
+    var asha = sit("asha")
+    expect asha.ask("ANSWER physics 1 A") == "ERR not_open_yet"
+    expect asha.ask("SUBMIT physics") == "ERR not_open_yet"
+    _ = supervise("start")
+    expect asha.ask("ANSWER maths 1 A") == "ERR not_open_yet"
+    expect asha.ask("ANSWER biology 1 A") == "ERR no_such_section"
+    expect asha.ask("ANSWER physics 6 A") == "ERR no_such_question"
+
+    _ = asha.work(115s)
+    wait(4s)
+    expect asha.ask("ANSWER physics 1 A") == "OK section physics 1"
+    wait(1s)
+    for late in ["ANSWER physics 1 B", "ANSWER physics 2 B", "CLEAR physics 1"] {
+      expect asha.ask(late) == "ERR closed"
+    }
+
+    expect asha.ask("ANSWER physics 1 A") == "OK break 60"
+    expect asha.ask("ANSWER maths 1 A") == "ERR not_open_yet"
+    expect asha.ask("ANSWERS physics") == "OK answers 1=A"
+  })
+}
+
+test "a submitted section stays closed after a power cut, and a repeat closes nothing more" {
+  with_running_exam(() => {
+    var asha = sit("asha")
+    for _ in 0..2 { expect asha.ask("SUBMIT physics") == "OK break 60" }
+    cut_power(0s)
+    asha = sit("asha")
+    expect asha.ask("ANSWER physics 1 A") == "ERR closed"
+  })
+}
+
+test "whatever fails, an acknowledged answer survives" {
+  with_running_exam(() => {
+    students: List<Text> = ["asha", "bala"]
+    var desks = students.map(student => sit(student))
+    simulate(() => tasks.each(edit desks, (_, desk) => { _ = desk.ask("ANSWER physics 1 A") }))
+
+    cut_power(1s)
+    for position, student in students {
+      var desk = sit(student)
+      saved = desk.ask("ANSWERS physics")
+      was_acknowledged = desks[position].last_reply.starts_with("OK ")
+      expect saved == "OK answers 1=A" or (saved == "OK answers" and not was_acknowledged)
+    }
+  })
+}
+
+test "an answer that races a new sign-in is saved before it, or not at all" {
+  with_running_exam(() => {
+    code = code_of("asha")
+    var desks: List<Desk> = [sit("asha"), connect()]
+    simulate(only: [], () => tasks.each(edit desks, (position, desk) => {
+      if position == 1 {
+        expect desk.ask("SIGNIN asha {code} spare").starts_with("OK ")
+      }
+
+      _ = desk.ask(if position == 0 { "ANSWER physics 1 A" } else { "ANSWERS physics" })
+    }))
+
+    seen_at_sign_in = desks[1].last_reply
+    expect desks[1].ask("ANSWERS physics") == seen_at_sign_in
+    was_acknowledged = desks[0].last_reply.starts_with("OK ")
+    expect seen_at_sign_in == if was_acknowledged { "OK answers 1=A" } else { "OK answers" }
   })
 }
