@@ -9,6 +9,7 @@ import tasks
 import unix
 import server/listener
 import server/rules
+import ./policy { Policy }
 import ./state { database }
 import ./supervisor { Order, Refused }
 import ./timeline { Reading }
@@ -20,14 +21,14 @@ pub const options: listener.Options = listener.Options { max_connections: 16, sh
 pub type Outcome = done(Text) | failed(Text)
 Outcome is Json
 
-pub fn handle_connection(edit connection: listener.Connection, run: Int) {
+pub fn handle_connection(edit connection: listener.Connection, policy: Policy, run: Int) {
   line = connection.read_line(max_order_bytes)
 
   // The socket's mode follows the umask, which may let other users connect.
   is_trusted = Sockets.peer_credentials(connection.socket) is :known(peer)
     and (peer.user == Process.user() or peer.user == 0)
   outcome: Outcome = if is_trusted {
-    respond(line, timeline.read_clocks(run))
+    respond(line, policy, timeline.read_clocks(run))
   } else {
     :failed("only the daemon's user may supervise")
   }
@@ -35,12 +36,12 @@ pub fn handle_connection(edit connection: listener.Connection, run: Int) {
   connection.send("{json.encode(outcome)}\n")
 }
 
-fn respond(line: [u8], reading: Reading) -> Outcome {
+fn respond(line: [u8], policy: Policy, reading: Reading) -> Outcome {
   // allow(mass-assignment): the supervisor sets every field of a plan.
   order = json.decode_strict<Order>(line) catch e { return :failed("that isn't an order: {e}") }
   shown = database.change(
     rules.no_caller(),
-    (state, _) => supervisor.carry_out(edit state, order, reading),
+    (state, _) => supervisor.carry_out(edit state, order, policy, reading),
   ) catch e {
     return match e {
       Refused(refused) => :failed(refused.why)

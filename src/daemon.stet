@@ -4,13 +4,15 @@ import net
 import tasks
 import server/config
 import server/listener
+import server/rules
 import server/saved_state
 import ./control
+import ./policy { Policy }
 import ./state { database }
 import ./terminals
 import ./timeline
 
-pub fn serve(folder: Path, control_socket: Path, terminal_socket: Path) {
+pub fn serve(folder: Path, control_socket: Path, terminal_socket: Path, policy: Policy) {
   run = timeline.new_run()
 
   // The store locks its folder, so a second daemon stops here, before it touches any socket.
@@ -19,20 +21,20 @@ pub fn serve(folder: Path, control_socket: Path, terminal_socket: Path) {
     config.any_socket_world_access(terminal_socket)
     database.upkeep().run(() => {
       _ = tasks.all(
-        () => serve_supervisor(control_socket, run),
+        () => serve_supervisor(control_socket, policy, run),
         () => serve_terminals(terminal_socket, run),
       )
     })
   }
 }
 
-fn serve_supervisor(socket: Path, run: Int) {
+fn serve_supervisor(socket: Path, policy: Policy, run: Int) {
   has_listened = listener.serve(
     net.socket_at(socket),
     0,
     control.options,
     _ => Log.line("ready for the supervisor"),
-    connection => control.handle_connection(edit connection, run),
+    connection => control.handle_connection(edit connection, policy, run),
     (_, _) => {},
   )
   if not has_listened { fail error.other("can't listen for the supervisor") }
@@ -46,6 +48,18 @@ fn serve_terminals(socket: Path, run: Int) {
     _ => Log.line("ready for terminals"),
     connection => terminals.handle_connection(edit connection, run),
     terminals.send_goodbye,
+    background: () => keep_time(run),
   )
   if not has_listened { fail error.other("can't listen for terminals") }
+}
+
+// Saves the running exam's time every second, even if no terminal is heard from.
+fn keep_time(run: Int) {
+  while tasks.sleep(1s) is :woke {
+    if database.state().latest_exam()?.phase != :running { continue }
+    reading = timeline.read_clocks(run)
+    database.change(rules.no_caller(), (state, _) => state.catch_up(reading)) catch e {
+      if not tasks.is_canceled() { Log.line("can't save the time: {e}") }
+    }
+  }
 }

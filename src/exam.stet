@@ -1,11 +1,18 @@
 // What all the students of one exam share.
 import ./exam_clock { ExamClock, Stage }
 import ./plan { Name, Section }
+import ./policy { Policy }
 import ./timeline { Timeline }
 
 pub type Phase = loaded | running | ended
 
-pub data Exam { name: Name, sections: List<Section>, phase: Phase = :loaded, timeline: Timeline }
+pub data Exam {
+  name: Name,
+  sections: List<Section>,
+  policy: Policy,
+  phase: Phase = :loaded,
+  timeline: Timeline,
+}
 
 pub fn Exam.new_clock(self) -> ExamClock {
   var stages = List<Stage>()
@@ -16,7 +23,7 @@ pub fn Exam.new_clock(self) -> ExamClock {
     }
   }
 
-  ExamClock(stages, allowance: 0)
+  ExamClock(stages, @policy.allowance)
 }
 
 pub fn Exam.find_section(self, name: Name) -> Size? {

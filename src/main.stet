@@ -6,6 +6,7 @@ import system
 import ./control
 import ./daemon
 import ./plan { Plan }
+import ./policy { Policy }
 import ./supervisor { Order }
 
 // Keeps each student's exam clock through dead terminals and power cuts.
@@ -23,11 +24,23 @@ type Command =
   | start                 // start the exam
 
 data Serve {
-  data: cli.File?,    // where clocks and answers are saved (data by default)
-  socket: cli.File?,  // the terminals' socket (terminals.sock by default)
+  data: cli.File?,               // where clocks and answers are saved (data by default)
+  socket: cli.File?,             // the terminals' socket (terminals.sock by default)
+  silence: SilenceOption = 15s,  // a terminal that's silent for longer is cut off
+  allowance: LimitOption = 10m,  // how much of each student's own disconnections is restored
 }
 
+type SilenceOption = Duration
+  where 2s <= it <= 5m and it == it.round_down(1s), "must be whole seconds, from 2s to 5m"
+
+type LimitOption = Duration
+  where 0s <= it <= 24h and it == it.round_down(1s), "must be whole seconds, from 0s to 24h"
+
 Serve is cli.Cli { data as "--data FOLDER", socket as "--socket SOCKET" }
+
+fn Serve.policy(self) -> Policy {
+  Policy { silence: @silence.seconds(), allowance: @allowance.seconds() }
+}
 
 pub fn main() -> u8 {
   system.private_file_modes()
@@ -39,6 +52,7 @@ pub fn main() -> u8 {
         serve.data?.path() else "data",
         control_socket,
         serve.socket?.path() else "terminals.sock",
+        serve.policy(),
       )
       return 0
     }

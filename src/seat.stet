@@ -3,13 +3,14 @@ import server/store
 import ./exam_clock { ExamClock, Seconds, Standing }
 import ./plan { Name }
 
-pub type Link = not_arrived | connected
+pub type Link = not_arrived | connected | cut_off
 
 pub type Seat {
   pub readonly code: Text,
   pub readonly session: Size = 0,  // The number of the latest sign-in, which alone may act.
   pub readonly terminal: Name? = none,
   pub readonly link: Link = :not_arrived,
+  pub readonly last_heard: Seconds = 0,
   pub readonly clock: ExamClock,
 }
   // A session that was shut out never comes back, and nor does a stage that has closed.
@@ -39,8 +40,26 @@ pub fn Seat.sign_in(edit self, terminal: Name) {
 
 // Notes that the student's terminal was heard from, which starts their clock if it hasn't started.
 pub fn Seat.check_in(edit self, now: Seconds) {
-  @clock.count(now, if @link is :not_arrived { :not_arrived } else { :connected })
+  @count(now)
   @link = :connected
+  @last_heard = now
+}
+
+pub fn Seat.is_sitting(self) -> Bool { @link is not :not_arrived and not @clock.is_finished() }
+
+// Notes that the student has been cut off since they were last heard from, and counts the seconds
+// of that before `decided`.
+pub fn Seat.cut_off(edit self, decided: Int) {
+  @link = :cut_off
+  @count(decided)
+}
+
+fn Seat.count(edit self, until: Int) {
+  match @link {
+    :not_arrived => @clock.count(until, :not_arrived)
+    :connected => @clock.count(until, :connected)
+    :cut_off => @clock.count(until, :cut_off_alone)
+  }
 }
 
 pub fn Seat.standing(self, section: Size) -> Standing {

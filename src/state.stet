@@ -47,10 +47,23 @@ pub State is saved_state.Stored {
 
 pub fn State.latest_exam(self) -> Exam? { @exams.get(try @latest) }
 
-// Brings the running exam up to the time of this reading.
+// Brings the running exam up to the time of this reading, and notices who has been cut off.
 pub fn State.catch_up(edit self, reading: Reading) {
   var exam = @latest_exam() else return
   if exam.phase is not :running or not exam.timeline.is_behind(reading) { return }
   exam.timeline.advance(reading)
+  now = exam.timeline.now
+
+  var cut_off = List<SeatKey>()
+  for row in @seats.all().under(exam.name) {
+    seat = row.value()
+    if not seat.is_sitting() { continue }
+    if now - seat.last_heard > exam.policy.silence { cut_off.push(row.key()) }
+  }
+
+  for key in cut_off {
+    _ = @seats.update(key, seat => seat.cut_off(now - exam.policy.lookback()))
+  }
+
   @exams.put(exam.name, exam)
 }

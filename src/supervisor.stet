@@ -2,6 +2,7 @@
 import json { Json }
 import ./exam { Exam }
 import ./plan { Plan }
+import ./policy { Policy }
 import ./seat { Seat, new_code }
 import ./state { State }
 import ./timeline { Reading, Timeline }
@@ -12,9 +13,10 @@ pub Order is Json
 pub data Refused { why: Text }
 
 // Returns what the supervisor is shown. The caller has to discard the edits of a refused order.
-pub fn carry_out(edit state: State, order: Order, reading: Reading) -> Text fails Refused {
+pub fn carry_out(edit state: State, order: Order, policy: Policy, reading: Reading) -> Text
+    fails Refused {
   match order {
-    :load(plan) => load(edit state, plan, reading)
+    :load(plan) => load(edit state, plan, policy, reading)
     :codes => codes(state)
     :start => start(edit state, reading)
   }
@@ -24,7 +26,7 @@ fn latest_exam(state: State) -> Exam {
   state.latest_exam() else fail Refused { why: "no exam has been loaded" }
 }
 
-fn load(edit state: State, plan: Plan, reading: Reading) -> Text {
+fn load(edit state: State, plan: Plan, policy: Policy, reading: Reading) -> Text {
   if state.exams.has(plan.name) {
     fail Refused { why: "there is already an exam named {plan.name}" }
   }
@@ -33,7 +35,7 @@ fn load(edit state: State, plan: Plan, reading: Reading) -> Text {
     fail Refused { why: "{latest.name} has to be ended first" }
   }
 
-  exam = Exam { name: plan.name, sections: plan.sections, timeline: Timeline(reading) }
+  exam = Exam { name: plan.name, sections: plan.sections, policy, timeline: Timeline(reading) }
   for student in plan.students {
     state.seats.insert((plan.name, student), Seat(new_code(), exam.new_clock()))
   }
