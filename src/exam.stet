@@ -2,6 +2,7 @@
 import ./exam_clock { ExamClock, Stage }
 import ./plan { Name, Section }
 import ./policy { Policy }
+import ./room { Room }
 import ./timeline { Timeline }
 
 pub type Phase = loaded | running | ended
@@ -12,6 +13,7 @@ pub data Exam {
   policy: Policy,
   phase: Phase = :loaded,
   timeline: Timeline,
+  room: Room = Room(),
 }
 
 pub fn Exam.new_clock(self) -> ExamClock {

@@ -6,7 +6,7 @@ import system
 import ./control
 import ./daemon
 import ./plan { Plan }
-import ./policy { Policy }
+import ./policy { Percent, Policy }
 import ./supervisor { Order }
 
 // Keeps each student's exam clock through dead terminals and power cuts.
@@ -28,6 +28,8 @@ data Serve {
   socket: cli.File?,             // the terminals' socket (terminals.sock by default)
   silence: SilenceOption = 15s,  // a terminal that's silent for longer is cut off
   allowance: LimitOption = 10m,  // how much of each student's own disconnections is restored
+  room_percent: Percent = 75,    // the share of terminals that makes an outage of the room
+  grace: LimitOption = 3m,       // how long a terminal has to come back after the room does
 }
 
 type SilenceOption = Duration
@@ -39,7 +41,12 @@ type LimitOption = Duration
 Serve is cli.Cli { data as "--data FOLDER", socket as "--socket SOCKET" }
 
 fn Serve.policy(self) -> Policy {
-  Policy { silence: @silence.seconds(), allowance: @allowance.seconds() }
+  Policy {
+    silence: @silence.seconds(),
+    allowance: @allowance.seconds(),
+    room_percent: @room_percent,
+    grace: @grace.seconds(),
+  }
 }
 
 pub fn main() -> u8 {

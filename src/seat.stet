@@ -2,6 +2,7 @@
 import server/store
 import ./exam_clock { ExamClock, Seconds, Standing }
 import ./plan { Name }
+import ./room { Span }
 
 pub type Link = not_arrived | connected | cut_off
 
@@ -39,8 +40,8 @@ pub fn Seat.sign_in(edit self, terminal: Name) {
 }
 
 // Notes that the student's terminal was heard from, which starts their clock if it hasn't started.
-pub fn Seat.check_in(edit self, now: Seconds) {
-  @count(now)
+pub fn Seat.check_in(edit self, now: Seconds, cover: [Span]) {
+  @count(now, cover)
   @link = :connected
   @last_heard = now
 }
@@ -49,16 +50,16 @@ pub fn Seat.is_sitting(self) -> Bool { @link is not :not_arrived and not @clock.
 
 // Notes that the student has been cut off since they were last heard from, and counts the seconds
 // of that before `decided`.
-pub fn Seat.cut_off(edit self, decided: Int) {
+pub fn Seat.cut_off(edit self, decided: Int, cover: [Span]) {
   @link = :cut_off
-  @count(decided)
+  @count(decided, cover)
 }
 
-fn Seat.count(edit self, until: Int) {
+fn Seat.count(edit self, until: Int, cover: [Span]) {
   match @link {
     :not_arrived => @clock.count(until, :not_arrived)
     :connected => @clock.count(until, :connected)
-    :cut_off => @clock.count(until, :cut_off_alone)
+    :cut_off => room.count_absence(edit @clock, until, cover)
   }
 }
 

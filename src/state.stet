@@ -4,6 +4,7 @@ import server/store
 import ./exam { Exam }
 import ./plan { Name, Question }
 import ./protocol { Choice }
+import ./room { Sitter, Span }
 import ./seat { Seat }
 import ./timeline { Reading }
 
@@ -51,19 +52,25 @@ pub fn State.latest_exam(self) -> Exam? { @exams.get(try @latest) }
 pub fn State.catch_up(edit self, reading: Reading) {
   var exam = @latest_exam() else return
   if exam.phase is not :running or not exam.timeline.is_behind(reading) { return }
+  (previous, is_restart) = (exam.timeline.now, exam.timeline.is_restart(reading))
   exam.timeline.advance(reading)
   now = exam.timeline.now
 
-  var cut_off = List<SeatKey>()
+  // The time is saved every second, so a long gap means that the daemon was frozen or couldn't
+  // save.
+  was_down = is_restart or now - previous > exam.policy.silence
+
+  var sitters = List<Sitter>(), cut_off = List<SeatKey>()
   for row in @seats.all().under(exam.name) {
     seat = row.value()
     if not seat.is_sitting() { continue }
-    if now - seat.last_heard > exam.policy.silence { cut_off.push(row.key()) }
+    is_cut_off = was_down or seat.link is :cut_off or now - seat.last_heard > exam.policy.silence
+    sitters.push(Sitter { last_heard: seat.last_heard, is_cut_off })
+    if is_cut_off { cut_off.push(row.key()) }
   }
 
-  for key in cut_off {
-    _ = @seats.update(key, seat => seat.cut_off(now - exam.policy.lookback()))
-  }
-
+  exam.room.observe(exam.policy, Span { from: previous, to: now }, was_down, sitters)
+  (decided, cover) = (now - exam.policy.lookback(), exam.room.cover(exam.policy))
+  for key in cut_off { _ = @seats.update(key, seat => seat.cut_off(decided, cover)) }
   @exams.put(exam.name, exam)
 }

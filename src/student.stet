@@ -34,7 +34,10 @@ pub fn respond(edit state: State, session: Session, request: Request, reading: R
   state.catch_up(reading)
   exam = state.exams.get(session.key.0) else panic("exams are never removed")
   var seat = state.seats.get(session.key) else panic("seats are never removed")
-  if exam.phase is :running { seat.check_in(exam.timeline.now) }
+  if exam.phase is :running {
+    seat.check_in(exam.timeline.now, exam.room.cover(exam.policy))
+  }
+
   reply: Reply = match request {
     :check_in => :ok(status(exam, seat))
     :answer(section, question, choice) =>
