@@ -101,6 +101,27 @@ pub fn ExamClock.submit(edit self, section: Size) {
   if @standing(section) is :open { @current += 1 }
 }
 
+pub fn ExamClock.close_all(edit self) {
+  claim @is_finished()
+
+  @current = @stages.size
+}
+
+pub type ExtraRefusal = section_closed | already_used
+
+// Replaces a section's extra time, so an approval that's sent twice counts once.
+pub fn ExamClock.set_extra(edit self, section: Size, extra: Limit) fails ExtraRefusal {
+  claim if old @standing(section) is :closed { fails }
+  claim if fails { self == old self }
+
+  if @standing(section) is :closed { fail ExtraRefusal.section_closed }
+  position = @stages.find_where(stage => stage.section == section and not stage.is_break)
+    else panic("every section has a stage")
+  edit stage = @stages[position]
+  if stage.used >= stage.limit + extra { fail ExtraRefusal.already_used }
+  stage.extra = extra
+}
+
 pub fn ExamClock.total(self, use: Use) -> Int {
   @ledger.sum(entry => if entry.use == use { entry.seconds } else { 0 })
 }

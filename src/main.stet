@@ -5,9 +5,9 @@ import json
 import system
 import ./control
 import ./daemon
-import ./plan { Plan }
+import ./plan { Name, Plan }
 import ./policy { Percent, Policy }
-import ./supervisor { Order }
+import ./supervisor { Extra, Order }
 
 // Keeps each student's exam clock through dead terminals and power cuts.
 data Options {
@@ -18,10 +18,16 @@ data Options {
 Options is cli.Cli { control as "--control SOCKET", command as "COMMAND" }
 
 type Command =
-  | serve(Serve)          // run the daemon
+  | serve(Serve)  // run the daemon
   | load(file: cli.File)  // load an exam, and print each student's code
-  | codes                 // print the codes again
-  | start                 // start the exam
+  | codes  // print the codes again
+  | start  // start the exam
+  | extra(student: Name, section: Name, time: LimitOption, Approve)  // set a student's extra time
+  | end  // close every section that's still open
+
+data Approve {
+  reason: Text,  // why it was approved, for the account
+}
 
 data Serve {
   data: cli.File?,               // where clocks and answers are saved (data by default)
@@ -69,6 +75,9 @@ pub fn main() -> u8 {
     })
     :codes => :codes
     :start => :start
+    :extra(student, section, time, approve) =>
+      :extra(Extra { student, section, seconds: time.seconds(), reason: approve.reason })
+    :end => :end
   }
 
   send(control_socket, order)

@@ -1,10 +1,12 @@
 // One student's place in an exam: who may sit at it, and their clock.
 import server/store
-import ./exam_clock { ExamClock, Seconds, Standing }
+import ./exam_clock { ExamClock, Limit, Seconds, Standing }
 import ./plan { Name }
 import ./room { Span }
 
 pub type Link = not_arrived | connected | cut_off
+
+pub data Approval { at: Seconds, section: Size, extra: Limit, reason: Text }
 
 pub type Seat {
   pub readonly code: Text,
@@ -13,6 +15,7 @@ pub type Seat {
   pub readonly link: Link = :not_arrived,
   pub readonly last_heard: Seconds = 0,
   pub readonly clock: ExamClock,
+  pub readonly approvals: List<Approval> = [],
 }
   // A session that was shut out never comes back, and nor does a stage that has closed.
   claim every method {
@@ -72,3 +75,13 @@ pub fn Seat.standing(self, section: Size) -> Standing {
 }
 
 pub fn Seat.submit(edit self, section: Size) { @clock.submit(section) }
+
+pub fn Seat.approve(edit self, take approval: Approval) {
+  @clock.set_extra(approval.section, approval.extra)
+  @approvals.push(approval)
+}
+
+pub fn Seat.end(edit self, now: Seconds, cover: [Span]) {
+  @count(now, cover)
+  @clock.close_all()
+}
