@@ -11,7 +11,7 @@ import server/listener
 import server/rules
 import ./policy { Policy }
 import ./state { database }
-import ./supervisor { Order, Refused }
+import ./supervisor { Change, Order, Refused }
 import ./timeline { Reading }
 
 const max_order_bytes = 1 << 20  // The largest plan takes about 140 KB.
@@ -39,9 +39,18 @@ pub fn handle_connection(edit connection: listener.Connection, policy: Policy, r
 fn respond(line: [u8], policy: Policy, reading: Reading) -> Outcome {
   // allow(mass-assignment): the supervisor sets every field of a plan.
   order = json.decode_strict<Order>(line) catch e { return :failed("that isn't an order: {e}") }
+  match order {
+    :change(change) => save(change, policy, reading)
+    // A query saves nothing, so it works even when the disk is full.
+    :query(query) =>
+      :done(supervisor.look_up(database.state(), query) catch e { return :failed(e.why) })
+  }
+}
+
+fn save(change: Change, policy: Policy, reading: Reading) -> Outcome {
   shown = database.change(
     rules.no_caller(),
-    (state, _) => supervisor.carry_out(edit state, order, policy, reading),
+    (state, _) => supervisor.carry_out(edit state, change, policy, reading),
   ) catch e {
     return match e {
       Refused(refused) => :failed(refused.why)

@@ -24,6 +24,12 @@ type Command =
   | start  // start the exam
   | extra(student: Name, section: Name, time: LimitOption, Approve)  // set a student's extra time
   | end  // close every section that's still open
+  | report(student: Name?, Which)  // account for every clock, or for one in full
+  | answers(Which)  // print the saved answers
+
+data Which {
+  exam: Name?,  // an earlier exam (the latest by default)
+}
 
 data Approve {
   reason: Text,  // why it was approved, for the account
@@ -69,15 +75,21 @@ pub fn main() -> u8 {
       )
       return 0
     }
-    // allow(mass-assignment): the supervisor sets every field of a plan.
-    :load(file) => :load(json.decode_strict<Plan>(io.read(file.path())) catch e {
-      return complain(2, "can't use the exam's file: {e}")
-    })
-    :codes => :codes
-    :start => :start
+    :load(file) => {
+      // allow(mass-assignment): the supervisor sets every field of a plan.
+      plan = json.decode_strict<Plan>(io.read(file.path())) catch e {
+        return complain(2, "can't use the exam's file: {e}")
+      }
+
+      :change(:load(plan))
+    }
+    :start => :change(:start)
     :extra(student, section, time, approve) =>
-      :extra(Extra { student, section, seconds: time.seconds(), reason: approve.reason })
-    :end => :end
+      :change(:extra(Extra { student, section, seconds: time.seconds(), reason: approve.reason }))
+    :end => :change(:end)
+    :codes => :query(:codes)
+    :report(student, which) => :query(:report(which.exam, student))
+    :answers(which) => :query(:answers(which.exam))
   }
 
   send(control_socket, order)

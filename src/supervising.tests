@@ -1,5 +1,5 @@
 // The supervisor's commands during an exam, against the real main on a simulated machine.
-import server/scenarios { read_file, run_command, write_file }
+import server/scenarios { main_host, read_file, run_command, wait, write_file }
 import ./center { code_of, connect, cut_power, sit, supervise, with_exam, with_running_exam }
 
 with scenarios
@@ -54,5 +54,83 @@ test "the end closes every section, and an old terminal can't reach the next exa
     asha = connect()
     expect asha.ask("SIGNIN asha {old_code} pc") == "ERR denied"
     expect sit("asha").last_reply == "OK section physics 120"
+  })
+}
+
+test "the account explains every second" {
+  with_running_exam(() => {
+    wait(10s)
+    var asha = sit("asha")
+    _ = supervise("extra asha maths 30s --reason 'broken chair'")
+    _ = asha.work(20s)
+    wait(630s)
+    asha = sit("asha")
+    _ = sit("bala")
+    cut_power(1h)
+    asha = sit("asha")
+    _ = asha.work(90s)
+
+    expect supervise("report") == """
+      mock: started 2027-03-01T09:00:01.000Z, running for 1:12:31
+      policy: silence 0:00:15, allowance 0:10:00, room 75%, grace 0:03:00
+
+      student  link         stage       left  waiting   worked    break  restored:room  restored:own  not-restored  undecided
+      asha     connected    (break)  0:00:40  0:00:10  0:01:30  0:00:20        1:00:01       0:10:00       0:00:30    0:00:00
+      bala     cut_off      physics  0:02:00  0:11:00  0:00:00  0:00:00        1:01:01       0:00:00       0:00:00    0:00:30
+      chitra   not_arrived  physics  0:02:00  1:12:31  0:00:00  0:00:00        0:00:00       0:00:00       0:00:00    0:00:00
+      dev      not_arrived  physics  0:02:00  1:12:31  0:00:00  0:00:00        0:00:00       0:00:00       0:00:00    0:00:00
+
+      room-outage  from     to       daemon-down
+      1            0:11:00  1:11:02  1:00:01
+
+      """
+    expect supervise("report asha") == """
+      mock: started 2027-03-01T09:00:01.000Z, running for 1:12:31
+      policy: silence 0:00:15, allowance 0:10:00, room 75%, grace 0:03:00
+
+      asha: 3 sign-ins, last terminal pc-asha
+
+      stage    limit    extra    used
+      physics  0:02:00  0:00:00  0:02:00
+      (break)  0:01:00  0:00:00  0:00:20
+      maths    0:01:00  0:00:30  0:00:00
+
+      from     to       length   stage    use
+      0:00:00  0:00:10  0:00:10  physics  waiting
+      0:00:10  0:00:30  0:00:20  physics  worked
+      0:00:30  0:10:30  0:10:00  physics  restored:own
+      0:10:30  0:11:00  0:00:30  physics  not-restored
+      0:11:00  1:11:01  1:00:01  physics  restored:room
+      1:11:01  1:12:11  0:01:10  physics  worked
+      1:12:11  1:12:31  0:00:20  (break)  break
+
+      approved  section  extra    reason
+      0:00:10   maths    0:00:30  broken chair
+
+      """
+    expect refusal_of("report zoya") == "mock has no student named zoya"
+  })
+}
+
+test "an earlier exam's answers and account can be read, even on a full disk" {
+  with_running_exam(() => {
+    var asha = sit("asha")
+    for request in [
+      "ANSWER physics 2 B", "ANSWER physics 1 A", "ANSWER physics 3 C", "CLEAR physics 3",
+    ] {
+      _ = asha.ask(request)
+    }
+
+    _ = supervise("end")
+    account = supervise("report")
+    write_file("next.json", (read_file("exam.json") else "").replace("mock", "mock2"))
+    _ = supervise("load next.json")
+
+    main_host().set_disk_fault(:full)
+    expect refusal_of("start").starts_with("nothing was saved")
+    expect supervise("answers") == ""
+    expect supervise("answers --exam mock") == "asha physics 1 A\nasha physics 2 B\n"
+    expect supervise("report --exam mock") == account
+    expect refusal_of("answers --exam other") == "there is no exam named other"
   })
 }

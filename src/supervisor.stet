@@ -1,5 +1,6 @@
 // What the supervisor can ask of the daemon. Nothing here waits or reads the time.
 import json { Json }
+import ./account
 import ./exam { Exam }
 import ./exam_clock { Limit }
 import ./plan { Name, Plan }
@@ -10,22 +11,43 @@ import ./timeline { Reading, Timeline }
 
 pub data Extra { student: Name, section: Name, seconds: Limit, reason: Text }
 
-pub type Order = load(Plan) | codes | start | extra(Extra) | end
+pub type Change = load(Plan) | start | extra(Extra) | end
+
+// A query that names no exam is about the latest one.
+pub type Query = codes | report(exam: Name?, student: Name?) | answers(exam: Name?)
+
+pub type Order = change(Change) | query(Query)
 pub Order is Json
 
 pub data Refused { why: Text }
 
-// Returns what the supervisor is shown. The caller has to discard the edits of a refused order.
-pub fn carry_out(edit state: State, order: Order, policy: Policy, reading: Reading) -> Text
+// Returns what the supervisor is shown. The caller has to discard the edits of a refused change.
+pub fn carry_out(edit state: State, change: Change, policy: Policy, reading: Reading) -> Text
     fails Refused {
   state.catch_up(reading)
-  match order {
+  match change {
     :load(plan) => load(edit state, plan, policy, reading)
-    :codes => codes(state)
     :start => start(edit state, reading)
     :extra(extra) => approve(edit state, extra)
     :end => end(edit state)
   }
+}
+
+pub fn look_up(state: State, query: Query) -> Text fails Refused {
+  match query {
+    :codes => codes(state)
+    :report(exam, student) => report(state, find_exam(state, exam), student)
+    :answers(exam) => answers(state, find_exam(state, exam))
+  }
+}
+
+fn find_exam(state: State, name: Name?) -> Exam {
+  given = name else return latest_exam(state)
+  state.exams.get(given) else fail Refused { why: "there is no exam named {given}" }
+}
+
+fn no_such_student(exam: Exam, student: Name) -> Refused {
+  Refused { why: "{exam.name} has no student named {student}" }
 }
 
 fn latest_exam(state: State) -> Exam {
@@ -75,7 +97,7 @@ fn approve(edit state: State, extra: Extra) -> Text {
   section = exam.find_section(extra.section)
     else fail Refused { why: "{exam.name} has no section named {extra.section}" }
   edit seat = state.seats.get_to_edit((exam.name, extra.student))
-    else fail Refused { why: "{exam.name} has no student named {extra.student}" }
+    else fail no_such_student(exam, extra.student)
   approval = Approval { at: exam.timeline.now, section, extra: extra.seconds, reason: extra.reason }
   seat.approve(approval) catch refusal {
     why: Text = match refusal {
@@ -99,4 +121,28 @@ fn end(edit state: State) -> Text {
 
   state.exams.put(exam.name, Exam { ..exam, phase: :ended })
   "{exam.name} has ended\n"
+}
+
+fn report(state: State, exam: Exam, student: Name?) -> Text {
+  if student is some(name) {
+    seat = state.seats.get((exam.name, name)) else fail no_such_student(exam, name)
+    return account.of_student(exam, name, seat)
+  }
+
+  var seats = List<(Name, Seat)>()
+  for row in state.seats.all().under(exam.name) { seats.push((row.key().1, row.value())) }
+  account.of_room(exam, seats)
+}
+
+fn answers(state: State, exam: Exam) -> Text {
+  var lines = ""
+  for row in state.answers.all().under(exam.name) {
+    (_, student, section, question) = row.key()
+    choice = row.value()
+    if choice != "" {
+      lines.add("{student} {exam.sections[section].name} {question} {choice}\n")
+    }
+  }
+
+  lines
 }

@@ -1,0 +1,131 @@
+// The supervisor's account of the clocks. Each time is a length, or is measured from the exam's
+// start.
+import time
+import unicode { Align, format_table }
+import ./exam { Exam }
+import ./exam_clock { Stage, Use }
+import ./plan { Name }
+import ./seat { Seat }
+
+table label(use: Use) -> Str {
+  :waiting       => "waiting"
+  :worked        => "worked"
+  :rested        => "break"
+  :restored_room => "restored:room"
+  :restored_own  => "restored:own"
+  :not_restored  => "not-restored"
+}
+
+// A line for each student. Its times, from `waiting` on, add up to the exam's time, or to when the
+// student finished.
+pub fn of_room(exam: Exam, seats: [(Name, Seat)]) -> Text {
+  var titles: List<Text> = ["student", "link", "stage", "left"]
+  for use in Use.all { titles.push(label(use)) }
+  titles.push("undecided")
+
+  var rows: List<List<Text>> = [titles]
+  for (student, seat) in seats {
+    var clock = copy seat.clock
+    if seat.link is :not_arrived { clock.count(exam.timeline.now, :not_arrived) }
+    var row: List<Text> = match clock.stages.get(clock.current) {
+      some(stage) => [student, seat.link.name, stage_name(exam, stage), hms(stage.left())]
+      none => [student, "-", "finished", "-"]
+    }
+
+    for use in Use.all { row.push(hms(clock.total(use))) }
+    row.push(hms(if clock.is_finished() { 0 } else { exam.timeline.now - clock.counted }))
+    rows.push(row)
+  }
+
+  alignments = List.filled_by(titles.size, column => if column < 3 { Align.left } else { :right })
+  paragraphs([heading(exam), format_table(rows, alignments), outages(exam)])
+}
+
+// Everything that happened to one student's clock, in order.
+pub fn of_student(exam: Exam, student: Name, seat: Seat) -> Text {
+  sign_ins = "{student}: {seat.session.with_noun("sign-in", "sign-ins")}, last terminal {seat.terminal else "none"}\n"
+  paragraphs([
+    heading(exam),
+    sign_ins,
+    stages(exam, seat),
+    ledger(exam, seat),
+    approvals(exam, seat),
+  ])
+}
+
+fn heading(exam: Exam) -> Text {
+  (policy, started) =
+    (exam.policy, time.format(Moment.from_seconds(exam.timeline.started.seconds())))
+  progress: Text = match exam.phase {
+    :loaded => "not started"
+    :running => "started {started}, running for {hms(exam.timeline.now)}"
+    :ended => "started {started}, ended after {hms(exam.timeline.now)}"
+  }
+
+  """
+    {exam.name}: {progress}
+    policy: silence {hms(policy.silence)}, allowance {hms(policy.allowance)}, room {policy.room_percent}%, grace {hms(policy.grace)}
+
+    """
+}
+
+fn outages(exam: Exam) -> Text {
+  var rows = List<List<Text>>()
+  for position, outage in exam.room.outages {
+    is_ongoing =
+      exam.phase is :running and exam.room.is_out and position == exam.room.outages.size - 1
+    to: Text = if is_ongoing { "now" } else { hms(outage.to) }
+    rows.push(["{position + 1}", hms(outage.from), to, hms(outage.daemon_down)])
+  }
+
+  titled(["room-outage", "from", "to", "daemon-down"], rows)
+}
+
+fn stages(exam: Exam, seat: Seat) -> Text {
+  var rows = List<List<Text>>()
+  for stage in seat.clock.stages {
+    rows.push([stage_name(exam, stage), hms(stage.limit), hms(stage.extra), hms(stage.used)])
+  }
+
+  titled(["stage", "limit", "extra", "used"], rows)
+}
+
+fn ledger(exam: Exam, seat: Seat) -> Text {
+  var rows = List<List<Text>>(), from = 0
+  for entry in seat.clock.ledger {
+    stage = stage_name(exam, seat.clock.stages[entry.stage])
+    rows.push([hms(from), hms(from + entry.seconds), hms(entry.seconds), stage, label(entry.use)])
+    from += entry.seconds
+  }
+
+  titled(["from", "to", "length", "stage", "use"], rows)
+}
+
+fn approvals(exam: Exam, seat: Seat) -> Text {
+  var rows = List<List<Text>>()
+  for approval in seat.approvals {
+    section = exam.sections[approval.section].name
+    rows.push([hms(approval.at), section, hms(approval.extra), approval.reason])
+  }
+
+  titled(["approved", "section", "extra", "reason"], rows)
+}
+
+fn stage_name(exam: Exam, stage: Stage) -> Text {
+  if stage.is_break { "(break)" } else { exam.sections[stage.section].name }
+}
+
+// A table with no rows is left out.
+fn titled(take titles: List<Text>, take rows: List<List<Text>>) -> Text {
+  if rows.is_empty() { return "" }
+  rows.insert(0, titles)
+  format_table(rows, [])
+}
+
+fn paragraphs(texts: [Text]) -> Text { texts.filter(text => text != "").join("\n") }
+
+fn hms(seconds: Int) -> Text {
+  "{seconds / 3_600}:{(seconds / 60 % 60).zero_pad(2)}:{(seconds % 60).zero_pad(2)}"
+}
+
+expect hms(0) == "0:00:00" and hms(90_061) == "25:01:01"
