@@ -1,0 +1,115 @@
+#!/usr/bin/env python3
+"""Runs the built daemon with the largest room, over real sockets, and freezes and kills it."""
+import json
+import os
+import resource
+import signal
+import socket
+import subprocess
+import time
+
+PROGRAM = os.environ["PROGRAM"]
+STUDENTS = [f"{number:064}" for number in range(2000)]
+SECTIONS = [{"name": f"s{n}", "minutes": 1440, "questions": 1000} for n in range(20)]
+CHOICE = "x" * 256
+daemons = []
+
+
+def run(*words):
+    return subprocess.run([PROGRAM, *words], capture_output=True, text=True, timeout=60)
+
+
+def supervise(*words):
+    outcome = run(*words)
+    assert outcome.returncode == 0, outcome.stderr
+    return outcome.stdout
+
+
+def start_daemon(*options):
+    with open("daemon.log", "w") as log:
+        daemons.append(subprocess.Popen([PROGRAM, "serve", *options], stderr=log))
+    for _ in range(300):
+        with open("daemon.log") as log:
+            if log.read().count("ready for") == 2:
+                return daemons[-1]
+        time.sleep(0.1)
+    raise AssertionError("the daemon didn't start")
+
+
+def start_exam(name, students):
+    with open("exam.json", "w") as file:
+        json.dump({"name": name, "sections": SECTIONS, "students": students}, file)
+    codes = dict(line.split() for line in supervise("load", "exam.json").splitlines())
+    supervise("start")
+    return codes
+
+
+class Terminal:
+    def __init__(self, student, code):
+        self.socket = socket.socket(socket.AF_UNIX)
+        self.socket.connect("terminals.sock")
+        self.socket.settimeout(60)
+        self.replies = self.socket.makefile()
+        self.send(f"SIGNIN {student} {code} pc")
+
+    def send(self, line):
+        self.socket.sendall(f"{line}\n".encode())
+
+    def hear(self):
+        return self.replies.readline().strip()
+
+
+def seat_everyone(codes):
+    terminals = [Terminal(student, code) for student, code in codes.items()]
+    for terminal in terminals:
+        assert terminal.hear().startswith("OK section s0 ")
+    return terminals
+
+
+def full_room_survives_a_kill():
+    daemon = start_daemon()
+    assert run("serve").returncode == 3, "a second daemon has to refuse the same data"
+    codes = start_exam("large", STUDENTS)
+    terminals = seat_everyone(codes)
+    questions = range(996, 1001)
+    for question in questions:
+        for terminal in terminals:
+            terminal.send(f"ANSWER s0 {question} {CHOICE}")
+        for terminal in terminals:
+            assert terminal.hear().startswith("OK section s0 ")
+
+    daemon.kill()
+    daemon.wait()
+    terminals.clear()
+    daemon = start_daemon("--allowance", "1s")
+    terminals = seat_everyone(codes)
+    expected = [f"{student} s0 {n} {CHOICE}" for student in STUDENTS for n in questions]
+    assert supervise("answers").splitlines() == expected
+    report = supervise("report")
+    assert "allowance 0:10:00" in report, "an exam has to keep its policy"
+    assert "room-outage" in report
+    supervise("end")
+    assert supervise("report").count("finished") == len(STUDENTS)
+    daemon.terminate()
+    assert daemon.wait(20) == 0
+
+
+def a_freeze_is_restored():
+    daemon = start_daemon("--silence", "2s", "--allowance", "0s")
+    [terminal] = seat_everyone(start_exam("small", ["asha"]))
+    daemon.send_signal(signal.SIGSTOP)
+    time.sleep(4)
+    daemon.send_signal(signal.SIGCONT)
+    terminal.send("CHECKIN")
+    assert terminal.hear() == "OK section s0 86400"
+
+
+_, most_files = resource.getrlimit(resource.RLIMIT_NOFILE)
+resource.setrlimit(resource.RLIMIT_NOFILE, (most_files, most_files))
+try:
+    full_room_survives_a_kill()
+    a_freeze_is_restored()
+finally:
+    for started in daemons:
+        started.kill()
+        started.wait()
