@@ -126,6 +126,10 @@ pub fn ExamClock.total(self, use: Use) -> Int {
   @ledger.sum(entry => if entry.use == use { entry.seconds } else { 0 })
 }
 
+pub spec fn ExamClock.room_seconds(self) -> Int {
+  @ledger.sum(entry => if entry.use is :restored_room { entry.seconds } else { 0 })
+}
+
 // Counts the seconds before `until` that haven't been counted yet.
 pub fn ExamClock.count(edit self, until: Int, presence: Presence) {
   claim old @counted <= @counted <= max(until, old @counted)
@@ -136,13 +140,16 @@ pub fn ExamClock.count(edit self, until: Int, presence: Presence) {
     @stages == old @stages and @current == old @current and @allowance_left == old @allowance_left
   }
 
-  // Nor does a disconnection cost any of a section's time, if the allowance covers it.
-  claim if presence is :cut_off_alone
-      and old (not @is_finished()
-        and not @stages[@current].is_break
-        and until - @counted <= @allowance_left) {
-    @stages == old @stages and @current == old @current
-  }
+  // Every second of such an outage is booked to the room, and no other second is.
+  claim @room_seconds() - old @room_seconds()
+    == if presence is :cut_off_with_room { @counted - old @counted } else { 0 }
+
+  // A disconnection costs none of a section's time, if the allowance covers it.
+  spec is_within_allowance = presence is :cut_off_alone
+    and old (not @is_finished()
+      and not @stages[@current].is_break
+      and until - @counted <= @allowance_left)
+  claim if is_within_allowance { @stages == old @stages and @current == old @current }
 
   // A student who is connected gets no second for free.
   claim if presence is :connected {
@@ -150,6 +157,13 @@ pub fn ExamClock.count(edit self, until: Int, presence: Presence) {
   }
 
   while @counted < until and not @is_finished() {
+    invariant @ledger.sum(entry => if entry.use is :restored_room { entry.seconds } else { 0 })
+        - old @room_seconds()
+      == if presence is :cut_off_with_room { @counted - old @counted } else { 0 }
+    invariant if is_within_allowance {
+      @stages == old @stages and @current == old @current and until - @counted <= @allowance_left
+    }
+
     edit stage = @stages[@current]
     use = use_of(presence, stage.is_break, @allowance_left > 0)
     var seconds = until - @counted

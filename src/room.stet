@@ -49,20 +49,62 @@ pub fn Room.cover(self, policy: Policy) -> List<Span> {
 
 fn Span.has(self, second: Int) -> Bool { @from <= second < @to }
 
+spec fn is_covered(cover: [Span], second: Int) -> Bool {
+  any span in cover { span.from <= second < span.to }
+}
+
+// How many of the seconds before `end` are in at least one span.
+spec fn covered_before(cover: [Span], end: Int) -> Int {
+  if end <= 0 { return 0 }
+  covered_before(cover, end - 1) + if is_covered(cover, end - 1) { 1 } else { 0 }
+}
+
+proof fn uniform_stretch(cover: [Span], from: Int, to: Int, is_inside: Bool) {
+  require 0 <= from <= to
+  require every second in from..to { is_covered(cover, second) == is_inside }
+
+  claim covered_before(cover, to) - covered_before(cover, from)
+    == if is_inside { to - from } else { 0 }
+
+  if from < to { uniform_stretch(cover, from, to - 1, is_inside) }
+}
+
 // Counts the seconds before `until` for a student who was cut off in all of them.
 pub fn count_absence(edit clock: ExamClock, until: Int, cover: [Span]) {
+  claim old clock.counted <= clock.counted <= max(until, old clock.counted)
+  claim clock.counted >= until or clock.is_finished()
+
+  // However the outages overlap, each second that's in any of them is restored exactly once.
+  claim clock.room_seconds() - old clock.room_seconds()
+    == covered_before(cover, clock.counted) - covered_before(cover, old clock.counted)
+
+  // A student who was only away while the room was out has lost nothing.
+  claim if every second in old clock.counted..until { is_covered(cover, second) } {
+    clock.stages == old clock.stages
+      and clock.current == old clock.current
+      and clock.allowance_left == old clock.allowance_left
+  }
+
   while clock.counted < until and not clock.is_finished() {
+    invariant clock.room_seconds() - old clock.room_seconds()
+      == covered_before(cover, clock.counted) - covered_before(cover, old clock.counted)
+
     second = clock.counted
     if cover.first_where(span => span.has(second)) is some(span) {
       clock.count(min(until, span.to), :cut_off_with_room)
+      proof uniform_stretch(cover, second, clock.counted, true)
     } else {
       clock.count(next_cover(cover, second, until), :cut_off_alone)
+      proof uniform_stretch(cover, second, clock.counted, false)
     }
   }
 }
 
 // Returns when the first span after `second` begins, or `until` if that comes sooner.
 fn next_cover(cover: [Span], second: Int, until: Int) -> Int {
+  claim result <= until
+  claim every span in cover { span.from <= second or span.from >= result }
+
   var next = until
   for span in cover {
     if span.from > second { next = min(next, span.from) }

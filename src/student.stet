@@ -10,7 +10,11 @@ import ./timeline { Reading }
 // A connection's right to act for a student, which lasts until their next sign-in.
 pub type Session { key: SeatKey, number: Size }
 
-pub fn Session.is_replaced(self, state: State) -> Bool { state.seats.get(@key)?.session != @number }
+pub fn Session.is_replaced(self, state: State) -> Bool {
+  claim result == not (state.seats.get(@key) is some(seat) and seat.session == @number)
+
+  state.seats.get(@key)?.session != @number
+}
 
 // Returns none unless the code is that student's, for the latest exam.
 pub fn sign_in(edit state: State, given: SignIn, reading: Reading) -> (Session, Reply)? {
@@ -59,6 +63,19 @@ fn answer(
   question: Question,
   choice: Choice,
 ) -> Reply {
+  // An answer is only acknowledged if it's the one in the table.
+  claim if result is :ok(_) {
+    exam.find_section(name) is some(found)
+      and state.answers.get((session.key.0, session.key.1, found, question)) == choice
+  }
+
+  // An open section takes any answer to one of its questions, and no other section takes any.
+  claim if exam.find_section(name) is some(found) and seat.standing(found) is :open {
+    (result is :ok(_)) == (question <= exam.sections[found].questions)
+  } else {
+    identical(state, old state)
+  }
+
   section = exam.find_section(name) else return :refused(:no_such_section)
   if question > exam.sections[section].questions { return :refused(:no_such_question) }
   key: AnswerKey = (session.key.0, session.key.1, section, question)
