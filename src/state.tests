@@ -1,0 +1,107 @@
+// Whole rooms on a plain State, with generated histories.
+import ./plan { Plan, Section }
+import ./policy { Policy }
+import ./protocol { SignIn }
+import ./student
+import ./supervisor
+
+type Who = asha | bala | chitra | dev
+
+fn at(run: Int, second: Int) -> Reading {
+  Reading { run, uptime: second, date: Moment.from_seconds(second) }
+}
+
+fn running_exam(allowance: Int) -> State {
+  var state = State {}
+  policy = Policy { silence: 15, allowance, room_percent: 75, grace: 180 }
+  mock = Plan {
+    name: "mock",
+    sections: [Section { name: "physics", minutes: 1_440, questions: 5 }],
+    students: ["asha", "bala", "chitra", "dev"],
+  }
+
+  _ = supervisor.carry_out(edit state, :load(mock), policy, at(0, 0))
+  _ = supervisor.carry_out(edit state, :start, policy, at(0, 0))
+  for who in Who.all { state.hear_from(who, at(0, 0)) }
+  state
+}
+
+fn State.seat_of(self, who: Who) -> Seat { @seats.get(("mock", who.name)) else panic("no seat") }
+
+fn State.hear_from(edit self, who: Who, reading: Reading) {
+  given = SignIn { student: who.name, code: @seat_of(who).code, terminal: "pc" }
+  expect student.sign_in(edit self, given, reading) is not none
+}
+
+type Pause = Int where 1 <= it <= 60
+type Step = hear(Who) | pass(Pause) | freeze(Pause) | restart(Pause)
+
+test "with allowance to spare, a student is charged for just the time that they were in touch" (
+  steps: List<Step>,
+) {
+  var state = running_exam(86_400), run = 0, now = 0
+  var heard = [0; 4], worked = [0; 4], restarted_at = 0
+  for step in steps {
+    match step {
+      :pass(seconds) => for _ in 0..seconds {
+        now += 1
+        state.catch_up(at(run, now))
+      }
+      :freeze(seconds) => now += seconds
+      :restart(seconds) => (run, now, restarted_at) = (run + 1, now + seconds, now + seconds)
+      :hear(who) => {
+        state.hear_from(who, at(run, now))
+        last = replace(edit heard[Int(who)], now)
+        if now - last <= 15 and last >= restarted_at { worked[Int(who)] += now - last }
+
+        clock = state.seat_of(who).clock
+        expect clock.stages[0].used == worked[Int(who)]
+        expect clock.total(:restored_room) + clock.total(:restored_own) == now - worked[Int(who)]
+      }
+    }
+  }
+}
+
+type Stagger = Int where 0 <= it <= 15
+type Boot = Int where 0 <= it <= 180
+
+test "with no allowance at all, an outage of the room still costs nobody a second" (
+  last_heard: [Stagger; 4],
+  length: u8,
+  boot: [Boot; 4],
+  daemon_dies_after: Pause?,
+) {
+  var state = running_exam(0)
+  power_back = 32 + Int(length)
+  death = daemon_dies_after.map(delay => min(15 + delay, power_back))
+  for now in 0..=power_back + 180 {
+    if death is some(time) and time <= now < power_back { continue }
+    reading = at(if death is not none and now >= power_back { 1 } else { 0 }, now)
+    state.catch_up(reading)
+    for who in Who.all {
+      back = power_back + boot[Int(who)]
+      if now == last_heard[Int(who)] or (now >= back and (now - back) % 10 == 0) {
+        state.hear_from(who, reading)
+      }
+
+      if now == back {
+        expect state.seat_of(who).clock.stages[0].used == last_heard[Int(who)]
+      }
+    }
+  }
+}
+
+fn is_allowed(make_edit: fn(edit State)) -> Bool {
+  var before = running_exam(0)
+  _ = before.seats.update(("mock", "asha"), seat => seat.submit(0))
+  var after = copy before, tx = saved_state.fake_tx("", Moment.epoch())
+  make_edit(edit after)
+  saved_state.run_rules(before, after, edit tx)
+  tx.broken_rule is none
+}
+
+test "the store refuses a late answer, and a clock that's set back" {
+  expect is_allowed(state => state.answers.put(("mock", "bala", 0, 1), "A"))
+  expect not is_allowed(state => state.answers.put(("mock", "asha", 0, 1), "A"))
+  expect not is_allowed(state => state.seats.put(("mock", "asha"), state.seat_of(:bala)))
+}
