@@ -109,8 +109,8 @@ test "a frozen daemon or a full disk is an outage of the room" {
     expect asha.ask("CHECKIN") == "OK section physics 120"
 
     main_host().set_disk_fault(:full)
-    expect asha.ask("ANSWER physics 1 A") == "ERR not_saved"
-    expect asha.work(3m) == "ERR not_saved"
+    expect asha.ask("ANSWER physics 1 A") == "ERR try_again"
+    expect asha.work(3m) == "ERR try_again"
     main_host().set_disk_fault(:ok)
     wait(5s)
     expect asha.ask("ANSWER physics 1 A") == "OK section physics 120"

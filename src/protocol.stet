@@ -17,7 +17,7 @@ pub table Refusal  | ends_connection: Bool {
   bad_request      | true
   denied           | true
   replaced         | true
-  not_saved        | false
+  try_again        | false
   no_such_section  | false
   no_such_question | false
   not_open_yet     | false

@@ -47,7 +47,7 @@ fn sign_in(edit connection: listener.Connection, run: Int) -> Session {
     rules.no_caller(),
     (state, _) => student.sign_in(edit state, given, reading),
   ) catch _ {
-    fail Refusal.not_saved
+    fail Refusal.try_again
   }
 
   (session, reply) = outcome else {
@@ -72,7 +72,7 @@ fn save(session: Session, request: Request, run: Int) -> Reply {
     rules.no_caller(),
     (state, _) => student.respond(edit state, session, request, reading),
   ) catch _ {
-    :refused(:not_saved)
+    :refused(:try_again)
   }
 }
 
