@@ -86,6 +86,7 @@ pub fn count_absence(edit clock: ExamClock, until: Int, cover: [Span]) {
   }
 
   while clock.counted < until and not clock.is_finished() {
+    // Each pass counts a stretch that is wholly inside the outages, or wholly outside them.
     invariant clock.room_seconds() - old clock.room_seconds()
       == covered_before(cover, clock.counted) - covered_before(cover, old clock.counted)
 
