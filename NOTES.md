@@ -14,3 +14,18 @@
 5. An outage of the whole room costs me no exam time, and none of my own allowance.
 6. My own disconnections are restored up to the allowance that everyone has, and no further.
 7. The supervisor's account explains every second of my clock.
+
+## Other rules
+- Time is counted in whole seconds.
+- A gap no longer than the silence limit is charged as work, even if the terminal hung up in it, unless the daemon restarted.
+- A daemon that's frozen, suspended or unable to save for longer than the silence limit counts as down.
+- Terminals are cut off "together" if they were all heard from within twice the silence limit. Students who left earlier, have finished or haven't arrived aren't counted in the room's share, so terminals that die one at a time are never an outage of the room.
+- An outage of the room stops a break too. A student's own disconnection doesn't, and uses no allowance during it.
+- If most of the room leaves at once without submitting, that's an outage, and their clocks wait until the supervisor ends the exam.
+- The time between two runs of the daemon is measured by the date. A wrong date makes the outage's length wrong in the report, but changes nobody's time left.
+- Time that's left in a submitted section doesn't carry over, and a break can't be skipped.
+- Sending a closed section the answer that it already has gets `OK`, and changes nothing.
+- Extra time is at most 24 hours a section. It can be lowered, but has to leave some time, and is refused once the section has closed.
+- A sign-in code ignores case, and is good for one exam. An exam's name can't be used again.
+- A connection that's silent for 10 minutes is closed, and its terminal has to sign in again.
+- An exam has at most 2,000 students and 20 sections. A section has at most 1,000 questions, and it and its break last at most 24 hours each.
