@@ -91,8 +91,14 @@ test "with no allowance at all, an outage of the room still costs nobody a secon
   }
 }
 
+// Asha and Bala have each worked for 10 s and given an answer, and Asha has submitted hers.
 fn is_allowed(make_edit: fn(edit State)) -> Bool {
   var before = running_exam(0)
+  for who in [Who.asha, :bala] {
+    before.hear_from(who, at(0, 10))
+    before.answers.put(("mock", who.name, 0, 2), "B")
+  }
+
   _ = before.seats.update(("mock", "asha"), seat => seat.submit(0))
   var after = copy before, tx = saved_state.fake_tx("", Moment.epoch())
   make_edit(edit after)
@@ -104,4 +110,19 @@ test "the store refuses a late answer, and a clock that's set back" {
   expect is_allowed(state => state.answers.put(("mock", "bala", 0, 1), "A"))
   expect not is_allowed(state => state.answers.put(("mock", "asha", 0, 1), "A"))
   expect not is_allowed(state => state.seats.put(("mock", "asha"), state.seat_of(:bala)))
+  expect not is_allowed(state => state.seats.put(("mock", "bala"), state.seat_of(:chitra)))
+}
+
+test "the store only lets an answer be changed or cleared in an open section" {
+  choice: Choice = each("C", "")
+  expect is_allowed(state => state.answers.put(("mock", "bala", 0, 2), choice))
+  expect not is_allowed(state => state.answers.put(("mock", "asha", 0, 2), choice))
+  expect not is_allowed(state => state.answers.put(("mock", "bala", 1, 2), choice))
+  expect not is_allowed(state => state.answers.put(("mock", "zoya", 0, 2), choice))
+}
+
+test "the store refuses to remove an answer or a clock, whether its section is open or closed" {
+  who = each(Who.asha, Who.bala)
+  expect not is_allowed(state => state.answers.remove(("mock", who.name, 0, 2)))
+  expect not is_allowed(state => state.seats.remove(("mock", who.name)))
 }
