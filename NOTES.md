@@ -19,7 +19,8 @@
 - Time is counted in whole seconds.
 - A gap no longer than the silence limit is charged as work, even if the terminal hung up in it, unless the daemon restarted.
 - A daemon that's frozen, suspended or unable to save for longer than the silence limit counts as down.
-- Terminals are cut off "together" if they were all heard from within twice the silence limit. Students who left earlier, have finished or haven't arrived aren't counted in the room's share, so terminals that die one at a time are never an outage of the room.
+- The room's share is taken among the students who were heard from within the last two silence limits, or during an outage, since it began. Those who left earlier, have finished or haven't arrived aren't counted. An outage begins at the earliest last check-in of the cut-off terminals that are counted.
+- So terminals are cut off "together" if their last check-ins are at most one silence limit apart. Terminals that die one at a time are an outage of the room if the last two in use die that close together, and never if each dies longer than that after the one before. By default, four that die up to 7 s apart are an outage from the first's last check-in, 8 to 15 s apart from the third's, and 16 s or more apart aren't one.
 - An outage of the room stops a break too. A student's own disconnection doesn't, and uses no allowance during it.
 - If most of the room leaves at once without submitting, that's an outage, and their clocks wait until the supervisor ends the exam.
 - The time between two runs of the daemon is measured by the date. A wrong date makes the outage's length wrong in the report, but changes nobody's time left.

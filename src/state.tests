@@ -126,3 +126,36 @@ test "the store refuses to remove an answer or a clock, whether its section is o
   expect not is_allowed(state => state.answers.remove(("mock", who.name, 0, 2)))
   expect not is_allowed(state => state.seats.remove(("mock", who.name)))
 }
+
+// When each outage began, if the terminals check in every second until these times, and then die.
+fn outages_after(deaths: [Int; 4]) -> List<Int> {
+  var state = running_exam(600)
+  for now in 1..=200 {
+    state.catch_up(at(0, now))
+    for who in Who.all {
+      if now <= deaths[Int(who)] { state.hear_from(who, at(0, now)) }
+    }
+  }
+
+  exam = state.latest_exam() else panic("no exam")
+  exam.room.outages.map(outage => Int(outage.from))
+}
+
+test "terminals that die one at a time are together until they're over the silence limit apart" {
+  gap = each(0..=31)
+  expected: List<Int> = match gap {
+    0..=7 => [100]             // The first three are within 15 s, and are three of four.
+    8..=15 => [100 + 2 * gap]  // The last two are, and by then the others have dropped out.
+    else => []
+  }
+
+  expect outages_after([100, 100 + gap, 100 + 2 * gap, 100 + 3 * gap]) == expected
+}
+
+test "a terminal that still works counts against the room's share, and one that left doesn't" {
+  expect outages_after([100, 100, 115, 200]) == [100]
+  expect outages_after([100, 100, 116, 200]) == []
+  expect outages_after([100, 109, 118, 200]) == []
+  expect outages_after([10, 50, 100, 115]) == [100]
+  expect outages_after([10, 50, 100, 116]) == []
+}
