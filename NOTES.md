@@ -3,6 +3,7 @@
 ## Open questions
 - **What is the center's policy?** SPEC.md names one and doesn't give it. The program restores a room's outage in full, and a student's own disconnections up to an allowance. README.md has the numbers, which are options of the daemon.
 - **Does a student whose terminal kept working earn anything from a room's outage?** Taken as no, since they lost no time.
+- **What if a section closes before an outage is noticed?** That takes up to two silence limits. A student who comes back in between with no allowance left is charged for those seconds until it's noticed. If their section runs out or is submitted first, rules 3 and 5 conflict. Taken as staying closed, so those seconds stay `not-restored`. The same goes for a break that ends first.
 - **What is a break?** Taken as a scheduled rest between two sections. For any other absence, the supervisor approves extra time.
 - **Does a latecomer get the whole time?** Taken as yes, since these are practice exams.
 
@@ -21,6 +22,7 @@
 - A daemon that's frozen, suspended or unable to save for longer than the silence limit counts as down.
 - The room's share is taken among the students who were heard from within the last two silence limits, or during an outage, since it began. Those who left earlier, have finished or haven't arrived aren't counted. An outage begins at the earliest last check-in of the cut-off terminals that are counted.
 - So terminals are cut off "together" if their last check-ins are at most one silence limit apart. Terminals that die one at a time are an outage of the room if the last two in use die that close together, and never if each dies longer than that after the one before. By default, four that die up to 7 s apart are an outage from the first's last check-in, 8 to 15 s apart from the third's, and 16 s or more apart aren't one.
+- A student who is back before an outage is noticed gets its seconds back when it is, so their time left can go up.
 - An outage of the room stops a break too. A student's own disconnection doesn't, and uses no allowance during it.
 - If most of the room leaves at once without submitting, that's an outage, and their clocks wait until the supervisor ends the exam.
 - The time between two runs of the daemon is measured by the date. A wrong date makes the outage's length wrong in the report, but changes nobody's time left.

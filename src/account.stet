@@ -3,7 +3,7 @@
 import time
 import unicode { Align, format_table }
 import ./exam { Exam }
-import ./exam_clock { Stage, Use }
+import ./exam_clock { ExamClock, Stage, Use }
 import ./plan { Name }
 import ./seat { Seat }
 
@@ -48,7 +48,7 @@ pub fn of_student(exam: Exam, student: Name, seat: Seat) -> Text {
     heading(exam),
     sign_ins,
     stages(exam, seat),
-    ledger(exam, seat),
+    ledger(exam, seat.clock),
     approvals(exam, seat),
   ])
 }
@@ -90,12 +90,13 @@ fn stages(exam: Exam, seat: Seat) -> Text {
   titled(["stage", "limit", "extra", "used"], rows)
 }
 
-fn ledger(exam: Exam, seat: Seat) -> Text {
+fn ledger(exam: Exam, clock: ExamClock) -> Text {
   var rows = List<List<Text>>(), from = 0
-  for entry in seat.clock.ledger {
-    stage = stage_name(exam, seat.clock.stages[entry.stage])
-    rows.push([hms(from), hms(from + entry.seconds), hms(entry.seconds), stage, label(entry.use)])
-    from += entry.seconds
+  for run in clock.ledger.chunks_by(entry => (entry.stage, clock.shown_use(entry))) {
+    (stage, use) = (stage_name(exam, clock.stages[run[0].stage]), clock.shown_use(run[0]))
+    seconds = run.sum(entry => entry.seconds)
+    rows.push([hms(from), hms(from + seconds), hms(seconds), stage, label(use)])
+    from += seconds
   }
 
   titled(["from", "to", "length", "stage", "use"], rows)

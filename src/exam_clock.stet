@@ -1,5 +1,5 @@
-// One student's clock. It counts the exam's seconds in order, and books each to exactly one use. A
-// second that has been counted is never looked at again, so none can be restored twice.
+// One student's clock. It counts the exam's seconds in order, and books each to exactly one use. No
+// second is counted again, so none can be restored twice.
 import server/store
 
 // A length of time, or a time since the exam's start.
@@ -23,12 +23,12 @@ pub table Use   | is_charged: Bool {
 
 // The center's policy, for one second.
 table use_of(presence: Presence, is_break: Bool, has_allowance: Bool) -> Use {
-  :not_arrived       | _     | _     => :waiting
-  :cut_off_with_room | _     | _     => :restored_room
-  _                  | true  | _     => :rested
-  :connected         | false | _     => :worked
-  :cut_off_alone     | false | true  => :restored_own
-  :cut_off_alone     | false | false => :not_restored
+  :not_arrived       | _     | _    => :waiting
+  :cut_off_with_room | _     | _    => :restored_room
+  :connected         | true  | _    => :rested
+  :connected         | false | _    => :worked
+  :cut_off_alone     | false | true => :restored_own
+  :cut_off_alone     | _     | _    => :not_restored
 }
 
 // A section, by its position in the exam, or the break that follows it.
@@ -122,8 +122,14 @@ pub fn ExamClock.set_extra(edit self, section: Size, extra: Limit) fails ExtraRe
   stage.extra = extra
 }
 
+// The account shows a disconnection during a break as part of the break. The ledger keeps it apart,
+// in case it turns out to have been an outage of the room.
+pub fn ExamClock.shown_use(self, entry: Entry) -> Use {
+  if entry.use is :not_restored and @stages[entry.stage].is_break { :rested } else { entry.use }
+}
+
 pub fn ExamClock.total(self, use: Use) -> Int {
-  @ledger.sum(entry => if entry.use == use { entry.seconds } else { 0 })
+  @ledger.sum(entry => if @shown_use(entry) == use { entry.seconds } else { 0 })
 }
 
 pub spec fn ExamClock.room_seconds(self) -> Int {
@@ -182,7 +188,28 @@ pub fn ExamClock.count(edit self, until: Int, presence: Presence) {
   }
 }
 
+// Books to the room the student's own disconnections from the second `from` on, and gives back what
+// they cost. What a closed stage was charged has to stand, since it can't open again.
+pub fn ExamClock.rebook(edit self, from: Seconds) {
+  var ledger = List<Entry>(), end = 0
+  for entry in @ledger {
+    end += entry.seconds
+    var moved = (end - from).clamp(0, entry.seconds)
+    match entry.use {
+      :restored_own => @allowance_left += moved
+      :not_restored if entry.stage == @current => @stages[@current].used -= moved
+      else => moved = 0
+    }
+
+    book(edit ledger, Entry { ..entry, seconds: entry.seconds - moved })
+    book(edit ledger, Entry { ..entry, use: :restored_room, seconds: moved })
+  }
+
+  @ledger = ledger
+}
+
 fn book(edit ledger: List<Entry>, entry: Entry) {
+  if entry.seconds == 0 { return }
   if ledger.last() is some(last) and last.stage == entry.stage and last.use == entry.use {
     ledger[ledger.size - 1].seconds += entry.seconds
   } else {

@@ -34,6 +34,25 @@ test "a disconnection is restored up to the allowance, and a break uses none of 
   expect clock.stages[2].left() == 90
 }
 
+test "an outage that's noticed late gives back the allowance and the time that it cost, once" {
+  var clock = sample()
+  clock.count(40, :cut_off_alone)
+  clock.count(45, :connected)
+  for _ in 0..2 {
+    clock.rebook(25)
+    expect (clock.total(:restored_own), clock.total(:restored_room)) == (25, 15)
+    expect (clock.allowance_left, clock.stages[0].used) == (5, 5)
+  }
+}
+
+test "it gives back a break too, but doesn't open a section that has closed" {
+  var clock = sample()
+  clock.count(135, :cut_off_alone)
+  clock.rebook(120)
+  expect (clock.standing(0), clock.total(:not_restored)) == (:closed, 100)
+  expect (clock.stages[1].left(), clock.total(:restored_room)) == (20, 5)
+}
+
 test "it agrees with a countdown that takes one second at a time" (steps: List<(u8, Presence)>) {
   var clock = sample(), now = 0, left = 220, allowance = 30
   for (seconds, presence) in steps {

@@ -66,6 +66,20 @@ test "an outage of the room is restored in full, to those who were cut off" {
   })
 }
 
+test "an outage is restored to a student who was back before it was noticed" {
+  with_running_exam(() => {
+    var asha = sit("asha")
+    wait(10m)  // This uses up her allowance.
+    for student in ["bala", "chitra", "dev"] { _ = sit(student) }
+    wait(10s)
+    asha = sit("asha")
+    expect asha.last_reply == "OK section physics 110"
+
+    // By now it's known that the room was out during those 10 s.
+    expect asha.work(10s) == "OK section physics 110"
+  })
+}
+
 test "a power cut costs nothing, whatever the date is afterward" {
   with_running_exam(() => {
     var asha = sit("asha")

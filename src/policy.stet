@@ -13,7 +13,7 @@ pub data Policy {
 }
 
 // How long a cut-off student's seconds are left undecided. By then it's known whether the other
-// terminals fell silent too, so nothing that has been counted ever has to be corrected.
+// terminals fell silent too, so only the clock of a student who is back sooner has to be corrected.
 pub fn Policy.lookback(self) -> Int { 2 * @silence }
 
 // One terminal is never the room, even if it's the only one in use.

@@ -21,8 +21,15 @@ pub Room is store.Row
 
 pub fn Room.new() -> Room { Room {} }
 
-// Records whether the room was out during the time since the daemon last looked.
-pub fn Room.observe(edit self, policy: Policy, passed: Span, was_down: Bool, sitters: [Sitter]) {
+// Records whether the room was out during the time since the daemon last looked. If that's
+// a new outage, returns when it began, which may be before that time.
+pub fn Room.observe(
+  edit self,
+  policy: Policy,
+  passed: Span,
+  was_down: Bool,
+  sitters: [Sitter],
+) -> Seconds? {
   // Students who were cut off well before the others say nothing about the room. Otherwise two who
   // had walked out would become an outage as soon as everyone else had finished.
   since = if @is_out { @outages[@outages.size - 1].from } else { passed.from - policy.lookback() }
@@ -31,15 +38,18 @@ pub fn Room.observe(edit self, policy: Policy, passed: Span, was_down: Bool, sit
 
   was_out = @is_out
   @is_out = was_down or policy.is_whole_room(silent.size, witnesses.size)
-  if not was_out {
-    if not @is_out { return }
-    from = silent.map(sitter => sitter.last_heard).min() else passed.from
-    @outages.push(Outage { from, to: passed.to })
+  daemon_down = if was_down { passed.to - passed.from } else { 0 }
+  if was_out {
+    edit outage = @outages[@outages.size - 1]
+    outage.to = passed.to
+    outage.daemon_down += daemon_down
+    return none
   }
 
-  edit outage = @outages[@outages.size - 1]
-  outage.to = passed.to
-  if was_down { outage.daemon_down += passed.to - passed.from }
+  if not @is_out { return none }
+  from = silent.map(sitter => sitter.last_heard).min() else passed.from
+  @outages.push(Outage { from, to: passed.to, daemon_down })
+  from
 }
 
 // The times when being cut off is put down to the room. They may overlap.

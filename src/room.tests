@@ -6,7 +6,7 @@ const sample_policy = Policy { silence: 15, allowance: 600, room_percent: 75, gr
 fn is_out(last_heard: [Seconds]) -> Bool {
   var room = Room()
   sitters = last_heard.map(heard => Sitter { last_heard: heard, is_cut_off: heard < 985 })
-  room.observe(sample_policy, Span { from: 999, to: 1_000 }, false, sitters)
+  _ = room.observe(sample_policy, Span { from: 999, to: 1_000 }, false, sitters)
   room.is_out
 }
 

@@ -58,6 +58,8 @@ pub fn Seat.cut_off(edit self, decided: Int, cover: [Span]) {
   @count(decided, cover)
 }
 
+pub fn Seat.rebook(edit self, from: Seconds) { @clock.rebook(from) }
+
 fn Seat.count(edit self, until: Int, cover: [Span]) {
   match @link {
     :not_arrived => @clock.count(until, :not_arrived)

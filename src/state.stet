@@ -2,6 +2,7 @@
 import server/saved_state
 import server/store
 import ./exam { Exam }
+import ./exam_clock { Seconds }
 import ./plan { Name, Question }
 import ./protocol { Choice }
 import ./room { Sitter, Span }
@@ -69,8 +70,15 @@ pub fn State.catch_up(edit self, reading: Reading) {
     if is_cut_off { cut_off.push(row.key()) }
   }
 
-  exam.room.observe(exam.policy, Span { from: previous, to: now }, was_down, sitters)
+  began = exam.room.observe(exam.policy, Span { from: previous, to: now }, was_down, sitters)
+  if began is some(from) { @rebook(exam.name, from) }
   (decided, cover) = (now - exam.policy.lookback(), exam.room.cover(exam.policy))
   for key in cut_off { _ = @seats.update(key, seat => seat.cut_off(decided, cover)) }
   @exams.put(exam.name, exam)
+}
+
+// An outage is noticed some time after it began. A student who came back in between has had those
+// seconds counted as their own.
+fn State.rebook(edit self, exam: Name, from: Seconds) {
+  for key in @seats.all().under(exam).keys() { _ = @seats.update(key, seat => seat.rebook(from)) }
 }

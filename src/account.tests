@@ -1,0 +1,57 @@
+// Sets each student's ledger beside the room's outages, as the supervisor finally reads them.
+import ./sitting { History, Sitting, Who }
+import ./supervisor
+
+// The words in each row of the report's table whose first title is this one.
+fn rows_under(title: Str, report: Str) -> List<List<Str>> {
+  paragraph =
+    report.split_text("\n\n").first_where(text => text.starts_with("{title} ")) else return []
+  paragraph.lines()[1..].map(line => line.words().list())
+}
+
+fn seconds_in(text: Str) -> Int {
+  var seconds = 0
+  for part in text.split(':') {
+    seconds = seconds * 60 + (part.to_int() else panic("not a time"))
+  }
+
+  seconds
+}
+
+fn compare_ledgers(seed: u32) {
+  history = History(seed)
+  var sitting = Sitting(history.policy)
+
+  // For each outage, the stage that each student had reached when it was noticed.
+  var reached = List<List<Int>>()
+  for event in history.events {
+    stages_before = Who.all.map(who => Int(sitting.seat(who).clock.current))
+    _ = sitting.play(event)
+    if sitting.exam().room.outages.size > reached.size { reached.push(stages_before) }
+  }
+
+  report = supervisor.look_up(sitting.state, :report(none, none))
+  listed = rows_under("room-outage", report)
+    .map(row => (seconds_in(row[1]), seconds_in(row[2]) + history.policy.grace))
+  for who in Who.all {
+    own_report = supervisor.look_up(sitting.state, :report(none, who.name))
+    for row in rows_under("from", own_report) {
+      stage = ["physics", "(break)", "maths"].find(row[3]) else panic("no such stage")
+      for second in seconds_in(row[0])..seconds_in(row[1]) {
+        outage = listed.find_where(((from, to)) => from <= second < to)
+        match row[4] {
+          "restored:room" => expect outage is not none
+          "restored:own" => expect outage is none
+          "not-restored" => if outage is some(number) { expect stage < reached[number][Int(who)] }
+          else => {}
+        }
+      }
+    }
+  }
+}
+
+test "each ledger agrees with the outages that the report finally lists" (seed: u32) {
+  compare_ledgers(seed)
+}
+
+test "that holds for a student who is back before the outage is noticed" { compare_ledgers(5) }
