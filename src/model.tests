@@ -1,0 +1,187 @@
+// A slow timekeeper, written from README.md and NOTES.md, that the real one has to agree with. It
+// keeps a mark for each second of each student, and counts marks to answer any question.
+import ./exam_clock { Use }
+import ./policy { Policy }
+import ./sitting { Event, History, Sitting, Subject, Who }
+
+// The stages are physics, the break and maths, in that order.
+const break_stage = 1
+const finished = 3
+
+fn stage_of(subject: Subject) -> Int {
+  if subject is :physics { 0 } else { 2 }
+}
+
+data Mark { stage: Int, use: Use, was_away: Bool }
+
+data Student {
+  heard: Int? = none,
+  is_away: Bool = false,
+  stage: Int = 0,
+  extra: [Int; 3] = [0; 3],
+  marks: List<Mark> = [],
+  answers: Map<Subject, Text> = Map(),
+}
+
+fn Student.used(self, stage: Int) -> Int {
+  @marks.count(mark => mark.stage == stage and mark.use is :worked | :rested | :not_restored)
+}
+
+fn Student.left(self) -> Int { 60 + @extra[@stage] - @used(@stage) }
+
+fn Student.status(self) -> Text {
+  if @stage == finished { return "OK finished" }
+  "OK {["section physics", "break", "section maths"][@stage]} {@left()}"
+}
+
+data Hall { policy: Policy, now: Int = 0, outages: List<(Int, Int)> = [], is_out: Bool = false }
+
+fn Hall.covers(self, second: Int) -> Bool {
+  @outages.any(((from, to)) => from <= second < to + @policy.grace)
+}
+
+fn Student.mark_until(edit self, until: Int, hall: Hall) {
+  while @marks.size < until and @stage < finished {
+    use = @next_use(hall)
+    @marks.push(Mark { stage: @stage, use, was_away: @is_away })
+    if @left() == 0 { @stage += 1 }
+  }
+}
+
+fn Student.next_use(self, hall: Hall) -> Use {
+  if @heard is none { return :waiting }
+  if @is_away and hall.covers(@marks.size) { return :restored_room }
+  if @stage == break_stage { return :rested }
+  if not @is_away { return :worked }
+  allowance_used = @marks.count(mark => mark.use is :restored_own)
+  if allowance_used < hall.policy.allowance { :restored_own } else { :not_restored }
+}
+
+// An absence in an outage belongs to the room, unless a stage that has closed was charged for it.
+fn Student.look_back(edit self, hall: Hall) {
+  for second, edit mark in @marks {
+    if mark.was_away
+        and hall.covers(second)
+        and (mark.stage == @stage or mark.use is :restored_own) {
+      mark.use = :restored_room
+    }
+  }
+}
+
+data Model { hall: Hall, students: List<Student> = List.filled(4, Student {}) }
+
+fn Model.pass(edit self, seconds: Int, is_restart: Bool) {
+  (silence, previous, now) = (@hall.policy.silence, @hall.now, @hall.now + seconds)
+  was_down = is_restart or seconds > silence
+  ongoing = if @hall.is_out { @hall.outages.pop() } else { none }
+  var in_use = 0, silent = List<Int>()
+  for edit student in @students {
+    heard = student.heard else continue
+    if student.stage == finished { continue }
+    if was_down or now - heard > silence { student.is_away = true }
+    if heard < (ongoing?.0 else (previous - 2 * silence)) { continue }
+    in_use += 1
+    if student.is_away { silent.push(heard) }
+  }
+
+  @hall.now = now
+  @hall.is_out =
+    was_down or (silent.size > 1 and 100 * silent.size / in_use >= @hall.policy.room_percent)
+  if @hall.is_out or ongoing is not none {
+    @hall.outages.push((ongoing?.0 else silent.min() else previous, now))
+  }
+
+  for edit student in @students {
+    if @hall.is_out { student.look_back(@hall) }
+    if student.is_away { student.mark_until(now - 2 * silence, @hall) }
+  }
+}
+
+fn Model.play(edit self, event: Event) -> Text {
+  match event {
+    :pass(seconds) | :restart(seconds) => {
+      @pass(seconds, event is :restart(_))
+      ""
+    }
+    :sign_in(who) | :check_in(who) | :answer(who, _, _) | :list_answers(who, _) | :submit(who, _) =>
+      @students[Int(who)].ask(event, @hall)
+    :extra(who, subject, seconds) => {
+      edit student = @students[Int(who)]
+      stage = stage_of(subject)
+      if stage < student.stage or student.used(stage) >= 60 + seconds { return "refused" }
+      student.extra[stage] = seconds
+      "done"
+    }
+    :end => {
+      for edit student in @students {
+        student.mark_until(@hall.now, @hall)
+        student.stage = finished
+      }
+
+      "done"
+    }
+  }
+}
+
+fn Student.ask(edit self, event: Event, hall: Hall) -> Text {
+  @mark_until(hall.now, hall)
+  (@heard, @is_away) = (hall.now, false)
+  match event {
+    :answer(_, subject, _) | :submit(_, subject) if stage_of(subject) > @stage =>
+      return "ERR not_open_yet"
+    :answer(_, subject, choice) if stage_of(subject) == @stage => @answers[subject] = choice
+    :answer(_, subject, choice) if @answers.get(subject) != choice => return "ERR closed"
+    :submit(_, subject) if stage_of(subject) == @stage => @stage += 1
+    :list_answers(_, subject) => {
+      choice = @answers.get(subject) else ""
+      return if choice == "" { "OK answers" } else { "OK answers 1={choice}" }
+    }
+    else => {}
+  }
+
+  @status()
+}
+
+fn compare(seed: u32) -> Model {
+  history = History(seed)
+  var sitting = Sitting(history.policy), model = Model { hall: Hall { policy: history.policy } }
+  for event in history.events {
+    expect (event, sitting.play(event)) == (event, model.play(event))
+  }
+
+  expect sitting.exam().room.outages.map(outage => (Int(outage.from), Int(outage.to)))
+    == model.hall.outages
+  for who in Who.all {
+    clock = sitting.seat(who).clock
+    booked = clock.ledger.flat_map(
+      entry => List.filled(entry.seconds, (Int(entry.stage), clock.shown_use(entry)))
+    )
+    expect booked == model.students[Int(who)].marks.map(mark => (mark.stage, mark.use))
+  }
+
+  model
+}
+
+test "every reply, outage and ledger of a whole exam agrees with the model" (seed: u32) {
+  _ = compare(seed)
+}
+
+test "in those exams, deadlines, breaks, submissions and extra time do meet outages" {
+  var met = Set<Text>()
+  for seed in 0..20 {
+    model = compare(u32(seed))
+    for student in model.students {
+      for second, mark in student.marks {
+        if not model.hall.covers(second) { continue }
+        if mark.use is :restored_room and mark.stage == break_stage { met.add("break") }
+        if mark.use is :restored_room and student.used(mark.stage) > 60 { met.add("extra time") }
+        if student.marks.get(second + 1) is some(next) and next.stage > mark.stage {
+          has_run_out = student.used(mark.stage) == 60 + student.extra[mark.stage]
+          met.add(if has_run_out { "deadline" } else { "submission" })
+        }
+      }
+    }
+  }
+
+  expect met.keys().sorted() == ["break", "deadline", "extra time", "submission"]
+}
