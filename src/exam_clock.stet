@@ -48,6 +48,44 @@ fn are_in_order(stages: [Stage]) -> Bool {
 // Consecutive seconds of one stage that had the same use.
 pub data Entry { stage: Size, use: Use, seconds: Seconds }
 
+// What one second was booked to.
+pub spec data Booking { stage: Int, use: Use }
+
+pub spec fn Booking.presence(self) -> Presence {
+  match @use {
+    :waiting => :not_arrived
+    :worked | :rested => :connected
+    :restored_room => :cut_off_with_room
+    :restored_own | :not_restored => :cut_off_alone
+  }
+}
+
+// Whether it's a disconnection that cost allowance, or time in a stage that hasn't closed.
+pub spec fn Booking.is_refundable(self, current: Int) -> Bool {
+  @use is :restored_own or (@use is :not_restored and @stage >= current)
+}
+
+spec fn length(ledger: [Entry]) -> Int { ledger.sum(entry => entry.seconds) }
+
+// A second that the ledger hasn't reached counts as waiting.
+spec fn booking_in(ledger: [Entry], second: Int) -> Booking {
+  last = ledger.last() else return Booking { stage: 0, use: :waiting }
+  earlier = ledger[..ledger.size - 1]
+  if length(earlier) <= second < length(earlier) + last.seconds {
+    Booking { stage: last.stage, use: last.use }
+  } else {
+    booking_in(earlier, second)
+  }
+}
+
+spec fn charged_to(ledger: [Entry], stage: Int) -> Int {
+  ledger.sum(entry => if entry.stage == stage and entry.use.is_charged { entry.seconds } else { 0 })
+}
+
+spec fn own_seconds(ledger: [Entry]) -> Int {
+  ledger.sum(entry => if entry.use is :restored_own { entry.seconds } else { 0 })
+}
+
 pub type ExamClock {
   pub readonly stages: List<Stage>,
   pub readonly current: Size = 0,  // The stages before this one are closed.
@@ -69,6 +107,10 @@ pub type ExamClock {
   // No stage runs past its limit and its approved extra time.
   claim every stage in @stages { stage.used <= stage.limit + stage.extra }
 
+  claim every method {
+    if old @is_balanced() { @is_balanced() }
+  }
+
   // A closed section never opens again.
   claim every method { @current >= old @current }
   claim every method {
@@ -83,8 +125,17 @@ pub fn ExamClock.new(take stages: List<Stage>, allowance: Limit) -> ExamClock {
   require are_in_order(stages)
   require every stage in stages { stage.used == 0 }
 
+  claim result.is_balanced()
+
   ExamClock { stages, allowance, allowance_left: allowance }
 }
+
+// Each stage has used just the seconds that the ledger charges to it.
+pub spec fn ExamClock.is_balanced(self) -> Bool {
+  every position, stage in @stages { stage.used == charged_to(@ledger, position) }
+}
+
+pub spec fn ExamClock.booking(self, second: Int) -> Booking { booking_in(@ledger, second) }
 
 pub fn ExamClock.is_finished(self) -> Bool { @current == @stages.size }
 
@@ -141,6 +192,10 @@ pub fn ExamClock.count(edit self, until: Int, presence: Presence) {
   claim old @counted <= @counted <= max(until, old @counted)
   claim @counted >= until or @is_finished()
 
+  // The new seconds are booked as the student spent them, and the earlier ones are left alone.
+  claim every second in old @counted..@counted { @booking(second).presence() == presence }
+  claim every second in 0..old @counted { @booking(second) == (old self).booking(second) }
+
   // An outage of the room costs the student nothing.
   claim if presence is :cut_off_with_room {
     @stages == old @stages and @current == old @current and @allowance_left == old @allowance_left
@@ -166,6 +221,18 @@ pub fn ExamClock.count(edit self, until: Int, presence: Presence) {
     invariant @ledger.sum(entry => if entry.use is :restored_room { entry.seconds } else { 0 })
         - old @room_seconds()
       == if presence is :cut_off_with_room { @counted - old @counted } else { 0 }
+    invariant every second in old @counted..@counted {
+      booking_in(@ledger, second).presence() == presence
+    }
+
+    invariant every second in 0..old @counted {
+      booking_in(@ledger, second) == (old self).booking(second)
+    }
+
+    invariant if old @is_balanced() {
+      every position, stage in @stages { stage.used == charged_to(@ledger, position) }
+    }
+
     invariant if is_within_allowance {
       @stages == old @stages and @current == old @current and until - @counted <= @allowance_left
     }
@@ -188,16 +255,54 @@ pub fn ExamClock.count(edit self, until: Int, presence: Presence) {
   }
 }
 
+spec fn rebooked(booking: Booking, is_in_outage: Bool, current: Int) -> Booking {
+  if is_in_outage and booking.is_refundable(current) {
+    Booking { ..booking, use: :restored_room }
+  } else {
+    booking
+  }
+}
+
+pub spec fn ExamClock.is_rebooked(self, was: ExamClock, from: Int) -> Bool {
+  @counted == was.counted
+    and @current == was.current
+    and @stages.size == was.stages.size
+    and every second in 0..@counted {
+      @booking(second) == rebooked(was.booking(second), second >= from, @current)
+    }
+}
+
 // Books to the room the student's own disconnections from the second `from` on, and gives back what
 // they cost. What a closed stage was charged has to stand, since it can't open again.
 pub fn ExamClock.rebook(edit self, from: Seconds) {
+  claim @is_rebooked(old self, from)
+
   var ledger = List<Entry>(), end = 0
-  for entry in @ledger {
+  for done, entry in @ledger {
+    invariant end == length(@ledger[..done]) and end == length(ledger)
+    invariant own_seconds(ledger) + own_seconds(@ledger[done..]) == @allowance - @allowance_left
+    invariant @stages.size == old @stages.size
+    invariant every position, stage in @stages {
+      stage == Stage { ..(old @stages)[position], used: stage.used }
+        and stage.used <= (old @stages)[position].used
+    }
+
+    invariant if old @is_balanced() {
+      every position, stage in @stages {
+        stage.used == charged_to(ledger, position) + charged_to(@ledger[done..], position)
+      }
+    }
+
+    invariant every second in 0..end {
+      booking_in(ledger, second)
+        == rebooked(booking_in(@ledger[..done], second), second >= from, @current)
+    }
+
     end += entry.seconds
     var moved = (end - from).clamp(0, entry.seconds)
     match entry.use {
       :restored_own => @allowance_left += moved
-      :not_restored if entry.stage == @current => @stages[@current].used -= moved
+      :not_restored if entry.stage >= @current => @stages[entry.stage].used -= moved
       else => moved = 0
     }
 
@@ -209,6 +314,18 @@ pub fn ExamClock.rebook(edit self, from: Seconds) {
 }
 
 fn book(edit ledger: List<Entry>, entry: Entry) {
+  spec start = length(old ledger)
+  claim length(ledger) == start + entry.seconds
+  claim own_seconds(ledger) == own_seconds(old ledger + [entry])
+  claim every stage: Int {
+    charged_to(ledger, stage) == charged_to(old ledger + [entry], stage)
+  }
+
+  claim every second in 0..start { booking_in(ledger, second) == booking_in(old ledger, second) }
+  claim every second in start..start + entry.seconds {
+    booking_in(ledger, second) == Booking { stage: entry.stage, use: entry.use }
+  }
+
   if entry.seconds == 0 { return }
   if ledger.last() is some(last) and last.stage == entry.stage and last.use == entry.use {
     ledger[ledger.size - 1].seconds += entry.seconds
