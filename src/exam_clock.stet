@@ -137,6 +137,22 @@ pub spec fn ExamClock.is_balanced(self) -> Bool {
 
 pub spec fn ExamClock.booking(self, second: Int) -> Booking { booking_in(@ledger, second) }
 
+// Whether this clock is no further back than `was`, and has no section open that had closed.
+pub spec fn ExamClock.follows(self, was: ExamClock) -> Bool {
+  @counted >= was.counted
+    and @current >= was.current
+    and @stages.size == was.stages.size
+    and (if was.is_balanced() { @is_balanced() })
+    and every section: Size {
+      if was.standing(section) is :closed { @standing(section) is :closed }
+    }
+}
+
+// Whether it also keeps every booking that `was` had.
+pub spec fn ExamClock.continues(self, was: ExamClock) -> Bool {
+  @follows(was) and every second in 0..was.counted { @booking(second) == was.booking(second) }
+}
+
 pub fn ExamClock.is_finished(self) -> Bool { @current == @stages.size }
 
 pub type Standing = not_open_yet | open | closed
@@ -194,7 +210,7 @@ pub fn ExamClock.count(edit self, until: Int, presence: Presence) {
 
   // The new seconds are booked as the student spent them, and the earlier ones are left alone.
   claim every second in old @counted..@counted { @booking(second).presence() == presence }
-  claim every second in 0..old @counted { @booking(second) == (old self).booking(second) }
+  claim @continues(old self)
 
   // An outage of the room costs the student nothing.
   claim if presence is :cut_off_with_room {
@@ -266,7 +282,7 @@ spec fn rebooked(booking: Booking, is_in_outage: Bool, current: Int) -> Booking 
 pub spec fn ExamClock.is_rebooked(self, was: ExamClock, from: Int) -> Bool {
   @counted == was.counted
     and @current == was.current
-    and @stages.size == was.stages.size
+    and @follows(was)
     and every second in 0..@counted {
       @booking(second) == rebooked(was.booking(second), second >= from, @current)
     }

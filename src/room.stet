@@ -1,6 +1,6 @@
 // Tells an outage of the whole room from students' own disconnections.
 import server/store
-import ./exam_clock { ExamClock, Seconds }
+import ./exam_clock { ExamClock, Presence, Seconds }
 import ./policy { Policy }
 
 // `daemon_down` is for how much of it the daemon wasn't running, or couldn't save.
@@ -21,6 +21,18 @@ pub Room is store.Row
 
 pub fn Room.new() -> Room { Room {} }
 
+// Whether this second is in an outage that the report lists, or in the grace period after one.
+pub spec fn Room.covers(self, policy: Policy, second: Int) -> Bool {
+  any outage in @outages { outage.from <= second < outage.to + policy.grace }
+}
+
+// An outage that's still going on has been recorded up to this time.
+pub spec fn Room.is_recorded_to(self, now: Int) -> Bool {
+  if @is_out {
+    @outages.last() is some(outage) and outage.from <= outage.to and outage.to == now
+  }
+}
+
 // Records whether the room was out during the time since the daemon last looked. If that's
 // a new outage, returns when it began, which may be before that time.
 pub fn Room.observe(
@@ -30,6 +42,33 @@ pub fn Room.observe(
   was_down: Bool,
   sitters: [Sitter],
 ) -> Seconds? {
+  // No outage is taken back, and only a new one reaches into the past.
+  claim if old @is_recorded_to(passed.from)
+      and passed.from <= passed.to
+      and every sitter in sitters { sitter.last_heard <= passed.from } {
+    @is_recorded_to(passed.to)
+      and every second in 0..passed.from {
+        @covers(policy, second)
+          == ((old self).covers(policy, second) or (result is some(from) and second >= from))
+      }
+      and if was_down {
+        every second in passed.from..passed.to { @covers(policy, second) }
+      }
+  }
+
+  // A room that all falls silent is out from its first lost second, and one terminal never is.
+  spec is_all_silent = sitters.size >= 2 and every sitter in sitters {
+    sitter.is_cut_off and sitter.last_heard >= passed.from - 2 * policy.silence
+  }
+
+  claim if is_all_silent and not old @is_out {
+    result is some(from) and every sitter in sitters { from <= sitter.last_heard }
+  }
+
+  claim if not was_down and sitters.count(sitter => sitter.is_cut_off) < 2 {
+    not @is_out and result is none
+  }
+
   // Students who were cut off well before the others say nothing about the room. Otherwise two who
   // had walked out would become an outage as soon as everyone else had finished.
   since = if @is_out { @outages[@outages.size - 1].from } else { passed.from - policy.lookback() }
@@ -54,13 +93,19 @@ pub fn Room.observe(
 
 // The times when being cut off is put down to the room. They may overlap.
 pub fn Room.cover(self, policy: Policy) -> List<Span> {
+  claim every second: Int { is_covered(result, second) == @covers(policy, second) }
+
   @outages.map(outage => Span { from: outage.from, to: outage.to + policy.grace })
 }
 
 fn Span.has(self, second: Int) -> Bool { @from <= second < @to }
 
-spec fn is_covered(cover: [Span], second: Int) -> Bool {
+pub spec fn is_covered(cover: [Span], second: Int) -> Bool {
   any span in cover { span.from <= second < span.to }
+}
+
+pub spec fn absence_at(cover: [Span], second: Int) -> Presence {
+  if is_covered(cover, second) { :cut_off_with_room } else { :cut_off_alone }
 }
 
 // How many of the seconds before `end` are in at least one span.
@@ -88,6 +133,12 @@ pub fn count_absence(edit clock: ExamClock, until: Int, cover: [Span]) {
   claim clock.room_seconds() - old clock.room_seconds()
     == covered_before(cover, clock.counted) - covered_before(cover, old clock.counted)
 
+  claim every second in old clock.counted..clock.counted {
+    clock.booking(second).presence() == absence_at(cover, second)
+  }
+
+  claim clock.continues(old clock)
+
   // A student who was only away while the room was out has lost nothing.
   claim if every second in old clock.counted..until { is_covered(cover, second) } {
     clock.stages == old clock.stages
@@ -99,6 +150,11 @@ pub fn count_absence(edit clock: ExamClock, until: Int, cover: [Span]) {
     // Each pass counts a stretch that is wholly inside the outages, or wholly outside them.
     invariant clock.room_seconds() - old clock.room_seconds()
       == covered_before(cover, clock.counted) - covered_before(cover, old clock.counted)
+    invariant every earlier in old clock.counted..clock.counted {
+      clock.booking(earlier).presence() == absence_at(cover, earlier)
+    }
+
+    invariant clock.continues(old clock)
 
     second = clock.counted
     if cover.first_where(span => span.has(second)) is some(span) {

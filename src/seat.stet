@@ -1,6 +1,6 @@
 // One student's place in an exam: who may sit at it, and their clock.
 import server/store
-import ./exam_clock { ExamClock, Limit, Seconds, Standing }
+import ./exam_clock { ExamClock, Limit, Presence, Seconds, Standing }
 import ./plan { Name }
 import ./room { Span }
 
@@ -44,6 +44,8 @@ pub fn Seat.sign_in(edit self, terminal: Name) {
 
 // Notes that the student's terminal was heard from, which starts their clock if it hasn't started.
 pub fn Seat.check_in(edit self, now: Seconds, cover: [Span]) {
+  claim @has_counted(old self, now, cover)
+
   @count(now, cover)
   @link = :connected
   @last_heard = now
@@ -60,7 +62,24 @@ pub fn Seat.cut_off(edit self, decided: Int, cover: [Span]) {
 
 pub fn Seat.rebook(edit self, from: Seconds) { @clock.rebook(from) }
 
+// Whether this is the clock of `was` counted on to `until`, with each new second booked by its
+// link.
+pub spec fn Seat.has_counted(self, was: Seat, until: Int, cover: [Span]) -> Bool {
+  @clock.continues(was.clock)
+    and @clock.counted <= max(until, was.clock.counted)
+    and (@clock.counted >= until or @clock.is_finished())
+    and every second in was.clock.counted..@clock.counted {
+      @clock.booking(second).presence() == match was.link {
+        :not_arrived => Presence.not_arrived
+        :connected => :connected
+        :cut_off => room.absence_at(cover, second)
+      }
+    }
+}
+
 fn Seat.count(edit self, until: Int, cover: [Span]) {
+  claim @has_counted(old self, until, cover)
+
   match @link {
     :not_arrived => @clock.count(until, :not_arrived)
     :connected => @clock.count(until, :connected)
