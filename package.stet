@@ -5,3 +5,4 @@ limits src/main.stet
   may listen on $--control, ./supervisor.sock, $--socket, ./terminals.sock
   may read $BACKUP_SENT, args, terminals.sock
   may edit $--data, data
+  nobody may use saved_state.Tx.skip_proof

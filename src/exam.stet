@@ -17,6 +17,8 @@ pub data Exam {
 }
 
 pub fn Exam.new_clock(self) -> ExamClock {
+  claim result.is_balanced() and result.counted == 0
+
   var stages = List<Stage>()
   for position, section in @sections {
     stages.push(Stage { section: position, is_break: false, limit: section.minutes * 60 })

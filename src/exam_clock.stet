@@ -125,14 +125,20 @@ pub fn ExamClock.new(take stages: List<Stage>, allowance: Limit) -> ExamClock {
   require are_in_order(stages)
   require every stage in stages { stage.used == 0 }
 
-  claim result.is_balanced()
+  claim if every stage in result.stages { stage.limit > 0 } { result.is_balanced() }
 
   ExamClock { stages, allowance, allowance_left: allowance }
 }
 
-// Each stage has used just the seconds that the ledger charges to it.
-pub spec fn ExamClock.is_balanced(self) -> Bool {
-  every position, stage in @stages { stage.used == charged_to(@ledger, position) }
+// Each stage has used just the seconds that the ledger charges to it, and has time left unless it
+// has closed.
+pub spec fn ExamClock.is_balanced(self) -> Bool { balances(@stages, @ledger, @current) }
+
+spec fn balances(stages: [Stage], ledger: [Entry], current: Int) -> Bool {
+  every position, stage in stages {
+    stage.used == charged_to(ledger, position)
+      and (position < current or stage.used < stage.limit + stage.extra)
+  }
 }
 
 pub spec fn ExamClock.booking(self, second: Int) -> Booking { booking_in(@ledger, second) }
@@ -245,10 +251,7 @@ pub fn ExamClock.count(edit self, until: Int, presence: Presence) {
       booking_in(@ledger, second) == (old self).booking(second)
     }
 
-    invariant if old @is_balanced() {
-      every position, stage in @stages { stage.used == charged_to(@ledger, position) }
-    }
-
+    invariant if old @is_balanced() { balances(@stages, @ledger, @current) }
     invariant if is_within_allowance {
       @stages == old @stages and @current == old @current and until - @counted <= @allowance_left
     }

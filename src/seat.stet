@@ -51,13 +51,28 @@ pub fn Seat.check_in(edit self, now: Seconds, cover: [Span]) {
   @last_heard = now
 }
 
+// Whether this is the seat `was`, with nothing done to it but what the passing of time can do.
+pub spec fn Seat.has_only_aged(self, was: Seat) -> Bool {
+  (@code, @session, @terminal, @last_heard) == (was.code, was.session, was.terminal, was.last_heard)
+    and @approvals == was.approvals
+    and (@link == was.link or (was.link is :connected and @link is :cut_off))
+    and @clock.follows(was.clock)
+}
+
 pub fn Seat.is_sitting(self) -> Bool { @link is not :not_arrived and not @clock.is_finished() }
 
 // Notes that the student has been cut off since they were last heard from, and counts the seconds
 // of that before `decided`.
 pub fn Seat.cut_off(edit self, decided: Int, cover: [Span]) {
+  claim @was_cut_off(old self, decided, cover)
+
   @link = :cut_off
   @count(decided, cover)
+}
+
+pub spec fn Seat.was_cut_off(self, was: Seat, decided: Int, cover: [Span]) -> Bool {
+  self == Seat { ..was, link: :cut_off, clock: @clock }
+    and @has_counted(Seat { ..was, link: :cut_off }, decided, cover)
 }
 
 pub fn Seat.rebook(edit self, from: Seconds) { @clock.rebook(from) }
@@ -103,6 +118,12 @@ pub fn Seat.approve(edit self, take approval: Approval) {
 }
 
 pub fn Seat.end(edit self, now: Seconds, cover: [Span]) {
+  claim @has_ended(old self, now, cover)
+
   @count(now, cover)
   @clock.close_all()
+}
+
+pub spec fn Seat.has_ended(self, was: Seat, now: Int, cover: [Span]) -> Bool {
+  self == Seat { ..was, clock: @clock } and @has_counted(was, now, cover) and @clock.is_finished()
 }

@@ -8,6 +8,7 @@ import ./protocol { Choice }
 import ./room { Sitter, Span }
 import ./seat { Seat }
 import ./timeline { Reading }
+import ./validity { fits, is_valid }
 
 // An exam's name, and then a student's.
 pub type SeatKey = (Name, Name)
@@ -34,16 +35,22 @@ pub State is saved_state.Stored {
       seat.clock.current >= was.clock.current and seat.clock.counted >= was.clock.counted
     })
 
-    tx.guard_rule("no clock is removed or set back", clocks_go_forward)
+    kept_clocks_go_forward = tx.keeps_rule("no clock is removed or set back", clocks_go_forward)
+    proved require kept_clocks_go_forward
 
     are_in_time = after.answers.all_changes(before.answers, (key, _, choice) => {
       choice is not none and after.seats.get((key.0, key.1))?.standing(key.2) == :open
     })
 
-    tx.guard_rule(
+    kept_are_in_time = tx.keeps_rule(
       "an answer is never removed, and only changes while its section is open",
       are_in_time,
     )
+    proved require kept_are_in_time
+
+    if not tx.skips_proof {
+      proved require if is_valid(before) { is_valid(after) }
+    }
   }
 }
 
@@ -51,6 +58,10 @@ pub fn State.latest_exam(self) -> Exam? { @exams.get(try @latest) }
 
 // Brings the running exam up to the time of this reading, and notices who has been cut off.
 pub fn State.catch_up(edit self, reading: Reading) {
+  claim @latest == old @latest and identical(@answers, old @answers)
+  claim every key: SeatKey { @has_only_aged(old self, key) }
+  claim if is_valid(old self) { is_valid(self) }
+
   var exam = @latest_exam() else return
   if exam.phase is not :running or not exam.timeline.is_behind(reading) { return }
   (previous, is_restart) = (exam.timeline.now, exam.timeline.is_restart(reading))
@@ -61,24 +72,117 @@ pub fn State.catch_up(edit self, reading: Reading) {
   // save.
   was_down = is_restart or now - previous > exam.policy.silence
 
+  (sitters, cut_off) = @call_roll(exam, was_down)
+  began = exam.room.observe(exam.policy, Span { from: previous, to: now }, was_down, sitters)
+  if began is some(from) { @rebook(exam.name, from) }
+  @count_absences(cut_off, now - exam.policy.lookback(), exam.room.cover(exam.policy))
+  @exams.put(exam.name, exam)
+}
+
+pub spec fn State.has_only_aged(self, was: State, key: SeatKey) -> Bool {
+  if was.seats.row(key) is some(earlier) {
+    @seats.row(key) is some(seat) and seat.has_only_aged(earlier)
+  } else {
+    @seats.row(key) is none
+  }
+}
+
+fn is_silent(seat: Seat, exam: Exam) -> Bool {
+  seat.link is :cut_off or exam.timeline.now - seat.last_heard > exam.policy.silence
+}
+
+// Returns those who are sitting the exam, and the keys of those among them who are cut off.
+fn State.call_roll(self, exam: Exam, was_down: Bool) -> (List<Sitter>, List<SeatKey>) {
+  claim every key: SeatKey {
+    result.1.has(key)
+      == (key.0 == exam.name
+        and @seats.row(key) is some(seat)
+        and seat.is_sitting()
+        and (was_down or is_silent(seat, exam)))
+  }
+
+  claim every sitter in result.0 {
+    any key: SeatKey {
+      key.0 == exam.name and @seats.row(key)?.last_heard == sitter.last_heard
+    }
+  }
+
   var sitters = List<Sitter>(), cut_off = List<SeatKey>()
   for row in @seats.all().under(exam.name) {
+    invariant every key: SeatKey {
+      cut_off.has(key)
+        == (not _rest.rows_left().has(key)
+          and key.0 == exam.name
+          and @seats.row(key) is some(seat)
+          and seat.is_sitting()
+          and (was_down or is_silent(seat, exam)))
+    }
+
+    invariant every sitter in sitters {
+      any key: SeatKey {
+        key.0 == exam.name and @seats.row(key)?.last_heard == sitter.last_heard
+      }
+    }
+
     seat = row.value()
     if not seat.is_sitting() { continue }
-    is_cut_off = was_down or seat.link is :cut_off or now - seat.last_heard > exam.policy.silence
+    is_cut_off = was_down or is_silent(seat, exam)
     sitters.push(Sitter { last_heard: seat.last_heard, is_cut_off })
     if is_cut_off { cut_off.push(row.key()) }
   }
 
-  began = exam.room.observe(exam.policy, Span { from: previous, to: now }, was_down, sitters)
-  if began is some(from) { @rebook(exam.name, from) }
-  (decided, cover) = (now - exam.policy.lookback(), exam.room.cover(exam.policy))
-  for key in cut_off { _ = @seats.update(key, seat => seat.cut_off(decided, cover)) }
-  @exams.put(exam.name, exam)
+  (sitters, cut_off)
 }
 
 // An outage is noticed some time after it began. A student who came back in between has had those
 // seconds counted as their own.
 fn State.rebook(edit self, exam: Name, from: Seconds) {
-  for key in @seats.all().under(exam).keys() { _ = @seats.update(key, seat => seat.rebook(from)) }
+  claim every key: SeatKey {
+    if key.0 == exam and (old @seats).row(key) is some(was) {
+      @seats.row(key) is some(seat)
+        and seat.has_only_aged(was)
+        and seat.link == was.link
+        and seat.clock.is_rebooked(was.clock, from)
+    } else {
+      @seats.row(key) == (old @seats).row(key)
+    }
+  }
+
+  keys = @seats.all().under(exam).keys()
+  for done, key in keys {
+    invariant every other: SeatKey {
+      if keys[..done].has(other) and (old @seats).row(other) is some(was) {
+        @seats.row(other) is some(seat)
+          and seat.has_only_aged(was)
+          and seat.link == was.link
+          and seat.clock.is_rebooked(was.clock, from)
+      } else {
+        @seats.row(other) == (old @seats).row(other)
+      }
+    }
+
+    _ = @seats.update(key, seat => seat.rebook(from))
+  }
+}
+
+fn State.count_absences(edit self, keys: [SeatKey], decided: Int, cover: [Span]) {
+  claim every key: SeatKey {
+    if keys.has(key) and (old @seats).row(key) is some(was) {
+      @seats.row(key) is some(seat) and seat.was_cut_off(was, decided, cover)
+    } else {
+      @seats.row(key) == (old @seats).row(key)
+    }
+  }
+
+  for done, key in keys {
+    invariant every other: SeatKey {
+      if keys[..done].has(other) and (old @seats).row(other) is some(was) {
+        @seats.row(other) is some(seat) and seat.was_cut_off(was, decided, cover)
+      } else {
+        @seats.row(other) == (old @seats).row(other)
+      }
+    }
+
+    _ = @seats.update(key, seat => seat.cut_off(decided, cover))
+  }
 }

@@ -19,10 +19,11 @@ pub fn Session.is_replaced(self, state: State) -> Bool {
 // Returns none unless the code is that student's, for the latest exam.
 pub fn sign_in(edit state: State, given: SignIn, reading: Reading) -> (Session, Reply)? {
   key: SeatKey = (try state.latest, given.student)
-  edit seat = state.seats.get_to_edit(key) else return none
+  var seat = try state.seats.get(key)
   if not sha256.constant_time_eq(seat.code, given.code) { return none }
   seat.sign_in(given.terminal)
   session = Session { key, number: seat.session }
+  state.seats.put(key, seat)
   reply = respond(edit state, session, :check_in, reading)
   (session, reply)
 }

@@ -6,8 +6,9 @@ import ./exam_clock { Limit }
 import ./plan { Name, Plan }
 import ./policy { Policy }
 import ./seat { Approval, Seat, new_code }
-import ./state { State }
+import ./state { SeatKey, State }
 import ./timeline { Reading, Timeline }
+import ./validity { fits, is_valid }
 
 pub data Extra { student: Name, section: Name, seconds: Limit, reason: Text }
 
@@ -24,12 +25,31 @@ pub data Refused { why: Text }
 // Returns what the supervisor is shown. The caller has to discard the edits of a refused change.
 pub fn carry_out(edit state: State, change: Change, policy: Policy, reading: Reading) -> Text
     fails Refused {
+  claim if succeeds { is_fair_order(state, old state) }
+
   state.catch_up(reading)
   match change {
     :load(plan) => load(edit state, plan, policy, reading)
     :start => start(edit state, reading)
     :extra(extra) => approve(edit state, extra)
     :end => end(edit state)
+  }
+}
+
+// No order changes an answer, takes a seat from its terminal or opens a closed section.
+spec fn is_fair_order(state: State, was: State) -> Bool {
+  identical(state.answers, was.answers)
+    and keeps_seats(state, was)
+    and if is_valid(was) { is_valid(state) }
+}
+
+spec fn keeps_seats(state: State, was: State) -> Bool {
+  every key: SeatKey {
+    if was.seats.row(key) is some(earlier) {
+      state.seats.row(key) is some(seat)
+        and seat.session == earlier.session
+        and seat.clock.follows(earlier.clock)
+    }
   }
 }
 
@@ -55,6 +75,8 @@ fn latest_exam(state: State) -> Exam {
 }
 
 fn load(edit state: State, plan: Plan, policy: Policy, reading: Reading) -> Text {
+  claim if succeeds { is_fair_order(state, old state) }
+
   if state.exams.has(plan.name) {
     fail Refused { why: "there is already an exam named {plan.name}" }
   }
@@ -65,6 +87,12 @@ fn load(edit state: State, plan: Plan, policy: Policy, reading: Reading) -> Text
 
   exam = Exam { name: plan.name, sections: plan.sections, policy, timeline: Timeline(reading) }
   for student in plan.students {
+    invariant keeps_seats(state, old state)
+    invariant every key: SeatKey {
+      state.seats.row(key) == (old state).seats.row(key)
+        or (key.0 == plan.name and state.seats.row(key) is some(seat) and fits(seat, exam))
+    }
+
     state.seats.insert((plan.name, student), Seat(new_code(), exam.new_clock()))
   }
 
@@ -83,6 +111,8 @@ fn codes(state: State) -> Text {
 }
 
 fn start(edit state: State, reading: Reading) -> Text {
+  claim if succeeds { is_fair_order(state, old state) }
+
   exam = latest_exam(state)
   if exam.phase is not :loaded {
     fail Refused { why: "{exam.name} is already {exam.phase.name}" }
@@ -93,11 +123,13 @@ fn start(edit state: State, reading: Reading) -> Text {
 }
 
 fn approve(edit state: State, extra: Extra) -> Text {
+  claim if succeeds { is_fair_order(state, old state) }
+
   exam = latest_exam(state)
   section = exam.find_section(extra.section)
     else fail Refused { why: "{exam.name} has no section named {extra.section}" }
-  edit seat = state.seats.get_to_edit((exam.name, extra.student))
-    else fail no_such_student(exam, extra.student)
+  key: SeatKey = (exam.name, extra.student)
+  var seat = state.seats.get(key) else fail no_such_student(exam, extra.student)
   approval = Approval { at: exam.timeline.now, section, extra: extra.seconds, reason: extra.reason }
   seat.approve(approval) catch refusal {
     why: Text = match refusal {
@@ -108,14 +140,26 @@ fn approve(edit state: State, extra: Extra) -> Text {
     fail Refused { why }
   }
 
+  state.seats.put(key, seat)
   "{extra.student} has {extra.seconds} extra seconds in {extra.section}\n"
 }
 
 fn end(edit state: State) -> Text {
+  claim if succeeds { is_fair_order(state, old state) }
+
   exam = latest_exam(state)
   if exam.phase is :ended { fail Refused { why: "{exam.name} has already ended" } }
   cover = exam.room.cover(exam.policy)
-  for key in state.seats.all().under(exam.name).keys() {
+  keys = state.seats.all().under(exam.name).keys()
+  for done, key in keys {
+    invariant every other: SeatKey {
+      if keys[..done].has(other) and (old state).seats.row(other) is some(was) {
+        state.seats.row(other) is some(seat) and seat.has_ended(was, exam.timeline.now, cover)
+      } else {
+        state.seats.row(other) == (old state).seats.row(other)
+      }
+    }
+
     _ = state.seats.update(key, seat => seat.end(exam.timeline.now, cover))
   }
 
