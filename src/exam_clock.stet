@@ -164,6 +164,13 @@ pub fn ExamClock.is_finished(self) -> Bool { @current == @stages.size }
 pub type Standing = not_open_yet | open | closed
 
 pub fn ExamClock.standing(self, section: Size) -> Standing {
+  // Only the current stage's section is open, and only while the ledger leaves it some time.
+  claim (result is :open)
+    == (@stages.get(@current) is some(stage) and stage.section == section and not stage.is_break)
+  claim if result is :open and @is_balanced() {
+    charged_to(@ledger, @current) < @stages[@current].limit + @stages[@current].extra
+  }
+
   stage = @stages.get(@current) else return :closed
   if section > stage.section { return :not_open_yet }
   if section == stage.section and not stage.is_break { :open } else { :closed }

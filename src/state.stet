@@ -2,7 +2,7 @@
 import server/saved_state
 import server/store
 import ./exam { Exam }
-import ./exam_clock { Seconds }
+import ./exam_clock { Presence, Seconds }
 import ./plan { Name, Question }
 import ./protocol { Choice }
 import ./room { Sitter, Span }
@@ -60,7 +60,15 @@ pub fn State.latest_exam(self) -> Exam? { @exams.get(try @latest) }
 pub fn State.catch_up(edit self, reading: Reading) {
   claim @latest == old @latest and identical(@answers, old @answers)
   claim every key: SeatKey { @has_only_aged(old self, key) }
-  claim if is_valid(old self) { is_valid(self) }
+  claim if is_valid(old self) {
+    every name: Name { @has_kept_time(old self, name, reading) }
+  }
+
+  claim if is_valid(old self) {
+    is_valid(self) and every key: SeatKey {
+      @has_noticed(old self, key, reading) and @has_booked(old self, key, reading)
+    }
+  }
 
   var exam = @latest_exam() else return
   if exam.phase is not :running or not exam.timeline.is_behind(reading) { return }
@@ -84,6 +92,52 @@ pub spec fn State.has_only_aged(self, was: State, key: SeatKey) -> Bool {
     @seats.row(key) is some(seat) and seat.has_only_aged(earlier)
   } else {
     @seats.row(key) is none
+  }
+}
+
+// Whether this exam keeps its plan and its policy, and if it's running, has moved on to the time of
+// the reading, with any time that the daemon was down listed as an outage.
+pub spec fn State.has_kept_time(self, was: State, name: Name, reading: Reading) -> Bool {
+  earlier = was.exams.row(name) else return true
+  exam = @exams.row(name) else return false
+  if earlier.phase is not :running { return exam == earlier }
+  (previous, now) = (earlier.timeline.now, earlier.timeline.time_of(reading))
+  exam == Exam { ..earlier, timeline: exam.timeline, room: exam.room }
+    and exam.timeline.now == now
+    and if earlier.timeline.is_restart(reading) or now - previous > exam.policy.silence {
+      every second in previous..now { exam.room.covers(exam.policy, second) }
+    }
+}
+
+// Whether the policy has this student cut off, at the time of this reading.
+pub spec fn State.is_away(self, key: SeatKey, reading: Reading) -> Bool {
+  (some(exam), some(seat)) = (@exams.row(key.0), @seats.row(key)) else return false
+  seat.link is :cut_off
+    or (seat.is_sitting()
+      and (exam.timeline.is_restart(reading)
+        or exam.timeline.time_of(reading) - seat.last_heard > exam.policy.silence))
+}
+
+spec fn State.has_noticed(self, was: State, key: SeatKey, reading: Reading) -> Bool {
+  (@seats.row(key)?.link == :cut_off) == was.is_away(key, reading)
+}
+
+// Whether each second that this student's clock has counted since `was` is booked as the policy
+// says, going by the outages that are listed now.
+pub spec fn State.has_booked(self, was: State, key: SeatKey, reading: Reading) -> Bool {
+  earlier = was.seats.row(key) else return true
+  (some(exam), some(seat)) = (@exams.row(key.0), @seats.row(key)) else return false
+  every second in earlier.clock.counted..seat.clock.counted {
+    seat.clock.booking(second).presence()
+      == if earlier.link is :not_arrived {
+        Presence.not_arrived
+      } else if not was.is_away(key, reading) {
+        :connected
+      } else if exam.room.covers(exam.policy, second) {
+        :cut_off_with_room
+      } else {
+        :cut_off_alone
+      }
   }
 }
 

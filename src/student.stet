@@ -6,6 +6,7 @@ import ./protocol { Choice, Reply, Request, SignIn }
 import ./seat { Seat }
 import ./state { AnswerKey, SeatKey, State }
 import ./timeline { Reading }
+import ./validity { is_valid }
 
 // A connection's right to act for a student, which lasts until their next sign-in.
 pub type Session { key: SeatKey, number: Size }
@@ -35,6 +36,19 @@ pub fn respond(edit state: State, session: Session, request: Request, reading: R
   claim (result is :refused(:replaced)) == session.is_replaced(old state)
   claim if session.is_replaced(old state) { identical(state, old state) }
 
+  spec is_served = is_valid(old state) and not session.is_replaced(old state)
+  claim if is_served {
+    is_valid(state) and has_counted_to_now(state, old state, session.key, reading)
+  }
+
+  // An answer is judged by that clock, and no other request changes any answer.
+  claim match request {
+    :answer(name, question, choice) => if is_served {
+      has_judged(state, old state, session.key, name, question, choice, result)
+    }
+    else => identical(state.answers, old state.answers)
+  }
+
   if session.is_replaced(state) { return :refused(:replaced) }
   state.catch_up(reading)
   exam = state.exams.get(session.key.0) else panic("exams are never removed")
@@ -53,6 +67,43 @@ pub fn respond(edit state: State, session: Session, request: Request, reading: R
 
   state.seats.put(session.key, seat)
   reply
+}
+
+// Whether the student's clock has been counted up to the time of the reading, by the policy.
+spec fn has_counted_to_now(state: State, was: State, key: SeatKey, reading: Reading) -> Bool {
+  (some(exam), some(seat)) = (was.exams.row(key.0), state.seats.row(key)) else return false
+  state.has_kept_time(was, key.0, reading)
+    and state.has_booked(was, key, reading)
+    and if exam.phase is :running {
+      now = exam.timeline.time_of(reading)
+      seat.link is :connected
+        and seat.last_heard == now
+        and (seat.clock.counted == now or seat.clock.is_finished())
+    }
+}
+
+// Whether the answer was saved and acknowledged if its section is open. If it isn't, nothing may
+// change, and only an answer that was already saved may be acknowledged.
+spec fn has_judged(
+  state: State,
+  was: State,
+  key: SeatKey,
+  name: Name,
+  question: Question,
+  choice: Choice,
+  reply: Reply,
+) -> Bool {
+  (some(exam), some(seat)) = (was.exams.row(key.0), state.seats.row(key)) else return false
+  is_unchanged = identical(state.answers, was.answers)
+  section = exam.sections.find_where(each => each.name == name)
+    else return is_unchanged and reply is :refused(_)
+  slot: AnswerKey = (key.0, key.1, section, question)
+  is_saved = state.answers.row(slot) == choice
+  if seat.standing(section) is :open and question <= exam.sections[section].questions {
+    reply is :ok(_) and is_saved and state.answers.differs_only_at(was.answers, slot)
+  } else {
+    is_unchanged and (reply is :refused(_) or is_saved)
+  }
 }
 
 fn answer(

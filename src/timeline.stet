@@ -27,7 +27,15 @@ pub fn Timeline.is_behind(self, reading: Reading) -> Bool {
   @is_restart(reading) or reading.uptime > @last.uptime
 }
 
+// The exam's time at this reading.
+pub spec fn Timeline.time_of(self, reading: Reading) -> Int {
+  by_date = reading.date.seconds() - @last.date.seconds()
+  @now + max(if reading.run == @last.run { reading.uptime - @last.uptime } else { by_date }, 0)
+}
+
 pub fn Timeline.advance(edit self, reading: Reading) {
+  claim @now == (old self).time_of(reading)
+
   if not @is_behind(reading) { return }
 
   // Only the date can measure the time between two runs. If it has gone back, as it does when the
