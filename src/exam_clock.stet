@@ -143,11 +143,18 @@ spec fn balances(stages: [Stage], ledger: [Entry], current: Int) -> Bool {
 
 pub spec fn ExamClock.booking(self, second: Int) -> Booking { booking_in(@ledger, second) }
 
-// Whether this clock is no further back than `was`, and has no section open that had closed.
+// Whether this clock is no further back than `was`, has no section open that had closed, and has
+// changed no booking except to put a disconnection down to the room.
 pub spec fn ExamClock.follows(self, was: ExamClock) -> Bool {
   @counted >= was.counted
     and @current >= was.current
     and @stages.size == was.stages.size
+    and @allowance == was.allowance
+    and every second in 0..was.counted {
+      @booking(second) == was.booking(second)
+        or (was.booking(second).presence() is :cut_off_alone
+          and @booking(second).use is :restored_room)
+    }
     and (if was.is_balanced() { @is_balanced() })
     and every section: Size {
       if was.standing(section) is :closed { @standing(section) is :closed }
@@ -157,6 +164,20 @@ pub spec fn ExamClock.follows(self, was: ExamClock) -> Bool {
 // Whether it also keeps every booking that `was` had.
 pub spec fn ExamClock.continues(self, was: ExamClock) -> Bool {
   @follows(was) and every second in 0..was.counted { @booking(second) == was.booking(second) }
+}
+
+// Whether only time has acted on it since `was`, so that no limit has changed, and no stage has
+// closed before it ran out.
+pub spec fn ExamClock.has_run_on(self, was: ExamClock) -> Bool {
+  @follows(was) and every position, earlier in was.stages {
+    stage = @stages[position]
+    stage == Stage { ..earlier, used: stage.used }
+      and if position < was.current {
+        stage.used == earlier.used
+      } else {
+        position >= @current or stage.used == stage.limit + stage.extra
+      }
+  }
 }
 
 pub fn ExamClock.is_finished(self) -> Bool { @current == @stages.size }
@@ -223,7 +244,7 @@ pub fn ExamClock.count(edit self, until: Int, presence: Presence) {
 
   // The new seconds are booked as the student spent them, and the earlier ones are left alone.
   claim every second in old @counted..@counted { @booking(second).presence() == presence }
-  claim @continues(old self)
+  claim @continues(old self) and @has_run_on(old self)
 
   // An outage of the room costs the student nothing.
   claim if presence is :cut_off_with_room {
@@ -259,6 +280,15 @@ pub fn ExamClock.count(edit self, until: Int, presence: Presence) {
     }
 
     invariant if old @is_balanced() { balances(@stages, @ledger, @current) }
+    invariant @stages.size == old @stages.size and every position, earlier in old @stages {
+      @stages[position] == Stage { ..earlier, used: @stages[position].used }
+        and if position < old @current {
+          @stages[position].used == earlier.used
+        } else {
+          position >= @current or @stages[position].used == earlier.limit + earlier.extra
+        }
+    }
+
     invariant if is_within_allowance {
       @stages == old @stages and @current == old @current and until - @counted <= @allowance_left
     }
@@ -292,7 +322,7 @@ spec fn rebooked(booking: Booking, is_in_outage: Bool, current: Int) -> Booking 
 pub spec fn ExamClock.is_rebooked(self, was: ExamClock, from: Int) -> Bool {
   @counted == was.counted
     and @current == was.current
-    and @follows(was)
+    and @has_run_on(was)
     and every second in 0..@counted {
       @booking(second) == rebooked(was.booking(second), second >= from, @current)
     }
@@ -311,6 +341,7 @@ pub fn ExamClock.rebook(edit self, from: Seconds) {
     invariant every position, stage in @stages {
       stage == Stage { ..(old @stages)[position], used: stage.used }
         and stage.used <= (old @stages)[position].used
+        and (position >= @current or stage.used == (old @stages)[position].used)
     }
 
     invariant if old @is_balanced() {

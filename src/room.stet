@@ -137,7 +137,7 @@ pub fn count_absence(edit clock: ExamClock, until: Int, cover: [Span]) {
     clock.booking(second).presence() == absence_at(cover, second)
   }
 
-  claim clock.continues(old clock)
+  claim clock.continues(old clock) and clock.has_run_on(old clock)
 
   // A student who was only away while the room was out has lost nothing.
   claim if every second in old clock.counted..until { is_covered(cover, second) } {
@@ -154,7 +154,7 @@ pub fn count_absence(edit clock: ExamClock, until: Int, cover: [Span]) {
       clock.booking(earlier).presence() == absence_at(cover, earlier)
     }
 
-    invariant clock.continues(old clock)
+    invariant clock.continues(old clock) and clock.has_run_on(old clock)
 
     second = clock.counted
     if cover.first_where(span => span.has(second)) is some(span) {

@@ -44,7 +44,7 @@ pub fn Seat.sign_in(edit self, terminal: Name) {
 
 // Notes that the student's terminal was heard from, which starts their clock if it hasn't started.
 pub fn Seat.check_in(edit self, now: Seconds, cover: [Span]) {
-  claim @has_counted(old self, now, cover)
+  claim @has_counted(old self, now, cover) and @clock.has_run_on(old @clock)
 
   @count(now, cover)
   @link = :connected
@@ -56,7 +56,7 @@ pub spec fn Seat.has_only_aged(self, was: Seat) -> Bool {
   (@code, @session, @terminal, @last_heard) == (was.code, was.session, was.terminal, was.last_heard)
     and @approvals == was.approvals
     and (@link == was.link or (was.link is :connected and @link is :cut_off))
-    and @clock.follows(was.clock)
+    and @clock.has_run_on(was.clock)
 }
 
 pub fn Seat.is_sitting(self) -> Bool { @link is not :not_arrived and not @clock.is_finished() }
@@ -73,6 +73,7 @@ pub fn Seat.cut_off(edit self, decided: Int, cover: [Span]) {
 pub spec fn Seat.was_cut_off(self, was: Seat, decided: Int, cover: [Span]) -> Bool {
   self == Seat { ..was, link: :cut_off, clock: @clock }
     and @has_counted(Seat { ..was, link: :cut_off }, decided, cover)
+    and @clock.has_run_on(was.clock)
 }
 
 pub fn Seat.rebook(edit self, from: Seconds) { @clock.rebook(from) }
@@ -93,7 +94,7 @@ pub spec fn Seat.has_counted(self, was: Seat, until: Int, cover: [Span]) -> Bool
 }
 
 fn Seat.count(edit self, until: Int, cover: [Span]) {
-  claim @has_counted(old self, until, cover)
+  claim @has_counted(old self, until, cover) and @clock.has_run_on(old @clock)
 
   match @link {
     :not_arrived => @clock.count(until, :not_arrived)

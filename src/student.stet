@@ -19,6 +19,30 @@ pub fn Session.is_replaced(self, state: State) -> Bool {
 
 // Returns none unless the code is that student's, for the latest exam.
 pub fn sign_in(edit state: State, given: SignIn, reading: Reading) -> (Session, Reply)? {
+  // The right code always gets in, and a wrong one changes nothing.
+  claim (result is not none)
+    == (old state.latest is some(exam)
+      and (old state).seats.row((exam, given.student))?.code == given.code)
+  claim if result is none { identical(state, old state) }
+
+  // The new session shuts out all the earlier ones, and takes over the same clock and answers.
+  claim if result is some((session, reply)) {
+    old state.latest == session.key.0
+      and session.key.1 == given.student
+      and reply is :ok(_)
+      and (old state).seats.row(session.key) is some(was)
+      and state.seats.row(session.key) is some(seat)
+      and seat.session == session.number
+      and session.number > was.session
+      and seat.clock.has_run_on(was.clock)
+      and identical(state.answers, old state.answers)
+      and leaves_others_alone(state, old state, session.key)
+  }
+
+  claim if result is some((session, _)) and is_valid(old state) {
+    is_valid(state) and has_counted_to_now(state, old state, session.key, reading)
+  }
+
   key: SeatKey = (try state.latest, given.student)
   var seat = try state.seats.get(key)
   if not sha256.constant_time_eq(seat.code, given.code) { return none }
@@ -35,6 +59,20 @@ pub fn respond(edit state: State, session: Session, request: Request, reading: R
   // The earlier connection is shut out, and it alone.
   claim (result is :refused(:replaced)) == session.is_replaced(old state)
   claim if session.is_replaced(old state) { identical(state, old state) }
+
+  // A request keeps its session, and only a submission closes anything early.
+  claim if (old state).seats.row(session.key) is some(was) {
+    state.seats.row(session.key) is some(seat)
+      and seat.session == was.session
+      and if request is :submit(_) {
+        seat.clock.follows(was.clock)
+      } else {
+        seat.clock.has_run_on(was.clock)
+      }
+  }
+
+  claim if request is :check_in and not session.is_replaced(old state) { result is :ok(_) }
+  claim leaves_others_alone(state, old state, session.key)
 
   spec is_served = is_valid(old state) and not session.is_replaced(old state)
   claim if is_served {
@@ -69,11 +107,19 @@ pub fn respond(edit state: State, session: Session, request: Request, reading: R
   reply
 }
 
-// Whether the student's clock has been counted up to the time of the reading, by the policy.
+// Whether everyone else keeps their answers, code and session, and their clocks have only run on.
+spec fn leaves_others_alone(state: State, was: State, own: SeatKey) -> Bool {
+  every key: SeatKey { key == own or state.has_only_aged(was, key) } and every key: AnswerKey {
+    (key.0, key.1) == own or state.answers.row(key) == was.answers.row(key)
+  }
+}
+
+// Whether the student's clock has been counted up to the time of the reading, and whatever any
+// clock has counted was booked by the policy.
 spec fn has_counted_to_now(state: State, was: State, key: SeatKey, reading: Reading) -> Bool {
   (some(exam), some(seat)) = (was.exams.row(key.0), state.seats.row(key)) else return false
   state.has_kept_time(was, key.0, reading)
-    and state.has_booked(was, key, reading)
+    and every anyone: SeatKey { state.has_booked(was, anyone, reading) }
     and if exam.phase is :running {
       now = exam.timeline.time_of(reading)
       seat.link is :connected
