@@ -3,8 +3,9 @@ import net
 import tasks
 import server/listener
 import server/rules
+import server/saved_state
 import ./protocol { Refusal, Reply, Request }
-import ./state { database }
+import ./state { State, database }
 import ./student { Session }
 import ./timeline
 
@@ -67,6 +68,23 @@ fn sign_in(edit connection: listener.Connection, run: Int) -> Session {
 
 // The store logs why a change wasn't saved.
 fn save(session: Session, request: Request, run: Int) -> Reply {
+  // Nothing is acknowledged until the store reports that the change which made that reply is
+  // synced.
+  claim if result is :ok(_) {
+    any saved_state.Database<State>.change<Reply>(_, _) returned saved { saved == result }
+  }
+
+  // That reply is to this session's request, at a time that was read after the request arrived.
+  claim if result is :ok(_) {
+    any student.respond(_, who, asked, _) returned reply {
+      who == session and asked == request and reply == result
+    }
+  }
+
+  claim before student.respond(_, _, _, given) {
+    any timeline.read_clocks(_) returned taken { taken == given }
+  }
+
   reading = timeline.read_clocks(run)
   database.change(
     rules.no_caller(),
