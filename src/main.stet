@@ -7,6 +7,7 @@ import ./control
 import ./daemon
 import ./plan { Name, Plan }
 import ./policy { Percent, Policy }
+import ./privacy
 import ./supervisor { Extra, Order }
 
 // Keeps each student's exam clock through dead terminals and power cuts.

@@ -16,6 +16,9 @@ pub type SeatKey = (Name, Name)
 // A seat, a section's position and a question.
 pub type AnswerKey = (Name, Name, Size, Question)
 
+type Seats = store.Table<SeatKey, Seat>
+pub type Answers = store.Table<AnswerKey, Choice>
+
 pub type State {
   pub latest: Name? = none,  // The exam that was loaded last. All the others have ended.
   pub exams: store.Table<Name, Exam> = store.Table(),
@@ -56,6 +59,20 @@ pub State is saved_state.Stored {
 
 pub fn State.latest_exam(self) -> Exam? { @exams.get(try @latest) }
 
+// One student's answers to one section, in the order of its questions.
+pub fn answers_in(answers: Answers, seat: SeatKey, section: Size) -> List<(AnswerKey, Choice)> {
+  claim every row: (AnswerKey, Choice) {
+    (key, choice) = row
+    result.has(row) == ((key.0, key.1) == seat and key.2 == section and answers.row(key) == choice)
+  }
+
+  claim every later in 0..result.size {
+    every earlier in 0..later { result[earlier].0 < result[later].0 }
+  }
+
+  answers.all().under((seat.0, seat.1, section)).to_list()
+}
+
 // Brings the running exam up to the time of this reading, and notices who has been cut off.
 pub fn State.catch_up(edit self, reading: Reading) {
   claim @latest == old @latest and identical(@answers, old @answers)
@@ -80,10 +97,10 @@ pub fn State.catch_up(edit self, reading: Reading) {
   // save.
   was_down = is_restart or now - previous > exam.policy.silence
 
-  (sitters, cut_off) = @call_roll(exam, was_down)
+  (sitters, cut_off) = call_roll(@seats, exam, was_down)
   began = exam.room.observe(exam.policy, Span { from: previous, to: now }, was_down, sitters)
-  if began is some(from) { @rebook(exam.name, from) }
-  @count_absences(cut_off, now - exam.policy.lookback(), exam.room.cover(exam.policy))
+  if began is some(from) { rebook(edit @seats, exam.name, from) }
+  count_absences(edit @seats, cut_off, now - exam.policy.lookback(), exam.room.cover(exam.policy))
   @exams.put(exam.name, exam)
 }
 
@@ -146,35 +163,35 @@ fn is_silent(seat: Seat, exam: Exam) -> Bool {
 }
 
 // Returns those who are sitting the exam, and the keys of those among them who are cut off.
-fn State.call_roll(self, exam: Exam, was_down: Bool) -> (List<Sitter>, List<SeatKey>) {
+fn call_roll(seats: Seats, exam: Exam, was_down: Bool) -> (List<Sitter>, List<SeatKey>) {
   claim every key: SeatKey {
     result.1.has(key)
       == (key.0 == exam.name
-        and @seats.row(key) is some(seat)
+        and seats.row(key) is some(seat)
         and seat.is_sitting()
         and (was_down or is_silent(seat, exam)))
   }
 
   claim every sitter in result.0 {
     any key: SeatKey {
-      key.0 == exam.name and @seats.row(key)?.last_heard == sitter.last_heard
+      key.0 == exam.name and seats.row(key)?.last_heard == sitter.last_heard
     }
   }
 
   var sitters = List<Sitter>(), cut_off = List<SeatKey>()
-  for row in @seats.all().under(exam.name) {
+  for row in seats.all().under(exam.name) {
     invariant every key: SeatKey {
       cut_off.has(key)
         == (not _rest.rows_left().has(key)
           and key.0 == exam.name
-          and @seats.row(key) is some(seat)
+          and seats.row(key) is some(seat)
           and seat.is_sitting()
           and (was_down or is_silent(seat, exam)))
     }
 
     invariant every sitter in sitters {
       any key: SeatKey {
-        key.0 == exam.name and @seats.row(key)?.last_heard == sitter.last_heard
+        key.0 == exam.name and seats.row(key)?.last_heard == sitter.last_heard
       }
     }
 
@@ -190,53 +207,53 @@ fn State.call_roll(self, exam: Exam, was_down: Bool) -> (List<Sitter>, List<Seat
 
 // An outage is noticed some time after it began. A student who came back in between has had those
 // seconds counted as their own.
-fn State.rebook(edit self, exam: Name, from: Seconds) {
+fn rebook(edit seats: Seats, exam: Name, from: Seconds) {
   claim every key: SeatKey {
-    if key.0 == exam and (old @seats).row(key) is some(was) {
-      @seats.row(key) is some(seat)
+    if key.0 == exam and (old seats).row(key) is some(was) {
+      seats.row(key) is some(seat)
         and seat.has_only_aged(was)
         and seat.link == was.link
         and seat.clock.is_rebooked(was.clock, from)
     } else {
-      @seats.row(key) == (old @seats).row(key)
+      seats.row(key) == (old seats).row(key)
     }
   }
 
-  keys = @seats.all().under(exam).keys()
+  keys = seats.all().under(exam).keys()
   for done, key in keys {
     invariant every other: SeatKey {
-      if keys[..done].has(other) and (old @seats).row(other) is some(was) {
-        @seats.row(other) is some(seat)
+      if keys[..done].has(other) and (old seats).row(other) is some(was) {
+        seats.row(other) is some(seat)
           and seat.has_only_aged(was)
           and seat.link == was.link
           and seat.clock.is_rebooked(was.clock, from)
       } else {
-        @seats.row(other) == (old @seats).row(other)
+        seats.row(other) == (old seats).row(other)
       }
     }
 
-    _ = @seats.update(key, seat => seat.rebook(from))
+    _ = seats.update(key, seat => seat.rebook(from))
   }
 }
 
-fn State.count_absences(edit self, keys: [SeatKey], decided: Int, cover: [Span]) {
+fn count_absences(edit seats: Seats, keys: [SeatKey], decided: Int, cover: [Span]) {
   claim every key: SeatKey {
-    if keys.has(key) and (old @seats).row(key) is some(was) {
-      @seats.row(key) is some(seat) and seat.was_cut_off(was, decided, cover)
+    if keys.has(key) and (old seats).row(key) is some(was) {
+      seats.row(key) is some(seat) and seat.was_cut_off(was, decided, cover)
     } else {
-      @seats.row(key) == (old @seats).row(key)
+      seats.row(key) == (old seats).row(key)
     }
   }
 
   for done, key in keys {
     invariant every other: SeatKey {
-      if keys[..done].has(other) and (old @seats).row(other) is some(was) {
-        @seats.row(other) is some(seat) and seat.was_cut_off(was, decided, cover)
+      if keys[..done].has(other) and (old seats).row(other) is some(was) {
+        seats.row(other) is some(seat) and seat.was_cut_off(was, decided, cover)
       } else {
-        @seats.row(other) == (old @seats).row(other)
+        seats.row(other) == (old seats).row(other)
       }
     }
 
-    _ = @seats.update(key, seat => seat.cut_off(decided, cover))
+    _ = seats.update(key, seat => seat.cut_off(decided, cover))
   }
 }

@@ -4,12 +4,12 @@ import ./exam { Exam }
 import ./plan { Name, Question }
 import ./protocol { Choice, Reply, Request, SignIn }
 import ./seat { Seat }
-import ./state { AnswerKey, SeatKey, State }
+import ./state { AnswerKey, SeatKey, State, answers_in }
 import ./timeline { Reading }
 import ./validity { is_valid }
 
 // A connection's right to act for a student, which lasts until their next sign-in.
-pub type Session { key: SeatKey, number: Size }
+pub type Session { pub readonly key: SeatKey, number: Size }
 
 pub fn Session.is_replaced(self, state: State) -> Bool {
   claim result == not (state.seats.get(@key) is some(seat) and seat.session == @number)
@@ -189,12 +189,16 @@ fn answer(
 
 fn list_answers(state: State, session: Session, exam: Exam, name: Name) -> Reply {
   section = exam.find_section(name) else return :refused(:no_such_section)
-  var listing = "answers"
-  for row in state.answers.all().under((session.key.0, session.key.1, section)) {
-    if row.value() != "" { listing.add(" {row.key().3}={row.value()}") }
+  :ok(listing(answers_in(state.answers, session.key, section)))
+}
+
+fn listing(answers: [(AnswerKey, Choice)]) -> Text {
+  var text = "answers"
+  for (key, choice) in answers {
+    if choice != "" { text.add(" {key.3}={choice}") }
   }
 
-  :ok(listing)
+  text
 }
 
 // The request names its section, so a repeat can't close the next one.
