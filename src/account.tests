@@ -1,4 +1,5 @@
 // Sets each student's ledger beside the room's outages, as the supervisor finally reads them.
+import ./policy { Policy }
 import ./sitting { History, Sitting, Who }
 import ./supervisor
 
@@ -55,3 +56,33 @@ test "each ledger agrees with the outages that the report finally lists" (seed: 
 }
 
 test "that holds for a student who is back before the outage is noticed" { compare_ledgers(5) }
+
+test "a ledger has no gap or split row, and the room's report gives its totals" (seed: u32) {
+  history = History(seed)
+  var sitting = Sitting(history.policy)
+  for event in history.events { _ = sitting.play(event) }
+
+  report = supervisor.look_up(sitting.state, :report(none, none))
+  for who in Who.all {
+    own_report = supervisor.look_up(sitting.state, :report(none, who.name))
+    ledger = rows_under("from", own_report)
+    expect ledger[0][0] == "0:00:00"
+    for position in 1..ledger.size {
+      (earlier, later) = (ledger[position - 1], ledger[position])
+      expect later[0] == earlier[1] and later[3..] != earlier[3..]
+    }
+
+    totals = [
+      "waiting", "worked", "break", "restored:room", "restored:own", "not-restored", "undecided",
+    ].map(use => ledger.sum(row => if row[4] == use { seconds_in(row[2]) } else { 0 }))
+    expect rows_under("student", report)[Int(who)][4..].map(seconds_in) == totals
+  }
+}
+
+test "an outage that's still going on is listed as lasting until now" {
+  var sitting = Sitting(Policy { silence: 15, allowance: 0, room_percent: 75, grace: 0 })
+  for who in Who.all { _ = sitting.play(:sign_in(who)) }
+  for _ in 0..16 { _ = sitting.play(:pass(1)) }
+  report = supervisor.look_up(sitting.state, :report(none, none))
+  expect rows_under("room-outage", report) == [["1", "0:00:00", "now", "0:00:00"]]
+}

@@ -1,4 +1,4 @@
-import server/scenarios { wait }
+import server/scenarios { main_host, wait }
 import ./center { Desk, code_of, connect, cut_power, sit, supervise, with_exam, with_running_exam }
 
 with scenarios
@@ -146,5 +146,60 @@ test "an answer that races a new sign-in is saved before it, or not at all" {
     expect desks[1].ask("ANSWERS physics") == seen_at_sign_in
     was_acknowledged = desks[0].last_reply.starts_with("OK ")
     expect seen_at_sign_in == if was_acknowledged { "OK answers 1=A" } else { "OK answers" }
+  })
+}
+
+test "students who change terminals, answer and submit at once leave each other alone" {
+  with_running_exam(() => {
+    var asha = sit("asha")
+    _ = asha.ask("ANSWER physics 1 A")
+    others: List<Text> = ["bala", "chitra", "dev"]
+    codes = others.map(student => code_of(student))
+    var earlier = others.map(student => sit(student)), desks = others.map(_ => connect())
+    simulate(only: [], () => tasks.each(edit desks, (position, desk) => {
+      student = others[position]
+      for request in [
+        "SIGNIN {student} {codes[position]} spare",
+        "ANSWER physics 1 {student}",
+        "SUBMIT physics",
+      ] {
+        expect desk.ask(request).starts_with("OK ")
+      }
+    }))
+
+    for position, student in others {
+      expect earlier[position].hear() == "ERR replaced"
+      expect desks[position].ask("ANSWERS physics") == "OK answers 1={student}"
+    }
+
+    expect asha.ask("ANSWERS physics") == "OK answers 1=A"
+    expect asha.ask("CHECKIN").starts_with("OK section physics")
+  })
+}
+
+test "a sign-in that can't be saved leaves the seat with the earlier terminal" {
+  with_running_exam(() => {
+    var earlier = sit("asha"), later = connect()
+    main_host().set_disk_fault(:full)
+    expect later.ask("SIGNIN asha {code_of("asha")} spare") == "ERR try_again"
+    expect later.ask("CHECKIN") == ""
+    main_host().set_disk_fault(:ok)
+    expect earlier.work(10s) == "OK section physics 110"
+  })
+}
+
+test "a code ignores case, and only a malformed request ends the connection" {
+  with_running_exam(() => {
+    var asha = connect()
+    expect asha.ask("SIGNIN asha {code_of("asha").lower_ascii()} pc") == "OK section physics 120"
+    for request in ["ANSWERS art", "SUBMIT art"] {
+      expect asha.ask(request) == "ERR no_such_section"
+    }
+
+    expect asha.ask(each("HELLO", "ANSWER physics 0 A", "ANSWER physics 1 {"x".repeat(257)}"))
+      == "ERR bad_request"
+    expect asha.ask("CHECKIN") == ""
+    asha = sit("asha")
+    expect asha.ask("ANSWERS physics") == "OK answers"
   })
 }
