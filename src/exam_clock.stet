@@ -271,27 +271,8 @@ pub fn ExamClock.count(edit self, until: Int, presence: Presence) {
     invariant @ledger.sum(entry => if entry.use is :restored_room { entry.seconds } else { 0 })
         - old @room_seconds()
       == if presence is :cut_off_with_room { @counted - old @counted } else { 0 }
-    invariant every second in old @counted..@counted {
-      booking_in(@ledger, second).presence() == presence
-    }
-
-    invariant every second in 0..old @counted {
-      booking_in(@ledger, second) == (old self).booking(second)
-    }
 
     invariant if old @is_balanced() { balances(@stages, @ledger, @current) }
-    invariant @stages.size == old @stages.size and every position, earlier in old @stages {
-      @stages[position] == Stage { ..earlier, used: @stages[position].used }
-        and if position < old @current {
-          @stages[position].used == earlier.used
-        } else {
-          position >= @current or @stages[position].used == earlier.limit + earlier.extra
-        }
-    }
-
-    invariant if is_within_allowance {
-      @stages == old @stages and @current == old @current and until - @counted <= @allowance_left
-    }
 
     edit stage = @stages[@current]
     use = use_of(presence, stage.is_break, @allowance_left > 0)

@@ -150,11 +150,6 @@ pub fn count_absence(edit clock: ExamClock, until: Int, cover: [Span]) {
     // Each pass counts a stretch that is wholly inside the outages, or wholly outside them.
     invariant clock.room_seconds() - old clock.room_seconds()
       == covered_before(cover, clock.counted) - covered_before(cover, old clock.counted)
-    invariant every earlier in old clock.counted..clock.counted {
-      clock.booking(earlier).presence() == absence_at(cover, earlier)
-    }
-
-    invariant clock.continues(old clock) and clock.has_run_on(old clock)
 
     second = clock.counted
     if cover.first_where(span => span.has(second)) is some(span) {

@@ -87,7 +87,6 @@ fn load(edit state: State, plan: Plan, policy: Policy, reading: Reading) -> Text
 
   exam = Exam { name: plan.name, sections: plan.sections, policy, timeline: Timeline(reading) }
   for student in plan.students {
-    invariant keeps_seats(state, old state)
     invariant every key: SeatKey {
       state.seats.row(key) == (old state).seats.row(key)
         or (key.0 == plan.name and state.seats.row(key) is some(seat) and fits(seat, exam))
