@@ -75,6 +75,7 @@ pub fn answers_in(answers: Answers, seat: SeatKey, section: Size) -> List<(Answe
 
 // Brings the running exam up to the time of this reading, and notices who has been cut off.
 pub fn State.catch_up(edit self, reading: Reading) {
+  // Time changes no answer or session, and is booked by the outages that it records.
   claim @latest == old @latest and identical(@answers, old @answers)
   claim every key: SeatKey { @has_only_aged(old self, key) }
   claim if is_valid(old self) {
