@@ -159,3 +159,22 @@ test "a terminal that still works counts against the room's share, and one that 
   expect outages_after([10, 50, 100, 115]) == [100]
   expect outages_after([10, 50, 100, 116]) == []
 }
+
+// An exam with no allowance, whose terminals check in every second except inside these spans.
+fn after_absences(absences: [Span]) -> State {
+  var state = running_exam(0)
+  for now in 1..=120 {
+    state.catch_up(at(0, now))
+    for who in Who.all {
+      absence = absences[Int(who)]
+      if now <= absence.from or now >= absence.to { state.hear_from(who, at(0, now)) }
+    }
+  }
+
+  state
+}
+
+test "a room is out even if its first terminal is back before its last is missed" {
+  state = after_absences([10, 15, 20, 24].map(from => Span { from, to: from + 20 }))
+  for who in Who.all { expect state.seat_of(who).clock.total(:restored_room) == 20 }
+}
