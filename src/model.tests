@@ -17,6 +17,7 @@ data Mark { stage: Int, use: Use, was_away: Bool }
 data Student {
   heard: Int? = none,
   is_away: Bool = false,
+  absences: List<(Int, Int)> = [],  // Those that are over.
   stage: Int = 0,
   extra: [Int; 3] = [0; 3],
   marks: List<Mark> = [],
@@ -73,15 +74,22 @@ data Model { hall: Hall, students: List<Student> = List.filled(4, Student {}) }
 fn Model.pass(edit self, seconds: Int, is_restart: Bool) {
   (silence, previous, now) = (@hall.policy.silence, @hall.now, @hall.now + seconds)
   was_down = is_restart or seconds > silence
+  last_out = @hall.outages.last()?.1 else 0
   ongoing = if @hall.is_out { @hall.outages.pop() } else { none }
+  lately = ongoing?.0 else (previous - 2 * silence)
   var in_use = 0, silent = List<Int>()
   for edit student in @students {
     heard = student.heard else continue
     if student.stage == finished { continue }
     if was_down or now - heard > silence { student.is_away = true }
-    if heard < (ongoing?.0 else (previous - 2 * silence)) { continue }
+    if heard < lately { continue }
     in_use += 1
-    if student.is_away { silent.push(heard) }
+    if student.is_away {
+      silent.push(heard)
+    } else if student.absences.last_where(((from, to)) => from >= lately and to > last_out)
+        is some(absence) {
+      silent.push(absence.0)
+    }
   }
 
   @hall.now = now
@@ -125,6 +133,7 @@ fn Model.play(edit self, event: Event) -> Text {
 
 fn Student.ask(edit self, event: Event, hall: Hall) -> Text {
   @mark_until(hall.now, hall)
+  if @is_away and @heard is some(heard) { @absences.push((heard, hall.now)) }
   (@heard, @is_away) = (hall.now, false)
   match event {
     :answer(_, subject, _) | :submit(_, subject) if stage_of(subject) > @stage =>

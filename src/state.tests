@@ -178,3 +178,28 @@ test "a room is out even if its first terminal is back before its last is missed
   state = after_absences([10, 15, 20, 24].map(from => Span { from, to: from + 20 }))
   for who in Who.all { expect state.seat_of(who).clock.total(:restored_room) == 20 }
 }
+
+type Departure = Int where 1 <= it <= 30
+type Gap = Int where 12 <= it <= 35
+
+test "an outage depends on who was cut off together, and not on when each came back" (
+  gaps: [(Departure, Gap); 4],
+) {
+  absences = gaps.map(((from, length)) => Span { from, to: from + length })
+  state = after_absences(absences)
+  cut_off = Who.all.filter(who => gaps[Int(who)].1 > 15)
+  var most_together = 0
+  for first in cut_off {
+    together = cut_off.filter(who => 0 <= gaps[Int(who)].0 - gaps[Int(first)].0 <= 15)
+    most_together = max(most_together, together.size)
+    if together.size < 3 { continue }
+    for who in together {
+      expect state.seat_of(who).clock.total(:restored_room) == gaps[Int(who)].1
+    }
+  }
+
+  exam = state.latest_exam() else panic("no exam")
+  if most_together < 2 { expect exam.room.outages.is_empty() }
+  if most_together == 4 { expect exam.room.outages.size == 1 }
+  expect not exam.room.is_out
+}
