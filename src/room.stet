@@ -7,7 +7,7 @@ import ./policy { Policy }
 pub data Outage { from: Seconds, to: Seconds, daemon_down: Seconds = 0 }
 
 // A student who has begun and hasn't finished.
-pub data Sitter { last_heard: Seconds, is_cut_off: Bool }
+pub data Sitter { last_heard: Seconds, is_cut_off: Bool, past_absence: Span? = none }
 
 // The seconds from `from` up to but not including `to`.
 pub data Span { from: Seconds, to: Seconds }
@@ -45,7 +45,9 @@ pub fn Room.observe(
   // No outage is taken back, and only a new one reaches into the past.
   claim if old @is_recorded_to(passed.from)
       and passed.from <= passed.to
-      and every sitter in sitters { sitter.last_heard <= passed.from } {
+      and every sitter in sitters {
+        sitter.last_heard <= passed.from and (sitter.past_absence?.from else 0) <= passed.from
+      } {
     @is_recorded_to(passed.to)
       and every second in 0..passed.from {
         @covers(policy, second)
@@ -57,26 +59,28 @@ pub fn Room.observe(
   }
 
   // A room that all falls silent is out from its first lost second, and one terminal never is.
-  spec is_all_silent = sitters.size >= 2 and every sitter in sitters {
-    sitter.is_cut_off and sitter.last_heard >= passed.from - 2 * policy.silence
-  }
+  spec lately = passed.from - 2 * policy.silence
+  spec is_all_silent = sitters.size >= 2
+    and every sitter in sitters { sitter.is_cut_off and sitter.last_heard >= lately }
 
   claim if is_all_silent and not old @is_out {
     result is some(from) and every sitter in sitters { from <= sitter.last_heard }
   }
 
-  claim if not was_down and sitters.count(sitter => sitter.is_cut_off) < 2 {
-    not @is_out and result is none
-  }
+  spec lately_cut_off = sitters.count(sitter => {
+    sitter.is_cut_off or (sitter.past_absence is some(absence) and absence.from >= lately)
+  })
+
+  claim if not was_down and lately_cut_off < 2 { not @is_out and result is none }
 
   // Students who were cut off well before the others say nothing about the room. Otherwise two who
   // had walked out would become an outage as soon as everyone else had finished.
   since = if @is_out { @outages[@outages.size - 1].from } else { passed.from - policy.lookback() }
   witnesses = sitters.filter(sitter => sitter.last_heard >= since)
-  silent = witnesses.filter(sitter => sitter.is_cut_off)
+  cut_offs = witnesses.filter_map(sitter => @cut_off_at(sitter, since))
 
   was_out = @is_out
-  @is_out = was_down or policy.is_whole_room(silent.size, witnesses.size)
+  @is_out = was_down or policy.is_whole_room(cut_offs.size, witnesses.size)
   daemon_down = if was_down { passed.to - passed.from } else { 0 }
   if was_out {
     edit outage = @outages[@outages.size - 1]
@@ -86,9 +90,20 @@ pub fn Room.observe(
   }
 
   if not @is_out { return none }
-  from = silent.map(sitter => sitter.last_heard).min() else passed.from
+  from = cut_offs.min() else passed.from
   @outages.push(Outage { from, to: passed.to, daemon_down })
   from
+}
+
+// When this student was cut off, if they count toward an outage. One who is already back still
+// does, since the others may not have been missed yet, unless they left before `since` or were back
+// by the time that the room was last out.
+fn Room.cut_off_at(self, sitter: Sitter, since: Int) -> Seconds? {
+  if sitter.is_cut_off { return sitter.last_heard }
+  if @is_out { return none }
+  absence = try sitter.past_absence
+  last_out = @outages.last()?.to else 0
+  if absence.from >= since and absence.to > last_out { absence.from } else { none }
 }
 
 // The times when being cut off is put down to the room. They may overlap.

@@ -2,7 +2,7 @@
 import server/store
 import ./exam_clock { ExamClock, Limit, Presence, Seconds, Standing }
 import ./plan { Name }
-import ./room { Span }
+import ./room { Sitter, Span }
 
 pub type Link = not_arrived | connected | cut_off
 
@@ -16,6 +16,7 @@ pub type Seat {
   pub readonly last_heard: Seconds = 0,
   pub readonly clock: ExamClock,
   pub readonly approvals: List<Approval> = [],
+  pub readonly past_absence: Span? = none,  // The latest one that the student has come back from.
 }
   // A session that was shut out never comes back, and nor does a stage that has closed.
   claim every method {
@@ -47,6 +48,7 @@ pub fn Seat.check_in(edit self, now: Seconds, cover: [Span]) {
   claim @has_counted(old self, now, cover) and @clock.has_run_on(old @clock)
 
   @count(now, cover)
+  if @link is :cut_off { @past_absence = Span { from: @last_heard, to: now } }
   @link = :connected
   @last_heard = now
 }
@@ -54,12 +56,16 @@ pub fn Seat.check_in(edit self, now: Seconds, cover: [Span]) {
 // Whether this is the seat `was`, with nothing done to it but what the passing of time can do.
 pub spec fn Seat.has_only_aged(self, was: Seat) -> Bool {
   (@code, @session, @terminal, @last_heard) == (was.code, was.session, was.terminal, was.last_heard)
-    and @approvals == was.approvals
+    and (@approvals, @past_absence) == (was.approvals, was.past_absence)
     and (@link == was.link or (was.link is :connected and @link is :cut_off))
     and @clock.has_run_on(was.clock)
 }
 
 pub fn Seat.is_sitting(self) -> Bool { @link is not :not_arrived and not @clock.is_finished() }
+
+pub fn Seat.sitter(self, is_cut_off: Bool) -> Sitter {
+  Sitter { last_heard: @last_heard, is_cut_off, past_absence: @past_absence }
+}
 
 // Notes that the student has been cut off since they were last heard from, and counts the seconds
 // of that before `decided`.

@@ -175,7 +175,9 @@ fn call_roll(seats: Seats, exam: Exam, was_down: Bool) -> (List<Sitter>, List<Se
 
   claim every sitter in result.0 {
     any key: SeatKey {
-      key.0 == exam.name and seats.row(key)?.last_heard == sitter.last_heard
+      key.0 == exam.name
+        and seats.row(key) is some(seat)
+        and sitter == seat.sitter(sitter.is_cut_off)
     }
   }
 
@@ -192,14 +194,16 @@ fn call_roll(seats: Seats, exam: Exam, was_down: Bool) -> (List<Sitter>, List<Se
 
     invariant every sitter in sitters {
       any key: SeatKey {
-        key.0 == exam.name and seats.row(key)?.last_heard == sitter.last_heard
+        key.0 == exam.name
+          and seats.row(key) is some(seat)
+          and sitter == seat.sitter(sitter.is_cut_off)
       }
     }
 
     seat = row.value()
     if not seat.is_sitting() { continue }
     is_cut_off = was_down or is_silent(seat, exam)
-    sitters.push(Sitter { last_heard: seat.last_heard, is_cut_off })
+    sitters.push(seat.sitter(is_cut_off))
     if is_cut_off { cut_off.push(row.key()) }
   }
 

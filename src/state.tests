@@ -200,6 +200,18 @@ test "an outage depends on who was cut off together, and not on when each came b
 
   exam = state.latest_exam() else panic("no exam")
   if most_together < 2 { expect exam.room.outages.is_empty() }
-  if most_together == 4 { expect exam.room.outages.size == 1 }
-  expect not exam.room.is_out
+
+  // Once everyone is back, an outage ends, and isn't recorded again.
+  all_back = absences.map(absence => absence.to).max() else panic("no absences")
+  expect exam.room.outages.count(outage => outage.to >= all_back) <= 1 and not exam.room.is_out
+}
+
+test "an outage that dips under the room's share is listed twice, and restored once" {
+  gaps = [(1, 18), (3, 16), (1, 18), (1, 16)]
+  state = after_absences(gaps.map(((from, length)) => Span { from, to: from + length }))
+  exam = state.latest_exam() else panic("no exam")
+  expect exam.room.outages.map(outage => (Int(outage.from), Int(outage.to))) == [(1, 18), (1, 20)]
+  for who in Who.all {
+    expect state.seat_of(who).clock.total(:restored_room) == gaps[Int(who)].1
+  }
 }

@@ -28,6 +28,7 @@ pub spec fn fits(seat: Seat, exam: Exam) -> Bool {
   agrees_with_outages(clock, exam)
     and clock.is_balanced()
     and max(clock.counted, seat.last_heard) <= now
+    and (seat.past_absence?.from else 0) <= now
     and (exam.phase is not :loaded or seat.link is :not_arrived)
     and (exam.phase is not :ended or clock.is_finished())
     and if seat.link is :connected and not clock.is_finished() {
