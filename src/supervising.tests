@@ -39,6 +39,26 @@ test "extra time can be corrected, but can't undo what has happened" {
   })
 }
 
+test "extra time can't be lowered to less than was used since the last check-in" {
+  with_running_exam(() => {
+    var asha = sit("asha")
+    _ = supervise("extra asha physics 50s --reason scribe")
+    _ = asha.work(130s)
+    wait(4s)
+    expect refusal_of("extra asha physics 11s --reason x") == "asha has already used that much time"
+    expect asha.ask("ANSWER physics 1 A") == "OK section physics 36"
+  })
+}
+
+test "extra time doesn't open a section that has run out, though no terminal has asked since" {
+  with_running_exam(() => {
+    _ = sit("asha")
+    wait(10m + 2m + 25s)  // That's her allowance, the section and part of the break.
+    expect refusal_of("extra asha physics 5m --reason x") == "physics has already closed for asha"
+    expect sit("asha").last_reply == "OK break 35"
+  })
+}
+
 test "the end closes every section, and an old terminal can't reach the next exam" {
   with_running_exam(() => {
     var asha = sit("asha")
