@@ -116,7 +116,9 @@ fn Model.play(edit self, event: Event) -> Text {
     :extra(who, subject, seconds) => {
       edit student = @students[Int(who)]
       stage = stage_of(subject)
-      if stage < student.stage or student.used(stage) >= 60 + seconds { return "refused" }
+      var by_now = copy student
+      by_now.mark_until(@hall.now, @hall)
+      if stage < by_now.stage or by_now.used(stage) >= 60 + seconds { return "refused" }
       student.extra[stage] = seconds
       "done"
     }
