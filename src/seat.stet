@@ -119,7 +119,13 @@ pub fn Seat.standing(self, section: Size) -> Standing {
 
 pub fn Seat.submit(edit self, section: Size) { @clock.submit(section) }
 
-pub fn Seat.approve(edit self, take approval: Approval) {
+pub fn Seat.approve(edit self, take approval: Approval, cover: [Span]) {
+  // It's judged by the clock that a check-in would find now. Only a copy is counted, since the last
+  // few seconds may yet be restored.
+  var by_now = copy self
+  by_now.count(approval.at, cover)
+  by_now.clock.set_extra(approval.section, approval.extra)
+
   @clock.set_extra(approval.section, approval.extra)
   @approvals.push(approval)
 }

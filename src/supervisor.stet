@@ -130,7 +130,7 @@ fn approve(edit state: State, extra: Extra) -> Text {
   key: SeatKey = (exam.name, extra.student)
   var seat = state.seats.get(key) else fail no_such_student(exam, extra.student)
   approval = Approval { at: exam.timeline.now, section, extra: extra.seconds, reason: extra.reason }
-  seat.approve(approval) catch refusal {
+  seat.approve(approval, exam.room.cover(exam.policy)) catch refusal {
     why: Text = match refusal {
       :section_closed => "{extra.section} has already closed for {extra.student}"
       :already_used => "{extra.student} has already used that much time"
