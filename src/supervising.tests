@@ -132,6 +132,15 @@ test "the account explains every second" {
   })
 }
 
+test "one student's account reaches the present, even if they're away" {
+  with_running_exam(() => {
+    _ = sit("asha")
+    wait(100s + 500ms)
+    expect supervise("report asha").ends_with("0:01:10  0:01:40  0:00:30  -        undecided\n")
+    expect supervise("report bala").ends_with("0:00:00  0:01:40  0:01:40  physics  waiting\n")
+  })
+}
+
 test "an earlier exam's answers and account can be read, even on a full disk" {
   with_running_exam(() => {
     var asha = sit("asha")
