@@ -57,25 +57,32 @@ test "each ledger agrees with the outages that the report finally lists" (seed: 
 
 test "that holds for a student who is back before the outage is noticed" { compare_ledgers(5) }
 
-test "a ledger has no gap or split row, and the room's report gives its totals" (seed: u32) {
+fn compare_totals(sitting: Sitting, who: Who) {
+  ledger = rows_under("from", supervisor.look_up(sitting.state, :report(none, who.name)))
+  var end = 0
+  for position, row in ledger {
+    expect seconds_in(row[0]) == end
+    expect position == 0 or row[3..] != ledger[position - 1][3..]
+    end = seconds_in(row[1])
+  }
+
+  expect end == sitting.now or sitting.seat(who).clock.is_finished()
+
+  totals = [
+    "waiting", "worked", "break", "restored:room", "restored:own", "not-restored", "undecided",
+  ].map(use => ledger.sum(row => if row[4] == use { seconds_in(row[2]) } else { 0 }))
+  report = supervisor.look_up(sitting.state, :report(none, none))
+  expect rows_under("student", report)[Int(who)][4..].map(seconds_in) == totals
+}
+
+test "a ledger never has a gap or split row, and the room's report gives its totals" (seed: u32) {
   history = History(seed)
   var sitting = Sitting(history.policy)
-  for event in history.events { _ = sitting.play(event) }
-
-  report = supervisor.look_up(sitting.state, :report(none, none))
-  for who in Who.all {
-    own_report = supervisor.look_up(sitting.state, :report(none, who.name))
-    ledger = rows_under("from", own_report)
-    expect ledger[0][0] == "0:00:00"
-    for position in 1..ledger.size {
-      (earlier, later) = (ledger[position - 1], ledger[position])
-      expect later[0] == earlier[1] and later[3..] != earlier[3..]
+  for position, event in history.events {
+    _ = sitting.play(event)
+    if position % 50 == 0 or event is :end {
+      for who in Who.all { compare_totals(sitting, who) }
     }
-
-    totals = [
-      "waiting", "worked", "break", "restored:room", "restored:own", "not-restored", "undecided",
-    ].map(use => ledger.sum(row => if row[4] == use { seconds_in(row[2]) } else { 0 }))
-    expect rows_under("student", report)[Int(who)][4..].map(seconds_in) == totals
   }
 }
 
