@@ -25,15 +25,14 @@ pub fn of_room(exam: Exam, seats: [(Name, Seat)]) -> Text {
 
   var rows: List<List<Text>> = [titles]
   for (student, seat) in seats {
-    var clock = copy seat.clock
-    if seat.link is :not_arrived { clock.count(exam.timeline.now, :not_arrived) }
+    (clock, undecided) = up_to_now(exam, seat)
     var row: List<Text> = match clock.stages.get(clock.current) {
       some(stage) => [student, seat.link.name, stage_name(exam, stage), hms(stage.left())]
       none => [student, "-", "finished", "-"]
     }
 
     for use in Use.all { row.push(hms(clock.total(use))) }
-    row.push(hms(if clock.is_finished() { 0 } else { exam.timeline.now - clock.counted }))
+    row.push(hms(undecided))
     rows.push(row)
   }
 
@@ -48,9 +47,17 @@ pub fn of_student(exam: Exam, student: Name, seat: Seat) -> Text {
     heading(exam),
     sign_ins,
     stages(exam, seat),
-    ledger(exam, seat.clock),
+    ledger(exam, seat),
     approvals(exam, seat),
   ])
+}
+
+// A student's clock as the account shows it, and how many seconds after it are undecided.
+fn up_to_now(exam: Exam, seat: Seat) -> (ExamClock, Int) {
+  var clock = copy seat.clock
+  if seat.link is :not_arrived { clock.count(exam.timeline.now, :not_arrived) }
+  undecided = if clock.is_finished() { 0 } else { exam.timeline.now - clock.counted }
+  (clock, undecided)
 }
 
 fn heading(exam: Exam) -> Text {
@@ -90,13 +97,18 @@ fn stages(exam: Exam, seat: Seat) -> Text {
   titled(["stage", "limit", "extra", "used"], rows)
 }
 
-fn ledger(exam: Exam, clock: ExamClock) -> Text {
+fn ledger(exam: Exam, seat: Seat) -> Text {
+  (clock, undecided) = up_to_now(exam, seat)
   var rows = List<List<Text>>(), from = 0
   for run in clock.ledger.chunks_by(entry => (entry.stage, clock.shown_use(entry))) {
     (stage, use) = (stage_name(exam, clock.stages[run[0].stage]), clock.shown_use(run[0]))
     seconds = run.sum(entry => entry.seconds)
     rows.push([hms(from), hms(from + seconds), hms(seconds), stage, label(use)])
     from += seconds
+  }
+
+  if undecided > 0 {
+    rows.push([hms(from), hms(from + undecided), hms(undecided), "-", "undecided"])
   }
 
   titled(["from", "to", "length", "stage", "use"], rows)
