@@ -17,7 +17,7 @@ pub data Exam {
 }
 
 pub fn Exam.new_clock(self) -> ExamClock {
-  claim result.is_balanced() and result.counted == 0
+  claim result.is_balanced() and result.counted == 0 and result.allowance == @policy.allowance
 
   var stages = List<Stage>()
   for position, section in @sections {

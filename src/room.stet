@@ -64,7 +64,9 @@ pub fn Room.observe(
     and every sitter in sitters { sitter.is_cut_off and sitter.last_heard >= lately }
 
   claim if is_all_silent and not old @is_out {
-    result is some(from) and every sitter in sitters { from <= sitter.last_heard }
+    result is some(from)
+      and every sitter in sitters { from <= sitter.last_heard }
+      and any sitter in sitters { from == sitter.last_heard }
   }
 
   spec lately_cut_off = sitters.count(sitter => {

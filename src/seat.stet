@@ -110,6 +110,9 @@ fn Seat.count(edit self, until: Int, cover: [Span]) {
 }
 
 pub fn Seat.standing(self, section: Size) -> Standing {
+  // The rules about answers all go by this, so it mustn't open what the clock has closed.
+  claim (result is :open) == (@link is not :not_arrived and @clock.standing(section) is :open)
+
   if @link is :not_arrived and not @clock.is_finished() {
     :not_open_yet
   } else {

@@ -27,6 +27,7 @@ pub spec fn fits(seat: Seat, exam: Exam) -> Bool {
   (clock, now) = (seat.clock, exam.timeline.now)
   agrees_with_outages(clock, exam)
     and clock.is_balanced()
+    and clock.allowance == exam.policy.allowance
     and max(clock.counted, seat.last_heard) <= now
     and (seat.past_absence?.from else 0) <= now
     and (exam.phase is not :loaded or seat.link is :not_arrived)
