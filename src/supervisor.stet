@@ -27,6 +27,14 @@ pub fn carry_out(edit state: State, change: Change, policy: Policy, reading: Rea
     fails Refused {
   claim if succeeds { is_fair_order(state, old state) }
 
+  // An order is carried out at the time that was read for it.
+  claim if succeeds
+      and is_valid(old state)
+      and (old state).latest_exam() is some(was)
+      and was.phase is :running {
+    state.exams.row(was.name)?.timeline.now == was.timeline.time_of(reading)
+  }
+
   state.catch_up(reading)
   match change {
     :load(plan) => load(edit state, plan, policy, reading)
@@ -123,6 +131,11 @@ fn start(edit state: State, reading: Reading) -> Text {
 
 fn approve(edit state: State, extra: Extra) -> Text {
   claim if succeeds { is_fair_order(state, old state) }
+
+  // Setting extra time closes nothing.
+  claim every key: SeatKey {
+    state.seats.row(key)?.clock.current == (old state).seats.row(key)?.clock.current
+  }
 
   exam = latest_exam(state)
   section = exam.find_section(extra.section)
