@@ -9,6 +9,7 @@ import tasks
 import unix
 import server/listener
 import server/rules
+import server/saved_state
 import ./policy { Policy }
 import ./state { database }
 import ./supervisor { Change, Order, Refused }
@@ -22,6 +23,16 @@ pub type Outcome = done(Text) | failed(Text)
 Outcome is Json
 
 pub fn handle_connection(edit connection: listener.Connection, policy: Policy, run: Int) {
+  // Only the daemon's own user and root can read or change anything through this socket.
+  claim before respond(_, _, _) {
+    any Sockets.peer_credentials(_) returned credentials {
+      credentials is :known(peer)
+        and (peer.user == 0 or any Process.user() returned own { own == peer.user })
+    }
+  }
+
+  claim never uses saved_state.Store except [respond]
+
   line = connection.read_line(max_order_bytes)
 
   // The socket's mode follows the umask, which may let other users connect.

@@ -1,4 +1,6 @@
 // The supervisor's commands during an exam, against the real main on a simulated machine.
+import sockets
+import unix
 import server/scenarios { main_host, read_file, run_command, wait, write_file }
 import ./center { code_of, connect, cut_power, sit, supervise, with_exam, with_running_exam }
 
@@ -73,6 +75,18 @@ test "the end closes every section, and an old terminal can't reach the next exa
     expect asha.ask("ANSWER physics 1 A") == "ERR closed"
     asha = connect()
     expect asha.ask("SIGNIN asha {old_code} pc") == "ERR denied"
+    expect sit("asha").last_reply == "OK section physics 120"
+  })
+}
+
+test "another user can't supervise" {
+  with_running_exam(() => {
+    stranger = sockets.Credentials { process: 1, user: Process.user() + 1, group: 0 }
+    for command in ["codes", "end"] {
+      Sockets.peer_credentials.answer_next(each(:known(stranger), :unknown))
+      expect refusal_of(command) == "only the daemon's user may supervise"
+    }
+
     expect sit("asha").last_reply == "OK section physics 120"
   })
 }
