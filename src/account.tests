@@ -93,3 +93,37 @@ test "an outage that's still going on is listed as lasting until now" {
   report = supervisor.look_up(sitting.state, :report(none, none))
   expect rows_under("room-outage", report) == [["1", "0:00:00", "now", "0:00:00"]]
 }
+
+// With no allowance, each terminal checks in every second until its time here, and then dies.
+fn sit_until(end: Int, deaths: [Int; 4]) -> Sitting {
+  var sitting = Sitting(Policy { silence: 15, allowance: 0, room_percent: 75, grace: 0 })
+  for now in 0..end {
+    for who in Who.all {
+      if now <= deaths[Int(who)] { _ = sitting.play(:sign_in(who)) }
+    }
+
+    _ = sitting.play(:pass(1))
+  }
+
+  sitting
+}
+
+// This test and the next hold the answers that NOTES.md takes for two of its open questions.
+test "a section that runs out before the outage is noticed stays closed" {
+  var sitting = sit_until(66, [50, 55, 55, 55])
+  expect sitting.play(:sign_in(:asha)) == "OK break 54"
+  for _ in 0..5 { _ = sitting.play(:pass(1)) }
+  expect sitting.play(:answer(:asha, :physics, "A")) == "ERR closed"
+  expect rows_under("from", supervisor.look_up(sitting.state, :report(none, "asha")))[1..3] == [
+    ["0:00:50", "0:01:00", "0:00:10", "physics", "not-restored"],
+    ["0:01:00", "0:01:06", "0:00:06", "(break)", "restored:room"],
+  ]
+}
+
+test "two dead terminals become the room if the rest finish within two silence limits" {
+  // The other two finish at second 180.
+  for (death, outages) in [(149, 0), (150, 1)] {
+    report = supervisor.look_up(sit_until(200, [death, death, 200, 200]).state, :report(none, none))
+    expect rows_under("room-outage", report).size == outages
+  }
+}
