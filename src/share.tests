@@ -1,0 +1,93 @@
+// When the room is out, in rooms of any size whose terminals die, return and submit at given times.
+import ./exam_clock { ExamClock, Use }
+import ./plan { Name, Plan, Section }
+import ./policy { Policy }
+import ./protocol { SignIn }
+import ./state { State }
+import ./student
+import ./supervisor
+import ./timeline { Reading }
+
+// It checks in every second until it submits, except between the two times in `away`.
+data Terminal { away: (Int, Int)? = none, submits: Int? = none }
+
+const working = Terminal {}
+
+fn dead(last_heard: Int, back: Int = 200) -> Terminal { Terminal { away: (last_heard, back) } }
+
+fn Terminal.is_heard(self, now: Int) -> Bool {
+  if @away is some((last_heard, back)) and last_heard < now < back { return false }
+  now <= (@submits else now)
+}
+
+// `left` has the seconds in each last reply, for the students who haven't finished.
+data Outcome { outages: List<(Int, Int)>, left: List<Int>, clocks: List<ExamClock> }
+
+fn at(second: Int) -> Reading {
+  Reading { run: 0, uptime: second, date: Moment.from_seconds(second) }
+}
+
+fn sit(terminals: [Terminal], until: Int = 200) -> Outcome {
+  policy = Policy { silence: 15, allowance: 30, room_percent: 75, grace: 20 }
+  students: List<Name> = List.filled_by(terminals.size, number => "s{number}")
+  sections: List<Section> = [Section { name: "physics", minutes: 60, questions: 1 }]
+  var state = State {}, replies: List<Text> = List.filled(terminals.size, "")
+  for order in [supervisor.Change.load(Plan { name: "mock", sections, students }), :start] {
+    _ = supervisor.carry_out(edit state, order, policy, at(0))
+  }
+
+  for now in 0..=until {
+    state.catch_up(at(now))
+    for number, terminal in terminals {
+      if not terminal.is_heard(now) { continue }
+      replies[number] = hear_from(edit state, students[number], now, terminal.submits == now)
+    }
+  }
+
+  exam = state.latest_exam() else panic("no exam")
+  Outcome {
+    outages: exam.room.outages.map(outage => (Int(outage.from), Int(outage.to))),
+    left: replies.filter_map(reply => reply.strip_prefix("OK section physics ")?.to_int()),
+    clocks: students.map(name => state.seats.get(("mock", name))?.clock else panic("no seat")),
+  }
+}
+
+fn hear_from(edit state: State, name: Name, now: Int, is_submitting: Bool) -> Text {
+  code = state.seats.get(("mock", name))?.code else panic("no seat")
+  given = SignIn { student: name, code, terminal: "pc" }
+  (session, reply) = student.sign_in(edit state, given, at(now)) else panic("denied")
+  if not is_submitting { return reply.line().trim() }
+  student.respond(edit state, session, :submit("physics"), at(now)).line().trim()
+}
+
+test "a room whose batteries run flat one after another is out" {
+  outcome = sit([dead(10), dead(40), dead(70), dead(100)])
+  expect outcome.outages == [(70, 200)]
+  expect outcome.left == [3_560, 3_560, 3_530, 3_500]
+  uses = [Use.restored_own, :not_restored, :restored_room]
+  expect uses.map(use => outcome.clocks[0].total(use)) == [30, 30, 130]
+}
+
+test "a large room that dies slowly is out, though a few terminals keep working" {
+  outcome = sit(List.filled_by(96, n => dead(2 * (n + 1), 260)) + List.filled(4, working), 260)
+  expect outcome.outages == [(136, 260)]
+  expect [1, 68, 96, 100].map(number => outcome.left[number - 1]) == [3_494, 3_464, 3_408, 3_340]
+}
+
+test "a slow outage ends when the terminal that died first returns" {
+  outcome = sit([dead(10, 120), dead(40), dead(70), working])
+  expect outcome.outages == [(70, 121)]
+  expect outcome.left == [3_480, 3_501, 3_501, 3_400]
+}
+
+test "half a room that dies slowly isn't out" {
+  outcome = sit([dead(10), dead(40), working, working])
+  expect outcome.outages == []
+  expect outcome.left == [3_430, 3_430, 3_400, 3_400]
+}
+
+test "a slow outage reaches back to the terminals that died lately" {
+  outcome = sit([dead(10), dead(60), dead(70), working])
+  expect outcome.outages == [(60, 200)]
+  expect outcome.left == [3_570, 3_540, 3_530, 3_400]
+}
