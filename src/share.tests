@@ -91,3 +91,20 @@ test "a slow outage reaches back to the terminals that died lately" {
   expect outcome.outages == [(60, 200)]
   expect outcome.left == [3_570, 3_540, 3_530, 3_400]
 }
+
+// Two of ten terminals die at second 10.
+fn after_the_rest_submit(second: Int) -> Outcome {
+  sit(List.filled(2, dead(10)) + List.filled(8, Terminal { submits: second }))
+}
+
+test "two dead terminals don't become the room when the rest finish" {
+  outcome = after_the_rest_submit(30)
+  expect outcome.outages == []
+  expect outcome.left == [3_430, 3_430]
+}
+
+test "the last two terminals in use are the room" {
+  outcome = after_the_rest_submit(5)
+  expect outcome.outages == [(10, 200)]
+  expect outcome.left == [3_590, 3_590]
+}
