@@ -76,13 +76,15 @@ fn Model.pass(edit self, seconds: Int, is_restart: Bool) {
   was_down = is_restart or seconds > silence
   last_out = @hall.outages.last()?.1 else 0
   ongoing = if @hall.is_out { @hall.outages.pop() } else { none }
-  lately = ongoing?.0 else (previous - 2 * silence)
-  var in_use = 0, silent = List<Int>()
+  lately = previous - 2 * silence
+  var in_use = 0, silent = List<Int>(), has_lost_another = false
   for edit student in @students {
     heard = student.heard else continue
     if student.stage == finished { continue }
-    if was_down or now - heard > silence { student.is_away = true }
-    if heard < lately { continue }
+    if not student.is_away and (was_down or now - heard > silence) {
+      (student.is_away, has_lost_another) = (true, true)
+    }
+
     in_use += 1
     if student.is_away {
       silent.push(heard)
@@ -93,10 +95,11 @@ fn Model.pass(edit self, seconds: Int, is_restart: Bool) {
   }
 
   @hall.now = now
-  @hall.is_out =
-    was_down or (silent.size > 1 and 100 * silent.size / in_use >= @hall.policy.room_percent)
+  has_share = silent.size > 1 and 100 * silent.size / in_use >= @hall.policy.room_percent
+  @hall.is_out = was_down or (has_share and (has_lost_another or ongoing is not none))
   if @hall.is_out or ongoing is not none {
-    @hall.outages.push((ongoing?.0 else silent.min() else previous, now))
+    from = ongoing?.0 else silent.filter(heard => heard >= lately).min() else previous
+    @hall.outages.push((from, now))
   }
 
   for edit student in @students {

@@ -33,6 +33,10 @@ pub spec fn Room.is_recorded_to(self, now: Int) -> Bool {
   }
 }
 
+spec fn is_share(policy: Policy, cut_off: Int, sitting: Int) -> Bool {
+  cut_off >= 2 and 100 * cut_off >= policy.room_percent * sitting
+}
+
 // Records whether the room was out during the time since the daemon last looked. If that's
 // a new outage, returns when it began, which may be before that time.
 pub fn Room.observe(
@@ -74,6 +78,11 @@ pub fn Room.observe(
   })
 
   claim if not was_down and lately_cut_off < 2 { not @is_out and result is none }
+
+  // An outage lasts while the room's share is cut off, however long ago each terminal died.
+  claim if old @is_out {
+    @is_out == (was_down or is_share(policy, sitters.count(sitter => sitter.is_cut_off), sitters.size))
+  }
 
   // Students who were cut off well before the others say nothing about the room. Otherwise two who
   // had walked out would become an outage as soon as everyone else had finished.

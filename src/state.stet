@@ -88,6 +88,13 @@ pub fn State.catch_up(edit self, reading: Reading) {
     }
   }
 
+  // Only a terminal that has just been missed, or the daemon's being down, starts an outage.
+  claim if is_valid(old self) {
+    every name: Name {
+      if @has_new_outage(old self, name) { @has_lost_touch(old self, name, reading) }
+    }
+  }
+
   var exam = @latest_exam() else return
   if exam.phase is not :running or not exam.timeline.is_behind(reading) { return }
   (previous, is_restart) = (exam.timeline.now, exam.timeline.is_restart(reading))
@@ -124,6 +131,20 @@ pub spec fn State.has_kept_time(self, was: State, name: Name, reading: Reading) 
     and exam.timeline.now == now
     and if earlier.timeline.is_restart(reading) or now - previous > exam.policy.silence {
       every second in previous..now { exam.room.covers(exam.policy, second) }
+    }
+}
+
+spec fn State.has_new_outage(self, was: State, name: Name) -> Bool {
+  @exams.row(name)?.room.outages.size != was.exams.row(name)?.room.outages.size
+}
+
+// Whether the daemon has been down since `was`, or a student who was connected is now cut off.
+spec fn State.has_lost_touch(self, was: State, name: Name, reading: Reading) -> Bool {
+  exam = was.exams.row(name) else return false
+  exam.timeline.is_restart(reading)
+    or exam.timeline.time_of(reading) - exam.timeline.now > exam.policy.silence
+    or any key: SeatKey {
+      key.0 == name and was.seats.row(key)?.link == :connected and @seats.row(key)?.link == :cut_off
     }
 }
 
