@@ -108,7 +108,6 @@ fn sit_until(end: Int, deaths: [Int; 4]) -> Sitting {
   sitting
 }
 
-// This test and the next hold the answers that NOTES.md takes for two of its open questions.
 test "a section that runs out before the outage is noticed stays closed" {
   var sitting = sit_until(66, [50, 55, 55, 55])
   expect sitting.play(:sign_in(:asha)) == "OK break 54"
@@ -120,10 +119,10 @@ test "a section that runs out before the outage is noticed stays closed" {
   ]
 }
 
-test "two dead terminals become the room if the rest finish within two silence limits" {
+test "two dead terminals don't become the room when the others' time runs out" {
   // The other two finish at second 180.
-  for (death, outages) in [(149, 0), (150, 1)] {
+  for death in [149, 150] {
     report = supervisor.look_up(sit_until(200, [death, death, 200, 200]).state, :report(none, none))
-    expect rows_under("room-outage", report).size == outages
+    expect rows_under("room-outage", report).is_empty()
   }
 }

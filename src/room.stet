@@ -7,7 +7,14 @@ import ./policy { Policy }
 pub data Outage { from: Seconds, to: Seconds, daemon_down: Seconds = 0 }
 
 // A student who has begun and hasn't finished.
-pub data Sitter { last_heard: Seconds, is_cut_off: Bool, past_absence: Span? = none }
+pub data Sitter {
+  last_heard: Seconds,
+  is_cut_off: Bool,
+  was_cut_off: Bool,  // Whether that was already known.
+  past_absence: Span? = none,
+}
+
+pub fn Sitter.is_newly_cut_off(self) -> Bool { @is_cut_off and not @was_cut_off }
 
 // The seconds from `from` up to but not including `to`.
 pub data Span { from: Seconds, to: Seconds }
@@ -65,6 +72,7 @@ pub fn Room.observe(
   // A room that all falls silent is out from its first lost second, and one terminal never is.
   spec lately = passed.from - 2 * policy.silence
   spec is_all_silent = sitters.size >= 2
+    and any sitter in sitters { not sitter.was_cut_off }
     and every sitter in sitters { sitter.is_cut_off and sitter.last_heard >= lately }
 
   claim if is_all_silent and not old @is_out {
@@ -81,37 +89,38 @@ pub fn Room.observe(
 
   // An outage lasts while the room's share is cut off, however long ago each terminal died.
   claim if old @is_out {
-    @is_out == (was_down or is_share(policy, sitters.count(sitter => sitter.is_cut_off), sitters.size))
+    @is_out
+      == (was_down or is_share(policy, sitters.count(sitter => sitter.is_cut_off), sitters.size))
   }
 
-  // Students who were cut off well before the others say nothing about the room. Otherwise two who
-  // had walked out would become an outage as soon as everyone else had finished.
-  since = if @is_out { @outages[@outages.size - 1].from } else { passed.from - policy.lookback() }
-  witnesses = sitters.filter(sitter => sitter.last_heard >= since)
-  cut_offs = witnesses.filter_map(sitter => @cut_off_at(sitter, since))
-
-  was_out = @is_out
-  @is_out = was_down or policy.is_whole_room(cut_offs.size, witnesses.size)
   daemon_down = if was_down { passed.to - passed.from } else { 0 }
-  if was_out {
+  if @is_out {
+    @is_out =
+      was_down or policy.is_whole_room(sitters.count(sitter => sitter.is_cut_off), sitters.size)
     edit outage = @outages[@outages.size - 1]
     outage.to = passed.to
     outage.daemon_down += daemon_down
     return none
   }
 
+  // It takes a newly dead terminal to start an outage. Otherwise two students who had walked out
+  // would become one as soon as everyone else had finished.
+  since = passed.from - policy.lookback()
+  cut_offs = sitters.filter_map(sitter => @cut_off_at(sitter, since))
+  @is_out = was_down
+    or (sitters.any(sitter => sitter.is_newly_cut_off())
+      and policy.is_whole_room(cut_offs.size, sitters.size))
   if not @is_out { return none }
-  from = cut_offs.min() else passed.from
+  from = cut_offs.filter(last_heard => last_heard >= since).min() else passed.from
   @outages.push(Outage { from, to: passed.to, daemon_down })
   from
 }
 
-// When this student was cut off, if they count toward an outage. One who is already back still
-// does, since the others may not have been missed yet, unless they left before `since` or were back
-// by the time that the room was last out.
+// When this student was cut off, if they count toward starting an outage. One who is already back
+// still does, since the others may not have been missed yet, unless they left before `since` or
+// were back by the time that the room was last out.
 fn Room.cut_off_at(self, sitter: Sitter, since: Int) -> Seconds? {
   if sitter.is_cut_off { return sitter.last_heard }
-  if @is_out { return none }
   absence = try sitter.past_absence
   last_out = @outages.last()?.to else 0
   if absence.from >= since and absence.to > last_out { absence.from } else { none }

@@ -5,7 +5,12 @@ const sample_policy = Policy { silence: 15, allowance: 600, room_percent: 75, gr
 // Whether the room is out at second 1,000, if its students were last heard from at these times.
 fn is_out(last_heard: [Seconds]) -> Bool {
   var room = Room()
-  sitters = last_heard.map(heard => Sitter { last_heard: heard, is_cut_off: heard < 985 })
+  sitters = last_heard.map(heard => Sitter {
+    last_heard: heard,
+    is_cut_off: heard < 985,
+    was_cut_off: heard < 984,
+  })
+
   _ = room.observe(sample_policy, Span { from: 999, to: 1_000 }, false, sitters)
   room.is_out
 }
@@ -17,8 +22,9 @@ test "the room is out when enough terminals fall silent together" {
   expect not is_out([])
 }
 
-test "students who left long ago neither make an outage nor hide one" {
-  expect not is_out([100, 500, 984])
+test "terminals that died long ago count toward an outage, but don't start one" {
+  expect is_out([100, 500, 984])
+  expect not is_out([100, 500, 983])
   expect is_out([100, 100, 100, 983, 984])
 }
 

@@ -64,7 +64,12 @@ pub spec fn Seat.has_only_aged(self, was: Seat) -> Bool {
 pub fn Seat.is_sitting(self) -> Bool { @link is not :not_arrived and not @clock.is_finished() }
 
 pub fn Seat.sitter(self, is_cut_off: Bool) -> Sitter {
-  Sitter { last_heard: @last_heard, is_cut_off, past_absence: @past_absence }
+  Sitter {
+    last_heard: @last_heard,
+    is_cut_off,
+    was_cut_off: @link is :cut_off,
+    past_absence: @past_absence,
+  }
 }
 
 // Notes that the student has been cut off since they were last heard from, and counts the seconds

@@ -198,7 +198,7 @@ fn call_roll(seats: Seats, exam: Exam, was_down: Bool) -> (List<Sitter>, List<Se
     any key: SeatKey {
       key.0 == exam.name
         and seats.row(key) is some(seat)
-        and sitter == seat.sitter(sitter.is_cut_off)
+        and sitter == seat.sitter(seat.is_sitting() and (was_down or is_silent(seat, exam)))
     }
   }
 
@@ -217,7 +217,7 @@ fn call_roll(seats: Seats, exam: Exam, was_down: Bool) -> (List<Sitter>, List<Se
       any key: SeatKey {
         key.0 == exam.name
           and seats.row(key) is some(seat)
-          and sitter == seat.sitter(sitter.is_cut_off)
+          and sitter == seat.sitter(seat.is_sitting() and (was_down or is_silent(seat, exam)))
       }
     }
 

@@ -141,23 +141,26 @@ fn outages_after(deaths: [Int; 4]) -> List<Int> {
   exam.room.outages.map(outage => Int(outage.from))
 }
 
-test "terminals that die one at a time are together until they're over the silence limit apart" {
+test "terminals that die one at a time are an outage, however far apart they are" {
   gap = each(0..=31)
+
+  // The third makes the share, and the outage reaches back to any that died up to 15 s before it.
   expected: List<Int> = match gap {
-    0..=7 => [100]             // The first three are within 15 s, and are three of four.
-    8..=15 => [100 + 2 * gap]  // The last two are, and by then the others have dropped out.
-    else => []
+    0..=7 => [100]
+    8..=15 => [100 + gap]
+    else => [100 + 2 * gap]
   }
 
   expect outages_after([100, 100 + gap, 100 + 2 * gap, 100 + 3 * gap]) == expected
 }
 
-test "a terminal that still works counts against the room's share, and one that left doesn't" {
+test "a terminal that still works counts against the room's share, and a dead one for it" {
   expect outages_after([100, 100, 115, 200]) == [100]
-  expect outages_after([100, 100, 116, 200]) == []
-  expect outages_after([100, 109, 118, 200]) == []
+  expect outages_after([100, 100, 116, 200]) == [116]
+  expect outages_after([100, 109, 118, 200]) == [109]
+  expect outages_after([100, 109, 200, 200]) == []
   expect outages_after([10, 50, 100, 115]) == [100]
-  expect outages_after([10, 50, 100, 116]) == []
+  expect outages_after([10, 50, 100, 116]) == [100]
 }
 
 // An exam with no allowance, whose terminals check in every second except inside these spans.
