@@ -8,8 +8,8 @@ import ./student
 import ./supervisor
 import ./timeline { Reading }
 
-// It checks in every second until it submits, except between the two times in `away`.
-data Terminal { away: (Int, Int)? = none, submits: Int? = none }
+// It checks in every second from arriving to submitting, except between the two times in `away`.
+data Terminal { arrives: Int = 0, away: (Int, Int)? = none, submits: Int? = none }
 
 const working = Terminal {}
 
@@ -17,7 +17,7 @@ fn dead(last_heard: Int, back: Int = 200) -> Terminal { Terminal { away: (last_h
 
 fn Terminal.is_heard(self, now: Int) -> Bool {
   if @away is some((last_heard, back)) and last_heard < now < back { return false }
-  now <= (@submits else now)
+  @arrives <= now <= (@submits else now)
 }
 
 // `left` has the seconds in each last reply, for the students who haven't finished.
@@ -107,4 +107,21 @@ test "the last two terminals in use are the room" {
   outcome = after_the_rest_submit(5)
   expect outcome.outages == [(10, 200)]
   expect outcome.left == [3_590, 3_590]
+}
+
+test "two dead terminals aren't the room even if the rest finish before they're missed" {
+  outcome = after_the_rest_submit(each(11, 20, 25, 26))
+  expect outcome.outages == []
+  expect outcome.left == [3_430, 3_430]
+}
+
+test "a room that died slowly is out even if its first terminal is back before its last is missed" {
+  expect sit([dead(10, each(71, 80, 85)), dead(40), dead(70), working]).outages == [(70, 87)]
+  expect sit([dead(10, 70), dead(40), dead(70), working]).outages == []
+}
+
+test "a latecomer doesn't undo an outage that had yet to be noticed" {
+  three_of_four: List<Terminal> = [dead(10), dead(40), dead(70), working]
+  expect sit(three_of_four + [Terminal { arrives: each(71, 80, 85) }]).outages == [(70, 87)]
+  expect sit(three_of_four + [Terminal { arrives: 70 }]).outages == []
 }
