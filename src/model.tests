@@ -41,6 +41,10 @@ fn Hall.covers(self, second: Int) -> Bool {
   @outages.any(((from, to)) => from <= second < to + @policy.grace)
 }
 
+fn Hall.is_share(self, silent: Int, in_use: Int) -> Bool {
+  silent > 1 and 100 * silent / in_use >= @policy.room_percent
+}
+
 fn Student.mark_until(edit self, until: Int, hall: Hall) {
   while @marks.size < until and @stage < finished {
     use = @next_use(hall)
@@ -71,18 +75,38 @@ fn Student.look_back(edit self, hall: Hall) {
 
 data Model { hall: Hall, students: List<Student> = List.filled(4, Student {}) }
 
+fn Student.was_sitting(self, second: Int) -> Bool {
+  @heard is not none
+    and @marks.get(second)?.use != :waiting
+    and (@stage < finished or second < @marks.size)
+}
+
+// Whether a terminal that was last heard from at `death` left the room's share cut off.
+fn Model.is_fatal(self, death: Int, lately: Int, last_out: Int) -> Bool {
+  in_use = @students.filter(student => student.was_sitting(death))
+  silent = in_use.count(student => {
+    student.is_away
+      or student.absences.any(
+        ((from, to)) => (from >= lately or from <= death < to) and to > last_out
+      )
+  })
+
+  @hall.is_share(silent, in_use.size)
+}
+
 fn Model.pass(edit self, seconds: Int, is_restart: Bool) {
   (silence, previous, now) = (@hall.policy.silence, @hall.now, @hall.now + seconds)
   was_down = is_restart or seconds > silence
   last_out = @hall.outages.last()?.1 else 0
   ongoing = if @hall.is_out { @hall.outages.pop() } else { none }
   lately = previous - 2 * silence
-  var in_use = 0, silent = List<Int>(), has_lost_another = false
+  var in_use = 0, silent = List<Int>(), deaths = List<Int>()
   for edit student in @students {
     heard = student.heard else continue
     if student.stage == finished { continue }
     if not student.is_away and (was_down or now - heard > silence) {
-      (student.is_away, has_lost_another) = (true, true)
+      student.is_away = true
+      deaths.push(heard)
     }
 
     in_use += 1
@@ -95,8 +119,13 @@ fn Model.pass(edit self, seconds: Int, is_restart: Bool) {
   }
 
   @hall.now = now
-  has_share = silent.size > 1 and 100 * silent.size / in_use >= @hall.policy.room_percent
-  @hall.is_out = was_down or (has_share and (has_lost_another or ongoing is not none))
+  @hall.is_out = was_down
+    or if ongoing is none {
+      deaths.any(death => @is_fatal(death, lately, last_out))
+    } else {
+      @hall.is_share(silent.size, in_use)
+    }
+
   if @hall.is_out or ongoing is not none {
     from = ongoing?.0 else silent.filter(heard => heard >= lately).min() else previous
     @hall.outages.push((from, now))

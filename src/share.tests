@@ -125,3 +125,29 @@ test "a latecomer doesn't undo an outage that had yet to be noticed" {
   expect sit(three_of_four + [Terminal { arrives: each(71, 80, 85) }]).outages == [(70, 87)]
   expect sit(three_of_four + [Terminal { arrives: 70 }]).outages == []
 }
+
+type Delay = Int where 0 <= it <= 30
+type Gap = Int where 0 <= it <= 80
+
+// The times at which a terminal's dying left the room's share dead.
+fn fatal_deaths(terminals: [Terminal]) -> List<Int> {
+  absences = terminals.filter_map(terminal => terminal.away).filter(((from, to)) => to - from > 15)
+  absences.map(absence => absence.0).filter(death => {
+    in_use = terminals.count(terminal => terminal.arrives <= death < (terminal.submits else 200))
+    silent = absences.count(((from, to)) => from <= death < to)
+    silent >= 2 and 4 * silent >= 3 * in_use
+  })
+}
+
+test "the room is out whenever a death leaves its share dead, and for no other reason" (
+  stays: [(Delay, Delay, Gap, Delay?); 4],
+) {
+  terminals = stays.map(((arrives, works, gap, works_on)) => {
+    back = arrives + works + gap
+    Terminal { arrives, away: (arrives + works, back), submits: works_on.map(time => back + time) }
+  })
+
+  (deaths, outages) = (fatal_deaths(terminals), sit(terminals).outages)
+  for death in deaths { expect outages.any(((from, to)) => from <= death < to) }
+  for (from, _) in outages { expect deaths.any(death => death - 15 <= from <= death) }
+}
