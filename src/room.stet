@@ -6,15 +6,21 @@ import ./policy { Policy }
 // `daemon_down` is for how much of it the daemon wasn't running, or couldn't save.
 pub data Outage { from: Seconds, to: Seconds, daemon_down: Seconds = 0 }
 
-// A student who has begun and hasn't finished.
+// A student who has arrived. One who has finished is never cut off.
 pub data Sitter {
+  arrived: Seconds = 0,
+  finished: Seconds? = none,
   last_heard: Seconds,
   is_cut_off: Bool,
   was_cut_off: Bool,  // Whether that was already known.
   past_absence: Span? = none,
 }
 
-pub fn Sitter.is_newly_cut_off(self) -> Bool { @is_cut_off and not @was_cut_off }
+fn Sitter.is_newly_cut_off(self) -> Bool { @is_cut_off and not @was_cut_off }
+
+fn Sitter.was_sitting(self, second: Int) -> Bool {
+  @arrived <= second and not (@finished is some(end) and end <= second)
+}
 
 // The seconds from `from` up to but not including `to`.
 pub data Span { from: Seconds, to: Seconds }
@@ -44,6 +50,29 @@ spec fn is_share(policy: Policy, cut_off: Int, sitting: Int) -> Bool {
   cut_off >= 2 and 100 * cut_off >= policy.room_percent * sitting
 }
 
+spec fn sitting_at(sitters: [Sitter], second: Seconds) -> Int {
+  sitters.count(sitter => sitter.was_sitting(second))
+}
+
+// How many of those are cut off, or were at that second and came back after the room was last out.
+spec fn Room.away_at(self, sitters: [Sitter], second: Seconds) -> Int {
+  last_out = @outages.last()?.to else 0
+  sitters.count(sitter => {
+    sitter.was_sitting(second)
+      and (sitter.is_cut_off
+        or (sitter.past_absence is some(absence)
+          and absence.from <= second < absence.to
+          and absence.to > last_out))
+  })
+}
+
+spec fn away_since(sitters: [Sitter], second: Int) -> Int {
+  sitters.count(sitter => {
+    sitter.is_cut_off
+      or (sitter.past_absence is some(absence) and max(absence.from, absence.to) >= second)
+  })
+}
+
 // Records whether the room was out during the time since the daemon last looked. If that's
 // a new outage, returns when it began, which may be before that time.
 pub fn Room.observe(
@@ -69,34 +98,59 @@ pub fn Room.observe(
       }
   }
 
-  // A room that all falls silent is out from its first lost second, and one terminal never is.
-  spec lately = passed.from - 2 * policy.silence
-  spec is_all_silent = sitters.size >= 2
-    and any sitter in sitters { not sitter.was_cut_off }
-    and every sitter in sitters { sitter.is_cut_off and sitter.last_heard >= lately }
-
-  claim if is_all_silent and not old @is_out {
-    result is some(from)
-      and every sitter in sitters { from <= sitter.last_heard }
-      and any sitter in sitters { from == sitter.last_heard }
+  // If a terminal's dying left the room's share cut off, an outage starts.
+  claim every sitter in sitters {
+    death = sitter.last_heard
+    if not old @is_out
+        and sitter.is_newly_cut_off()
+        and is_share(policy, (old self).away_at(sitters, death), sitting_at(sitters, death)) {
+      result is not none
+    }
   }
 
-  spec lately_cut_off = sitters.count(sitter => {
-    sitter.is_cut_off or (sitter.past_absence is some(absence) and absence.from >= lately)
-  })
+  // It reaches back to the earliest last check-in that's within two silence limits.
+  spec lately = passed.from - 2 * policy.silence
+  claim if result is some(from) {
+    from >= lately
+      and every sitter in sitters {
+        if sitter.is_cut_off and sitter.finished is none and sitter.last_heard >= lately {
+          from <= sitter.last_heard
+        }
+      }
+      and (from == passed.from or any sitter in sitters {
+        if sitter.is_cut_off {
+          sitter.last_heard == from
+        } else {
+          sitter.past_absence?.from == from
+        }
+      })
+  }
 
-  claim if not was_down and lately_cut_off < 2 { not @is_out and result is none }
+  // One terminal is never the room, and those who finish after a terminal dies don't make it one.
+  spec is_prompt = every sitter in sitters {
+    if sitter.is_newly_cut_off() { sitter.last_heard >= lately }
+  }
+
+  spec lately_cut_off = away_since(sitters, lately)
+  claim if not was_down and is_prompt and lately_cut_off < 2 { not @is_out and result is none }
+  claim if not was_down and is_prompt and result is not none {
+    any sitter in sitters {
+      sitter.is_newly_cut_off()
+        and is_share(policy, lately_cut_off, sitting_at(sitters, sitter.last_heard))
+    }
+  }
 
   // An outage lasts while the room's share is cut off, however long ago each terminal died.
+  spec in_use = sitters.count(sitter => sitter.finished is none)
   claim if old @is_out {
-    @is_out
-      == (was_down or is_share(policy, sitters.count(sitter => sitter.is_cut_off), sitters.size))
+    @is_out == (was_down or is_share(policy, sitters.count(sitter => sitter.is_cut_off), in_use))
   }
 
+  sitting = sitters.filter(sitter => sitter.finished is none)
   daemon_down = if was_down { passed.to - passed.from } else { 0 }
   if @is_out {
     @is_out =
-      was_down or policy.is_whole_room(sitters.count(sitter => sitter.is_cut_off), sitters.size)
+      was_down or policy.is_whole_room(sitters.count(sitter => sitter.is_cut_off), sitting.size)
     edit outage = @outages[@outages.size - 1]
     outage.to = passed.to
     outage.daemon_down += daemon_down
@@ -106,24 +160,46 @@ pub fn Room.observe(
   // It takes a newly dead terminal to start an outage. Otherwise two students who had walked out
   // would become one as soon as everyone else had finished.
   since = passed.from - policy.lookback()
-  cut_offs = sitters.filter_map(sitter => @cut_off_at(sitter, since))
-  @is_out = was_down
-    or (sitters.any(sitter => sitter.is_newly_cut_off())
-      and policy.is_whole_room(cut_offs.size, sitters.size))
+  deaths =
+    Set.of(sitters.filter(sitter => sitter.is_newly_cut_off()).map(sitter => sitter.last_heard))
+  @is_out = was_down or deaths.any(death => @has_lost_share(policy, sitters, death, since))
   if not @is_out { return none }
+
+  cut_offs = sitting.filter_map(sitter => @cut_off_at(sitter))
   from = cut_offs.filter(last_heard => last_heard >= since).min() else passed.from
   @outages.push(Outage { from, to: passed.to, daemon_down })
   from
 }
 
-// When this student was cut off, if they count toward starting an outage. One who is already back
-// still does, since the others may not have been missed yet, unless they left before `since` or
-// were back by the time that the room was last out.
-fn Room.cut_off_at(self, sitter: Sitter, since: Int) -> Seconds? {
+// Whether a terminal that was last heard from at `death` left the room's share cut off. It's only
+// missed a silence limit later, so this goes by who was sitting then, and not by who is now. One
+// who is already back counts if they were away then, or left no earlier than `since`.
+fn Room.has_lost_share(
+  self,
+  policy: Policy,
+  sitters: [Sitter],
+  death: Seconds,
+  since: Int,
+) -> Bool {
+  spec in_use = sitting_at(sitters, death)
+  claim if is_share(policy, @away_at(sitters, death), in_use) { result }
+  claim if result and death >= since { is_share(policy, away_since(sitters, since), in_use) }
+
+  silent = sitters.count(sitter => {
+    sitter.was_sitting(death)
+      and @cut_off_at(sitter) is some(from)
+      and (sitter.is_cut_off or from >= since or sitter.past_absence?.has(death) == true)
+  })
+
+  policy.is_whole_room(silent, sitters.count(sitter => sitter.was_sitting(death)))
+}
+
+// When this student was last cut off, unless they were back by the time that the room was last out.
+fn Room.cut_off_at(self, sitter: Sitter) -> Seconds? {
   if sitter.is_cut_off { return sitter.last_heard }
   absence = try sitter.past_absence
   last_out = @outages.last()?.to else 0
-  if absence.from >= since and absence.to > last_out { absence.from } else { none }
+  if absence.to > last_out { absence.from } else { none }
 }
 
 // The times when being cut off is put down to the room. They may overlap.

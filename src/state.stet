@@ -184,7 +184,7 @@ fn is_silent(seat: Seat, exam: Exam) -> Bool {
   seat.link is :cut_off or exam.timeline.now - seat.last_heard > exam.policy.silence
 }
 
-// Returns those who are sitting the exam, and the keys of those among them who are cut off.
+// Returns those who have arrived, and the keys of those among them who are cut off.
 fn call_roll(seats: Seats, exam: Exam, was_down: Bool) -> (List<Sitter>, List<SeatKey>) {
   claim every key: SeatKey {
     result.1.has(key)
@@ -222,8 +222,8 @@ fn call_roll(seats: Seats, exam: Exam, was_down: Bool) -> (List<Sitter>, List<Se
     }
 
     seat = row.value()
-    if not seat.is_sitting() { continue }
-    is_cut_off = was_down or is_silent(seat, exam)
+    if seat.link is :not_arrived { continue }
+    is_cut_off = seat.is_sitting() and (was_down or is_silent(seat, exam))
     sitters.push(seat.sitter(is_cut_off))
     if is_cut_off { cut_off.push(row.key()) }
   }
