@@ -1,15 +1,7 @@
 # Notes
 
 ## Open questions
-- **What is the center's policy?** SPEC.md names one and doesn't give it. The program restores a room's outage in full, and a student's own disconnections up to an allowance. README.md has the numbers, which are options of the daemon.
-- **Does a student whose terminal kept working earn anything from a room's outage?** Taken as no, since they lost no time.
-- **What if a section closes before an outage is noticed?** That takes up to two silence limits. A student who comes back in between with no allowance left is charged for those seconds until it's noticed. If their section runs out or is submitted first, rules 3 and 5 conflict. Taken as staying closed, so those seconds stay `not-restored`. The same goes for a break that ends first.
-- **Is a room that dies gradually out?** Taken as no: only terminals that die within one silence limit of each other count together. So if batteries run flat over several minutes and a few terminals keep working, nearly the whole room can be dead with no outage, and everyone pays from their own allowance. The alternative is to count every cut-off terminal, which would also count students who walked out.
-- **Are the last two terminals in use the room?** Taken as yes, however large the exam, and even if the others worked on for up to two silence limits before they finished. Two students can then stop their clocks for as long as they like. The alternative is a higher minimum, which would charge the last few students for a real outage.
-- **Is every user who can reach the terminals' socket trusted not to flood it?** Taken as yes. Each wrong code holds a connection for a second, so thousands a second can keep students from signing in. The alternative is a quota for each Unix user, if terminals have users of their own.
-- **How long are earlier exams kept?** Taken as forever, in memory, at about 40 MB for a million answers. No command removes one, and new answers are refused once memory is 75% full.
-- **What is a break?** Taken as a scheduled rest between two sections. For any other absence, the supervisor approves extra time.
-- **Does a latecomer get the whole time?** Taken as yes, since these are practice exams.
+- **As of when is the share that starts an outage taken?** A terminal is only found to be cut off one silence limit after its last check-in. Taken as at that check-in, because taking it later breaks rules 8 and 9. So two of ten that die at 10 s aren't an outage if the rest submit at 20 s. And three of four that are dead at 70 s are one, even if the first returns or a latecomer arrives at 80 s, as are the first two to arrive if both die before anyone else does.
 
 ## Rules that must always hold
 1. Overlapping outages never earn me the same second twice.
@@ -19,17 +11,19 @@
 5. An outage of the whole room costs me no exam time, and none of my own allowance.
 6. My own disconnections are restored up to the allowance that everyone has, and no further.
 7. The supervisor's account explains every second of my clock.
+8. If my terminal's dying leaves the room's share cut off, the room is out from my last check-in at the latest, however slowly the others died.
+9. Other students finishing never turns my own disconnection into an outage of the room.
 
 ## Other rules
 - Time is counted in whole seconds.
 - A gap no longer than the silence limit is charged as work, even if the terminal hung up in it, unless the daemon restarted.
 - A daemon that's frozen, suspended or unable to save for longer than the silence limit counts as down.
-- The room's share is taken among the students who were heard from within the last two silence limits, or during an outage, since it began. Those who left earlier, have finished or haven't arrived aren't counted. A terminal that was cut off with the others counts toward starting an outage even if it's already back. An outage begins at the earliest last check-in of the cut-off terminals that are counted.
-- So terminals are cut off "together" if their last check-ins are at most one silence limit apart. Terminals that die one at a time are an outage of the room if the last two in use die that close together, and never if each dies longer than that after the one before. By default, four that die up to 7 s apart are an outage from the first's last check-in, 8 to 15 s apart from the third's, and 16 s or more apart aren't one.
-- An outage is listed as ending when the daemon sees that it's over, which for a short one can be up to a silence limit late. One that dips under the room's share can be listed twice, overlapping.
+- A terminal that's already back counts toward starting an outage if it was cut off when the newly found one died, or itself died within the last two silence limits. It doesn't if it was back by the time that the room was last out.
+- A student who arrives, returns or finishes in the very second of a terminal's last check-in did so before it died.
+- An outage is listed as ending when the daemon sees that it's over, which for a short one can be up to a silence limit late. One that dips under the room's share is only listed again if another terminal is cut off, and the two can overlap.
 - A student who is back before an outage is noticed gets its seconds back when it is, so their time left can go up.
 - An outage of the room stops a break too. A student's own disconnection doesn't, and uses no allowance during it.
-- If most of the room leaves at once without submitting, that's an outage, and their clocks wait until the supervisor ends the exam.
+- If the room's share leaves without submitting, that's an outage, and their clocks wait until the supervisor ends the exam.
 - The time between two runs of the daemon is measured by the date. A wrong date makes the outage's length wrong in the report, but changes nobody's time left.
 - Time that's left in a submitted section doesn't carry over, and a break can't be skipped.
 - Sending a closed section the answer that it already has gets `OK`, and changes nothing.
