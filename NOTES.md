@@ -1,7 +1,8 @@
 # Notes
 
 ## Open questions
-- **As of when is the share that starts an outage taken?** A terminal is only found to be cut off one silence limit after its last check-in. Taken as at that check-in, because taking it later breaks rules 8 and 9. So two of ten that die at 10 s aren't an outage if the rest submit at 20 s. And three of four that are dead at 70 s are one, even if the first returns or a latecomer arrives at 80 s, as are the first two to arrive if both die before anyone else does.
+- **Is a section still open to a declaration if it would run out in seconds that are undecided?** Taken as yes: it's open for as long as the report shows it open. So in a one-minute section that a dead terminal uses up at 90 s, a declaration is in time until 120 s, unless the student is back sooner. Extra time is stricter, but deciding those seconds early could cost the student time, against rule 11.
+- **Does rule 11 reach what happens later because a student has more time?** Taken as no. As with extra time, they sit for longer, so they count toward the room's share for longer, and a later disconnection may fall in a section where it would have fallen in a break.
 
 ## Rules that must always hold
 1. Overlapping outages never earn me the same second twice.
@@ -13,6 +14,10 @@
 7. The supervisor's account explains every second of my clock.
 8. If my terminal's dying leaves the room's share cut off, the room is out from my last check-in at the latest, however slowly the others died.
 9. Other students finishing never turns my own disconnection into an outage of the room.
+10. A late declaration gives me the same clock as a prompt one, unless a section or break closed in between.
+11. A declaration never costs me time or allowance, and restores only seconds in which it covers me and I was cut off. Allowance that it gives back may restore others.
+12. However declarations and the room's outages overlap, no second is restored twice.
+13. A declaration or a lifting that succeeded survives a crash, and one that's refused changes nothing.
 
 ## Other rules
 - Time is counted in whole seconds.
@@ -24,6 +29,11 @@
 - A student who is back before an outage is noticed gets its seconds back when it is, so their time left can go up.
 - An outage of the room stops a break too. A student's own disconnection doesn't, and uses no allowance during it.
 - If the room's share leaves without submitting, that's an outage, and their clocks wait until the supervisor ends the exam.
+- A declaration that's lifted in the second that it starts still has its grace period.
+- `too late` counts the seconds that the new declaration and its grace period cover, even if an earlier one reported them too. It leaves out breaks.
+- Allowance that was used in a section that has closed still comes back.
+- A declaration lists its students in the order that they were first named. A word that can't be a name is a bad option, as it is for `extra`.
+- A time has two digits each for its minutes and seconds, and any number for its hours. One that's too large to count is malformed.
 - The time between two runs of the daemon is measured by the date. A wrong date makes the outage's length wrong in the report, but changes nobody's time left.
 - Time that's left in a submitted section doesn't carry over, and a break can't be skipped.
 - Sending a closed section the answer that it already has gets `OK`, and changes nothing.
