@@ -8,12 +8,13 @@ import ./plan { Name }
 import ./seat { Seat }
 
 table label(use: Use) -> Str {
-  :waiting       => "waiting"
-  :worked        => "worked"
-  :rested        => "break"
-  :restored_room => "restored:room"
-  :restored_own  => "restored:own"
-  :not_restored  => "not-restored"
+  :waiting           => "waiting"
+  :worked            => "worked"
+  :rested            => "break"
+  :restored_room     => "restored:room"
+  :restored_declared => "restored:declared"
+  :restored_own      => "restored:own"
+  :not_restored      => "not-restored"
 }
 
 // A line for each student. Its times, from `waiting` on, add up to the exam's time, or to when the

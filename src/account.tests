@@ -69,7 +69,8 @@ fn compare_totals(sitting: Sitting, who: Who) {
   expect end == sitting.now or sitting.seat(who).clock.is_finished()
 
   totals = [
-    "waiting", "worked", "break", "restored:room", "restored:own", "not-restored", "undecided",
+    "waiting", "worked", "break", "restored:room", "restored:declared", "restored:own",
+    "not-restored", "undecided",
   ].map(use => ledger.sum(row => if row[4] == use { seconds_in(row[2]) } else { 0 }))
   report = supervisor.look_up(sitting.state, :report(none, none))
   expect rows_under("student", report)[Int(who)][4..].map(seconds_in) == totals

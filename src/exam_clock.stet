@@ -9,22 +9,24 @@ pub type Seconds = Int where it >= 0
 pub type Limit = Int where 0 <= it <= 86_400
 
 // Where the student was during some seconds.
-pub type Presence = not_arrived | connected | cut_off_alone | cut_off_with_room
+pub type Presence = not_arrived | connected | cut_off_alone | cut_off_with_room | cut_off_declared
 
 // What a second was booked to. Only those that are charged count against a stage's limit.
-pub table Use   | is_charged: Bool {
-  waiting       | false
-  worked        | true
-  rested        | true
-  restored_room | false
-  restored_own  | false
-  not_restored  | true
+pub table Use       | is_charged: Bool {
+  waiting           | false
+  worked            | true
+  rested            | true
+  restored_room     | false
+  restored_declared | false
+  restored_own      | false
+  not_restored      | true
 }
 
 // The center's policy, for one second.
 table use_of(presence: Presence, is_break: Bool, has_allowance: Bool) -> Use {
   :not_arrived       | _     | _    => :waiting
   :cut_off_with_room | _     | _    => :restored_room
+  :cut_off_declared  | _     | _    => :restored_declared
   :connected         | true  | _    => :rested
   :connected         | false | _    => :worked
   :cut_off_alone     | false | true => :restored_own
@@ -48,6 +50,13 @@ fn are_in_order(stages: [Stage]) -> Bool {
 // Consecutive seconds of one stage that had the same use.
 pub data Entry { stage: Size, use: Use, seconds: Seconds }
 
+// How many of its seconds, which begin at `start`, are before, inside and after `from..to`.
+fn Entry.split(self, start: Int, from: Seconds, to: Seconds) -> (Seconds, Seconds, Seconds) {
+  first = (from - start).clamp(0, @seconds)
+  end = (to - start).clamp(first, @seconds)
+  (first, end - first, @seconds - end)
+}
+
 // What one second was booked to.
 pub spec data Booking { stage: Int, use: Use }
 
@@ -56,6 +65,7 @@ pub spec fn Booking.presence(self) -> Presence {
     :waiting => :not_arrived
     :worked | :rested => :connected
     :restored_room => :cut_off_with_room
+    :restored_declared => :cut_off_declared
     :restored_own | :not_restored => :cut_off_alone
   }
 }
@@ -143,22 +153,25 @@ spec fn balances(stages: [Stage], ledger: [Entry], current: Int) -> Bool {
 
 pub spec fn ExamClock.booking(self, second: Int) -> Booking { booking_in(@ledger, second) }
 
-// Whether this clock is no further back than `was`, has no section open that had closed, and has
-// changed no booking except to put a disconnection down to the room.
-pub spec fn ExamClock.follows(self, was: ExamClock) -> Bool {
+// Whether this clock is no further back than `was`, and has no section open that had closed.
+pub spec fn ExamClock.keeps_progress(self, was: ExamClock) -> Bool {
   @counted >= was.counted
     and @current >= was.current
     and @stages.size == was.stages.size
     and @allowance == was.allowance
-    and every second in 0..was.counted {
-      @booking(second) == was.booking(second)
-        or (was.booking(second).presence() is :cut_off_alone
-          and @booking(second).use is :restored_room)
-    }
     and (if was.is_balanced() { @is_balanced() })
     and every section: Size {
       if was.standing(section) is :closed { @standing(section) is :closed }
     }
+}
+
+// Whether it has also changed no booking, except to put a disconnection down to the room.
+pub spec fn ExamClock.follows(self, was: ExamClock) -> Bool {
+  @keeps_progress(was) and every second in 0..was.counted {
+    @booking(second) == was.booking(second)
+      or (was.booking(second).presence() is :cut_off_alone | :cut_off_declared
+        and @booking(second).use is :restored_room)
+  }
 }
 
 // Whether it also keeps every booking that `was` had.
@@ -246,12 +259,12 @@ pub fn ExamClock.count(edit self, until: Int, presence: Presence) {
   claim every second in old @counted..@counted { @booking(second).presence() == presence }
   claim @continues(old self) and @has_run_on(old self)
 
-  // An outage of the room costs the student nothing.
-  claim if presence is :cut_off_with_room {
+  // An outage costs the student nothing, whether it's the room's or was declared.
+  claim if presence is :cut_off_with_room | :cut_off_declared {
     @stages == old @stages and @current == old @current and @allowance_left == old @allowance_left
   }
 
-  // Every second of such an outage is booked to the room, and no other second is.
+  // Every second of the room's outage is booked to the room, and no other second is.
   claim @room_seconds() - old @room_seconds()
     == if presence is :cut_off_with_room { @counted - old @counted } else { 0 }
 
@@ -292,9 +305,9 @@ pub fn ExamClock.count(edit self, until: Int, presence: Presence) {
   }
 }
 
-spec fn rebooked(booking: Booking, is_in_outage: Bool, current: Int) -> Booking {
-  if is_in_outage and booking.is_refundable(current) {
-    Booking { ..booking, use: :restored_room }
+spec fn rebooked(booking: Booking, is_in_outage: Bool, current: Int, use: Use) -> Booking {
+  if is_in_outage and (booking.is_refundable(current) or booking.use is :restored_declared) {
+    Booking { ..booking, use }
   } else {
     booking
   }
@@ -305,26 +318,48 @@ pub spec fn ExamClock.is_rebooked(self, was: ExamClock, from: Int) -> Bool {
     and @current == was.current
     and @has_run_on(was)
     and every second in 0..@counted {
-      @booking(second) == rebooked(was.booking(second), second >= from, @current)
+      @booking(second) == rebooked(was.booking(second), second >= from, @current, :restored_room)
     }
 }
 
-// Books to the room the student's own disconnections from the second `from` on, and gives back what
-// they cost. What a closed stage was charged has to stand, since it can't open again.
+// Books to the room the student's disconnections from the second `from` on, declared or not.
 pub fn ExamClock.rebook(edit self, from: Seconds) {
   claim @is_rebooked(old self, from)
+
+  @refund(from, @counted, :restored_room)
+}
+
+// Whether it's at the same second and stage as `was`, with the same limits, and no stage has less
+// time left. A closed one has just what it had.
+pub spec fn ExamClock.has_lost_no_time(self, was: ExamClock) -> Bool {
+  @keeps_progress(was)
+    and (@counted, @current) == (was.counted, was.current)
+    and are_refunded(@stages, was.stages, @current)
+}
+
+spec fn are_refunded(stages: [Stage], was: [Stage], current: Int) -> Bool {
+  stages.size == was.size and every position, stage in stages {
+    stage == Stage { ..was[position], used: stage.used }
+      and stage.used <= was[position].used
+      and (position >= current or stage.used == was[position].used)
+  }
+}
+
+// Books to an outage the disconnections in `from..to`, and gives back what they cost. What a closed
+// stage was charged has to stand, since it can't open again.
+fn ExamClock.refund(edit self, from: Seconds, to: Seconds, use: Use) {
+  require use is :restored_room | :restored_declared
+
+  claim @has_lost_no_time(old self) and @allowance_left >= old @allowance_left
+  claim every second in 0..@counted {
+    @booking(second) == rebooked((old self).booking(second), from <= second < to, @current, use)
+  }
 
   var ledger = List<Entry>(), end = 0
   for done, entry in @ledger {
     invariant end == length(@ledger[..done]) and end == length(ledger)
     invariant own_seconds(ledger) + own_seconds(@ledger[done..]) == @allowance - @allowance_left
-    invariant @stages.size == old @stages.size
-    invariant every position, stage in @stages {
-      stage == Stage { ..(old @stages)[position], used: stage.used }
-        and stage.used <= (old @stages)[position].used
-        and (position >= @current or stage.used == (old @stages)[position].used)
-    }
-
+    invariant are_refunded(@stages, old @stages, @current)
     invariant if old @is_balanced() {
       every position, stage in @stages {
         stage.used == charged_to(ledger, position) + charged_to(@ledger[done..], position)
@@ -333,19 +368,22 @@ pub fn ExamClock.rebook(edit self, from: Seconds) {
 
     invariant every second in 0..end {
       booking_in(ledger, second)
-        == rebooked(booking_in(@ledger[..done], second), second >= from, @current)
+        == rebooked(booking_in(@ledger[..done], second), from <= second < to, @current, use)
     }
 
-    end += entry.seconds
-    var moved = (end - from).clamp(0, entry.seconds)
+    (earlier, inside, later) = entry.split(end, from, to)
+    var new_use = use
     match entry.use {
-      :restored_own => @allowance_left += moved
-      :not_restored if entry.stage >= @current => @stages[entry.stage].used -= moved
-      else => moved = 0
+      :restored_own => @allowance_left += inside
+      :not_restored if entry.stage >= @current => @stages[entry.stage].used -= inside
+      :restored_declared => {}
+      else => new_use = entry.use
     }
 
-    book(edit ledger, Entry { ..entry, seconds: entry.seconds - moved })
-    book(edit ledger, Entry { ..entry, use: :restored_room, seconds: moved })
+    book(edit ledger, Entry { ..entry, seconds: earlier })
+    book(edit ledger, Entry { ..entry, use: new_use, seconds: inside })
+    book(edit ledger, Entry { ..entry, seconds: later })
+    end += entry.seconds
   }
 
   @ledger = ledger

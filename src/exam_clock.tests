@@ -53,13 +53,22 @@ test "it gives back a break too, but doesn't open a section that has closed" {
   expect (clock.stages[1].left(), clock.total(:restored_room)) == (20, 5)
 }
 
+test "declared seconds cost nothing, and earn nothing more if the room turns out to be out" {
+  var clock = sample()
+  clock.count(10, :connected)
+  clock.count(50, :cut_off_declared)
+  clock.rebook(35)
+  expect (clock.total(:restored_declared), clock.total(:restored_room)) == (25, 15)
+  expect (clock.allowance_left, clock.stages[0].used) == (30, 10)
+}
+
 test "it agrees with a countdown that takes one second at a time" (steps: List<(u8, Presence)>) {
   var clock = sample(), now = 0, left = 220, allowance = 30
   for (seconds, presence) in steps {
     now += seconds
     clock.count(now, presence)
     for _ in 0..seconds {
-      if left == 0 or presence is :not_arrived | :cut_off_with_room { continue }
+      if left == 0 or presence is :not_arrived | :cut_off_with_room | :cut_off_declared { continue }
       is_break = 100 < left <= 120
       if presence is :cut_off_alone and not is_break and allowance > 0 {
         allowance -= 1

@@ -108,11 +108,11 @@ test "the account explains every second" {
       mock: started 2027-03-01T09:00:01.000Z, running for 1:12:31
       policy: silence 0:00:15, allowance 0:10:00, room 75%, grace 0:03:00
 
-      student  link         stage       left  waiting   worked    break  restored:room  restored:own  not-restored  undecided
-      asha     connected    (break)  0:00:40  0:00:10  0:01:30  0:00:20        1:00:01       0:10:00       0:00:30    0:00:00
-      bala     cut_off      physics  0:02:00  0:11:00  0:00:00  0:00:00        1:01:01       0:00:00       0:00:00    0:00:30
-      chitra   not_arrived  physics  0:02:00  1:12:31  0:00:00  0:00:00        0:00:00       0:00:00       0:00:00    0:00:00
-      dev      not_arrived  physics  0:02:00  1:12:31  0:00:00  0:00:00        0:00:00       0:00:00       0:00:00    0:00:00
+      student  link         stage       left  waiting   worked    break  restored:room  restored:declared  restored:own  not-restored  undecided
+      asha     connected    (break)  0:00:40  0:00:10  0:01:30  0:00:20        1:00:01            0:00:00       0:10:00       0:00:30    0:00:00
+      bala     cut_off      physics  0:02:00  0:11:00  0:00:00  0:00:00        1:01:01            0:00:00       0:00:00       0:00:00    0:00:30
+      chitra   not_arrived  physics  0:02:00  1:12:31  0:00:00  0:00:00        0:00:00            0:00:00       0:00:00       0:00:00    0:00:00
+      dev      not_arrived  physics  0:02:00  1:12:31  0:00:00  0:00:00        0:00:00            0:00:00       0:00:00       0:00:00    0:00:00
 
       room-outage  from     to       daemon-down
       1            0:11:00  1:11:02  1:00:01
