@@ -329,6 +329,44 @@ pub fn ExamClock.rebook(edit self, from: Seconds) {
   @refund(from, @counted, :restored_room)
 }
 
+// Whether it's a disconnection that the open section was charged for.
+spec fn ExamClock.is_owed(self, booking: Booking) -> Bool {
+  booking == Booking { stage: @current, use: :not_restored }
+    and @stages.get(@current)?.is_break == false
+}
+
+// Whether this is `was` after an outage was declared for `from..to`. That costs nothing, and any
+// other booking that it changes is one that the allowance has now paid for.
+pub spec fn ExamClock.is_restored(self, was: ExamClock, from: Int, to: Int) -> Bool {
+  @has_lost_no_time(was) and @allowance_left >= was.allowance_left and every second in 0..@counted {
+    earlier = was.booking(second)
+    if from <= second < to and earlier.is_refundable(@current) {
+      @booking(second) == Booking { ..earlier, use: :restored_declared }
+    } else {
+      @is_kept_or_paid(earlier, @booking(second))
+    }
+  }
+}
+
+spec fn ExamClock.is_kept_or_paid(self, earlier: Booking, booking: Booking) -> Bool {
+  booking == earlier or (@is_owed(earlier) and booking == Booking { ..earlier, use: :restored_own })
+}
+
+// Gives back what the student's disconnections in `from..to` cost, now that an outage has been
+// declared for those seconds.
+pub fn ExamClock.restore_declared(edit self, from: Seconds, to: Seconds) {
+  claim @is_restored(old self, from, to)
+
+  // Allowance that comes back is only left over if the open section has no use for it.
+  claim if @allowance_left > old @allowance_left {
+    every second in 0..@counted { not @is_owed(@booking(second)) }
+  }
+
+  allowance_before = @allowance_left
+  @refund(from, to, :restored_declared)
+  @spend_allowance(@allowance_left - allowance_before)
+}
+
 // Whether it's at the same second and stage as `was`, with the same limits, and no stage has less
 // time left. A closed one has just what it had.
 pub spec fn ExamClock.has_lost_no_time(self, was: ExamClock) -> Bool {
@@ -384,6 +422,61 @@ fn ExamClock.refund(edit self, from: Seconds, to: Seconds, use: Use) {
     book(edit ledger, Entry { ..entry, use: new_use, seconds: inside })
     book(edit ledger, Entry { ..entry, seconds: later })
     end += entry.seconds
+  }
+
+  @ledger = ledger
+}
+
+// Spends up to this much allowance on the disconnections that the open section was charged for,
+// earliest first, as counting them would have done if it had been there.
+fn ExamClock.spend_allowance(edit self, amount: Limit) {
+  require amount <= @allowance_left
+
+  claim @has_lost_no_time(old self) and @allowance_left >= old @allowance_left - amount
+  claim every second in 0..@counted {
+    @is_kept_or_paid((old self).booking(second), @booking(second))
+  }
+
+  // It only passes over a second once it's all spent, and then pays for no later one.
+  claim every second in 0..@counted {
+    if @is_owed(@booking(second)) {
+      @allowance_left == old @allowance_left - amount
+        and every later in second..@counted { @booking(later) == (old self).booking(later) }
+    }
+  }
+
+  if @is_finished() or @stages[@current].is_break { return }
+  var ledger = List<Entry>(), unspent = amount
+  for done, entry in @ledger {
+    invariant length(ledger) == length(@ledger[..done])
+    invariant own_seconds(ledger) + own_seconds(@ledger[done..]) == @allowance - @allowance_left
+    invariant @allowance_left - unspent == old @allowance_left - amount
+    invariant are_refunded(@stages, old @stages, @current)
+    invariant if old @is_balanced() {
+      every position, stage in @stages {
+        stage.used == charged_to(ledger, position) + charged_to(@ledger[done..], position)
+      }
+    }
+
+    invariant every second in 0..length(ledger) {
+      (old self).is_kept_or_paid(booking_in(@ledger[..done], second), booking_in(ledger, second))
+    }
+
+    invariant every second in 0..length(ledger) {
+      if (old self).is_owed(booking_in(ledger, second)) {
+        unspent == 0 and every later in second..length(ledger) {
+          booking_in(ledger, later) == booking_in(@ledger[..done], later)
+        }
+      }
+    }
+
+    is_owed = entry.use is :not_restored and entry.stage == @current
+    paid = if is_owed { min(entry.seconds, unspent) } else { 0 }
+    unspent -= paid
+    @allowance_left -= paid
+    @stages[@current].used -= paid
+    book(edit ledger, Entry { ..entry, use: :restored_own, seconds: paid })
+    book(edit ledger, Entry { ..entry, seconds: entry.seconds - paid })
   }
 
   @ledger = ledger

@@ -62,6 +62,30 @@ test "declared seconds cost nothing, and earn nothing more if the room turns out
   expect (clock.allowance_left, clock.stages[0].used) == (30, 10)
 }
 
+fn ExamClock.booked(self) -> List<(Use, Int)> {
+  @ledger.map(entry => (entry.use, Int(entry.seconds)))
+}
+
+test "allowance that a declaration gives back goes to the earliest seconds that were charged" {
+  var clock = sample()
+  clock.count(80, :cut_off_alone)
+  for _ in 0..2 {
+    clock.restore_declared(20, 40)
+    expect clock.booked()
+      == [(:restored_own, 20), (:restored_declared, 20), (:restored_own, 10), (:not_restored, 30)]
+    expect (clock.allowance_left, clock.stages[0].used) == (0, 30)
+  }
+}
+
+test "that allowance isn't spent on a closed section or on a break" {
+  var clock = sample()
+  clock.count(140, :cut_off_alone)
+  clock.restore_declared(0, 135)
+  expect clock.booked()
+    == [(:restored_declared, 30), (:not_restored, 100), (:restored_declared, 5), (:not_restored, 5)]
+  expect (clock.standing(0), clock.stages[1].left(), clock.allowance_left) == (:closed, 15, 30)
+}
+
 test "it agrees with a countdown that takes one second at a time" (steps: List<(u8, Presence)>) {
   var clock = sample(), now = 0, left = 220, allowance = 30
   for (seconds, presence) in steps {
