@@ -14,7 +14,10 @@ fn stage_of(subject: Subject) -> Int {
 
 data Mark { stage: Int, use: Use, was_away: Bool }
 
+data Declared { students: List<Who>, from: Int, to: Int? }
+
 data Student {
+  who: Who,
   heard: Int? = none,
   is_away: Bool = false,
   absences: List<(Int, Int)> = [],  // Those that are over.
@@ -35,7 +38,20 @@ fn Student.status(self) -> Text {
   "OK {["section physics", "break", "section maths"][@stage]} {@left()}"
 }
 
-data Hall { policy: Policy, now: Int = 0, outages: List<(Int, Int)> = [], is_out: Bool = false }
+data Hall {
+  policy: Policy,
+  now: Int = 0,
+  outages: List<(Int, Int)> = [],
+  is_out: Bool = false,
+  declared: List<Declared> = [],
+  has_ended: Bool = false,
+}
+
+fn Hall.is_declared(self, who: Who, second: Int) -> Bool {
+  @declared.any(outage => {
+    outage.students.has(who) and outage.from <= second < (outage.to else @now) + @policy.grace
+  })
+}
 
 fn Hall.covers(self, second: Int) -> Bool {
   @outages.any(((from, to)) => from <= second < to + @policy.grace)
@@ -56,6 +72,7 @@ fn Student.mark_until(edit self, until: Int, hall: Hall) {
 fn Student.next_use(self, hall: Hall) -> Use {
   if @heard is none { return :waiting }
   if @is_away and hall.covers(@marks.size) { return :restored_room }
+  if @is_away and hall.is_declared(@who, @marks.size) { return :restored_declared }
   if @stage == break_stage { return :rested }
   if not @is_away { return :worked }
   allowance_used = @marks.count(mark => mark.use is :restored_own)
@@ -67,13 +84,33 @@ fn Student.look_back(edit self, hall: Hall) {
   for second, edit mark in @marks {
     if mark.was_away
         and hall.covers(second)
-        and (mark.stage == @stage or mark.use is :restored_own) {
+        and (mark.stage == @stage or mark.use is :restored_own | :restored_declared) {
       mark.use = :restored_room
     }
   }
 }
 
-data Model { hall: Hall, students: List<Student> = List.filled(4, Student {}) }
+// A declaration gives back what it can, and the open section then uses any allowance that there is.
+fn Student.hear_declaration(edit self, hall: Hall) {
+  for second, edit mark in @marks {
+    if mark.was_away
+        and mark.use is not :restored_room
+        and hall.is_declared(@who, second)
+        and (mark.stage == @stage or mark.use is :restored_own) {
+      mark.use = :restored_declared
+    }
+  }
+
+  var allowance = hall.policy.allowance - @marks.count(mark => mark.use is :restored_own)
+  for edit mark in @marks {
+    if allowance > 0 and mark.use is :not_restored and mark.stage == @stage {
+      mark.use = :restored_own
+      allowance -= 1
+    }
+  }
+}
+
+data Model { hall: Hall, students: List<Student> = Who.all.map(who => Student { who }) }
 
 fn Student.was_sitting(self, second: Int) -> Bool {
   @heard is not none
@@ -154,7 +191,23 @@ fn Model.play(edit self, event: Event) -> Text {
       student.extra[stage] = seconds
       "done"
     }
+    :declare(named, start, end) => {
+      from = start else @hall.now
+      if @hall.has_ended or from > @hall.now { return "refused" }
+      if end is some(to) and not (from < to <= @hall.now) { return "refused" }
+      students = Who.all.filter(who => named.is_empty() or named.has(who))
+      @hall.declared.push(Declared { students, from, to: end })
+      for edit student in @students { student.hear_declaration(@hall) }
+      "done"
+    }
+    :lift(number) => {
+      edit outage = @hall.declared.get(number - 1) else return "refused"
+      if @hall.has_ended or outage.to is not none { return "refused" }
+      outage.to = @hall.now
+      "done"
+    }
     :end => {
+      @hall.has_ended = true
       for edit student in @students {
         student.mark_until(@hall.now, @hall)
         student.stage = finished
@@ -185,8 +238,7 @@ fn Student.ask(edit self, event: Event, hall: Hall) -> Text {
   @status()
 }
 
-fn compare(seed: u32) -> Model {
-  history = History(seed)
+fn compare(history: History) -> Model {
   var sitting = Sitting(history.policy), model = Model { hall: Hall { policy: history.policy } }
   for event in history.events {
     expect (event, sitting.play(event)) == (event, model.play(event))
@@ -206,13 +258,17 @@ fn compare(seed: u32) -> Model {
 }
 
 test "every reply, outage and ledger of a whole exam agrees with the model" (seed: u32) {
-  _ = compare(seed)
+  _ = compare(History(seed))
+}
+
+test "so does an exam with declared outages" (seed: u32) {
+  _ = compare(History.with_declarations(seed))
 }
 
 test "in those exams, deadlines, breaks, submissions and extra time do meet outages" {
   var met = Set<Text>()
   for seed in 0..20 {
-    model = compare(u32(seed))
+    model = compare(History(u32(seed)))
     for student in model.students {
       for second, mark in student.marks {
         if not model.hall.covers(second) { continue }
@@ -227,4 +283,23 @@ test "in those exams, deadlines, breaks, submissions and extra time do meet outa
   }
 
   expect met.keys().sorted() == ["break", "deadline", "extra time", "submission"]
+}
+
+test "declared outages do meet breaks, the room's outages, working terminals and closed sections" {
+  var met = Set<(Use, Bool)>()
+  for seed in 0..20 {
+    model = compare(History.with_declarations(u32(seed)))
+    for student in model.students {
+      for second, mark in student.marks {
+        if model.hall.is_declared(student.who, second) {
+          met.add((mark.use, mark.stage == break_stage))
+        }
+      }
+    }
+  }
+
+  expect met.has((:restored_declared, true))
+  for use in [Use.restored_declared, :restored_room, :worked, :not_restored] {
+    expect met.has((use, false))
+  }
 }

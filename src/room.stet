@@ -215,8 +215,9 @@ pub spec fn is_covered(cover: [Span], second: Int) -> Bool {
   any span in cover { span.from <= second < span.to }
 }
 
-pub spec fn absence_at(cover: [Span], second: Int) -> Presence {
-  if is_covered(cover, second) { :cut_off_with_room } else { :cut_off_alone }
+pub spec fn absence_at(cover: [Span], declared: [Span], second: Int) -> Presence {
+  if is_covered(cover, second) { return :cut_off_with_room }
+  if is_covered(declared, second) { :cut_off_declared } else { :cut_off_alone }
 }
 
 // How many of the seconds before `end` are in at least one span.
@@ -235,8 +236,9 @@ proof fn uniform_stretch(cover: [Span], from: Int, to: Int, is_inside: Bool) {
   if from < to { uniform_stretch(cover, from, to - 1, is_inside) }
 }
 
-// Counts the seconds before `until` for a student who was cut off in all of them.
-pub fn count_absence(edit clock: ExamClock, until: Int, cover: [Span]) {
+// Counts the seconds before `until` for a student who was cut off in all of them. `cover` is the
+// room's, and comes before what has been declared for this student.
+pub fn count_absence(edit clock: ExamClock, until: Int, cover: [Span], declared: [Span]) {
   claim old clock.counted <= clock.counted <= max(until, old clock.counted)
   claim clock.counted >= until or clock.is_finished()
 
@@ -245,20 +247,22 @@ pub fn count_absence(edit clock: ExamClock, until: Int, cover: [Span]) {
     == covered_before(cover, clock.counted) - covered_before(cover, old clock.counted)
 
   claim every second in old clock.counted..clock.counted {
-    clock.booking(second).presence() == absence_at(cover, second)
+    clock.booking(second).presence() == absence_at(cover, declared, second)
   }
 
   claim clock.continues(old clock) and clock.has_run_on(old clock)
 
-  // A student who was only away while the room was out has lost nothing.
-  claim if every second in old clock.counted..until { is_covered(cover, second) } {
+  // A student who was only away during outages has lost nothing.
+  claim if every second in old clock.counted..until {
+    is_covered(cover, second) or is_covered(declared, second)
+  } {
     clock.stages == old clock.stages
       and clock.current == old clock.current
       and clock.allowance_left == old clock.allowance_left
   }
 
   while clock.counted < until and not clock.is_finished() {
-    // Each pass counts a stretch that is wholly inside the outages, or wholly outside them.
+    // Each pass counts a stretch that is wholly inside the room's outages, or wholly outside them.
     invariant clock.room_seconds() - old clock.room_seconds()
       == covered_before(cover, clock.counted) - covered_before(cover, old clock.counted)
 
@@ -267,7 +271,13 @@ pub fn count_absence(edit clock: ExamClock, until: Int, cover: [Span]) {
       clock.count(min(until, span.to), :cut_off_with_room)
       proof uniform_stretch(cover, second, clock.counted, true)
     } else {
-      clock.count(next_cover(cover, second, until), :cut_off_alone)
+      end = next_cover(cover, second, until)
+      if declared.first_where(span => span.has(second)) is some(span) {
+        clock.count(min(end, span.to), :cut_off_declared)
+      } else {
+        clock.count(next_cover(declared, second, end), :cut_off_alone)
+      }
+
       proof uniform_stretch(cover, second, clock.counted, false)
     }
   }

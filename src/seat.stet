@@ -44,10 +44,10 @@ pub fn Seat.sign_in(edit self, terminal: Name) {
 }
 
 // Notes that the student's terminal was heard from, which starts their clock if it hasn't started.
-pub fn Seat.check_in(edit self, now: Seconds, cover: [Span]) {
-  claim @has_counted(old self, now, cover) and @clock.has_run_on(old @clock)
+pub fn Seat.check_in(edit self, now: Seconds, cover: [Span], declared: [Span]) {
+  claim @has_counted(old self, now, cover, declared) and @clock.has_run_on(old @clock)
 
-  @count(now, cover)
+  @count(now, cover, declared)
   if @link is :cut_off { @past_absence = Span { from: @last_heard, to: now } }
   @link = :connected
   @last_heard = now
@@ -77,24 +77,40 @@ pub fn Seat.sitter(self, is_cut_off: Bool) -> Sitter {
 
 // Notes that the student has been cut off since they were last heard from, and counts the seconds
 // of that before `decided`.
-pub fn Seat.cut_off(edit self, decided: Int, cover: [Span]) {
-  claim @was_cut_off(old self, decided, cover)
+pub fn Seat.cut_off(edit self, decided: Int, cover: [Span], declared: [Span]) {
+  claim @was_cut_off(old self, decided, cover, declared)
 
   @link = :cut_off
-  @count(decided, cover)
+  @count(decided, cover, declared)
 }
 
-pub spec fn Seat.was_cut_off(self, was: Seat, decided: Int, cover: [Span]) -> Bool {
+pub spec fn Seat.was_cut_off(
+  self,
+  was: Seat,
+  decided: Int,
+  cover: [Span],
+  declared: [Span],
+) -> Bool {
   self == Seat { ..was, link: :cut_off, clock: @clock }
-    and @has_counted(Seat { ..was, link: :cut_off }, decided, cover)
+    and @has_counted(Seat { ..was, link: :cut_off }, decided, cover, declared)
     and @clock.has_run_on(was.clock)
 }
 
 pub fn Seat.rebook(edit self, from: Seconds) { @clock.rebook(from) }
 
+pub fn Seat.restore_declared(edit self, span: Span) {
+  claim @is_restored(old self, span)
+
+  @clock.restore_declared(span.from, span.to)
+}
+
+pub spec fn Seat.is_restored(self, was: Seat, span: Span) -> Bool {
+  self == Seat { ..was, clock: @clock } and @clock.is_restored(was.clock, span.from, span.to)
+}
+
 // Whether this is the clock of `was` counted on to `until`, with each new second booked by its
 // link.
-pub spec fn Seat.has_counted(self, was: Seat, until: Int, cover: [Span]) -> Bool {
+pub spec fn Seat.has_counted(self, was: Seat, until: Int, cover: [Span], declared: [Span]) -> Bool {
   @clock.continues(was.clock)
     and @clock.counted <= max(until, was.clock.counted)
     and (@clock.counted >= until or @clock.is_finished())
@@ -102,18 +118,18 @@ pub spec fn Seat.has_counted(self, was: Seat, until: Int, cover: [Span]) -> Bool
       @clock.booking(second).presence() == match was.link {
         :not_arrived => Presence.not_arrived
         :connected => :connected
-        :cut_off => room.absence_at(cover, second)
+        :cut_off => room.absence_at(cover, declared, second)
       }
     }
 }
 
-fn Seat.count(edit self, until: Int, cover: [Span]) {
-  claim @has_counted(old self, until, cover) and @clock.has_run_on(old @clock)
+fn Seat.count(edit self, until: Int, cover: [Span], declared: [Span]) {
+  claim @has_counted(old self, until, cover, declared) and @clock.has_run_on(old @clock)
 
   match @link {
     :not_arrived => @clock.count(until, :not_arrived)
     :connected => @clock.count(until, :connected)
-    :cut_off => room.count_absence(edit @clock, until, cover)
+    :cut_off => room.count_absence(edit @clock, until, cover, declared)
   }
 }
 
@@ -130,24 +146,26 @@ pub fn Seat.standing(self, section: Size) -> Standing {
 
 pub fn Seat.submit(edit self, section: Size) { @clock.submit(section) }
 
-pub fn Seat.approve(edit self, take approval: Approval, cover: [Span]) {
+pub fn Seat.approve(edit self, take approval: Approval, cover: [Span], declared: [Span]) {
   // It's judged by the clock that a check-in would find now. Only a copy is counted, since the last
   // few seconds may yet be restored.
   var by_now = copy self
-  by_now.count(approval.at, cover)
+  by_now.count(approval.at, cover, declared)
   by_now.clock.set_extra(approval.section, approval.extra)
 
   @clock.set_extra(approval.section, approval.extra)
   @approvals.push(approval)
 }
 
-pub fn Seat.end(edit self, now: Seconds, cover: [Span]) {
-  claim @has_ended(old self, now, cover)
+pub fn Seat.end(edit self, now: Seconds, cover: [Span], declared: [Span]) {
+  claim @has_ended(old self, now, cover, declared)
 
-  @count(now, cover)
+  @count(now, cover, declared)
   @clock.close_all()
 }
 
-pub spec fn Seat.has_ended(self, was: Seat, now: Int, cover: [Span]) -> Bool {
-  self == Seat { ..was, clock: @clock } and @has_counted(was, now, cover) and @clock.is_finished()
+pub spec fn Seat.has_ended(self, was: Seat, now: Int, cover: [Span], declared: [Span]) -> Bool {
+  self == Seat { ..was, clock: @clock }
+    and @has_counted(was, now, cover, declared)
+    and @clock.is_finished()
 }

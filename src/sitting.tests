@@ -2,13 +2,14 @@
 // The exam is short, so that deadlines, breaks, submissions and extra time run into outages.
 import random
 import ./exam { Exam }
-import ./plan { Plan, Section }
+import ./exam_clock { Seconds }
+import ./plan { Name, Plan, Section }
 import ./policy { Policy }
 import ./protocol { Choice, Request, SignIn }
 import ./seat { Seat }
 import ./state { State }
 import ./student { Session }
-import ./supervisor { Change, Extra }
+import ./supervisor { Change, Declare, Extra }
 import ./timeline { Reading }
 
 pub type Who = asha | bala | chitra | dev
@@ -23,6 +24,8 @@ pub type Event =
   | list_answers(Who, Subject)
   | submit(Who, Subject)
   | extra(Who, Subject, seconds: Int)
+  | declare(students: List<Who>, from: Seconds?, to: Seconds?)
+  | lift(number: Int)
   | end
 
 pub data Sitting {
@@ -68,6 +71,11 @@ pub fn Sitting.play(edit self, event: Event) -> Text {
     :submit(who, subject) => @ask(who, :submit(subject.name))
     :extra(who, subject, seconds) =>
       @order(:extra(Extra { student: who.name, section: subject.name, seconds, reason: "x" }))
+    :declare(students, from, to) => {
+      names: List<Name> = students.map(who => who.name)
+      @order(:declare(Declare { students: Set.of(names), from, to, reason: "x" }))
+    }
+    :lift(number) => @order(:lift(number))
     :end => @order(:end)
   }
 }
@@ -138,4 +146,31 @@ pub fn History.new(seed: u32) -> History {
 
   events.push(:end)
   History { policy, events }
+}
+
+// The same exam, in which the supervisor also declares and lifts outages, or tries to.
+pub fn History.with_declarations(seed: u32) -> History {
+  plain = History(seed)
+  var rng = random.new(~seed), events = List<Event>(), now = 0, tried = 0
+  for event in plain.events {
+    events.push(event)
+    if event is :pass(seconds) | :restart(seconds) { now += seconds }
+    match rng.below(100) {
+      0 => {
+        from: Seconds? = if rng.below(3) == 0 { none } else { max(now + 2 - rng.below(80), 0) }
+        to: Seconds? = if rng.below(3) == 0 {
+          none
+        } else {
+          from.map(start => start + rng.below(25))
+        }
+
+        events.push(:declare(Who.all.filter(_ => rng.below(3) == 0), from, to))
+        tried += 1
+      }
+      1..=6 => events.push(:lift(rng.below(tried + 1)))
+      else => {}
+    }
+  }
+
+  History { ..plain, events }
 }

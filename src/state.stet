@@ -1,9 +1,11 @@
 // The saved data, and the rules that every change to it has to follow.
 import server/saved_state
 import server/store
+import ./declaration { Declaration }
 import ./exam { Exam }
 import ./exam_clock { Presence, Seconds }
 import ./plan { Name, Question }
+import ./policy { Policy }
 import ./protocol { Choice }
 import ./room { Sitter, Span }
 import ./seat { Seat }
@@ -24,6 +26,10 @@ pub type State {
   pub exams: store.Table<Name, Exam> = store.Table(),
   pub seats: store.Table<SeatKey, Seat> = store.Table(),
   pub answers: store.Table<AnswerKey, Choice> = store.Table(),
+
+  // Each exam's, in the order that they were made. They're kept out of its row, which is saved
+  // every second.
+  pub declarations: store.Table<Name, List<Declaration>> = store.Table(),
 }
 
 pub State is store.Tables
@@ -59,6 +65,24 @@ pub State is saved_state.Stored {
 
 pub fn State.latest_exam(self) -> Exam? { @exams.get(try @latest) }
 
+pub fn State.declarations_in(self, exam: Name) -> List<Declaration> {
+  @declarations.get(exam) else []
+}
+
+// Whether a declaration that the report lists covers this student in this second.
+pub spec fn State.is_declared(self, key: SeatKey, policy: Policy, second: Int) -> Bool {
+  @declarations.row(key.0) is some(all) and declaration.any_covers(all, policy, key.1, second)
+}
+
+pub fn State.declared_cover(self, key: SeatKey, policy: Policy) -> List<Span> {
+  claim every second in 0..Int.max_value() {
+    room.is_covered(result, second) == @is_declared(key, policy, second)
+  }
+
+  // Every request comes here, so it reads the declarations without copying them.
+  @declarations.read(key.0, all => declaration.cover(all, policy, key.1)) else []
+}
+
 // One student's answers to one section, in the order of its questions.
 pub fn answers_in(answers: Answers, seat: SeatKey, section: Size) -> List<(AnswerKey, Choice)> {
   claim every row: (AnswerKey, Choice) {
@@ -75,8 +99,9 @@ pub fn answers_in(answers: Answers, seat: SeatKey, section: Size) -> List<(Answe
 
 // Brings the running exam up to the time of this reading, and notices who has been cut off.
 pub fn State.catch_up(edit self, reading: Reading) {
-  // Time changes no answer or session, and is booked by the outages that it records.
+  // Time changes no answer, session or declaration, and is booked by the outages that it records.
   claim @latest == old @latest and identical(@answers, old @answers)
+  claim identical(@declarations, old @declarations)
   claim every key: SeatKey { @has_only_aged(old self, key) }
   claim if is_valid(old self) {
     every name: Name { @has_kept_time(old self, name, reading) }
@@ -108,7 +133,7 @@ pub fn State.catch_up(edit self, reading: Reading) {
   (sitters, cut_off) = call_roll(@seats, exam, was_down)
   began = exam.room.observe(exam.policy, Span { from: previous, to: now }, was_down, sitters)
   if began is some(from) { rebook(edit @seats, exam.name, from) }
-  count_absences(edit @seats, cut_off, now - exam.policy.lookback(), exam.room.cover(exam.policy))
+  @count_absences(cut_off, now - exam.policy.lookback(), exam.room.cover(exam.policy), exam.policy)
   @exams.put(exam.name, exam)
 }
 
@@ -174,6 +199,8 @@ pub spec fn State.has_booked(self, was: State, key: SeatKey, reading: Reading) -
         :connected
       } else if exam.room.covers(exam.policy, second) {
         :cut_off_with_room
+      } else if @is_declared(key, exam.policy, second) {
+        :cut_off_declared
       } else {
         :cut_off_alone
       }
@@ -262,24 +289,36 @@ fn rebook(edit seats: Seats, exam: Name, from: Seconds) {
   }
 }
 
-fn count_absences(edit seats: Seats, keys: [SeatKey], decided: Int, cover: [Span]) {
+fn State.count_absences(edit self, keys: [SeatKey], decided: Int, cover: [Span], policy: Policy) {
   claim every key: SeatKey {
-    if keys.has(key) and (old seats).row(key) is some(was) {
-      seats.row(key) is some(seat) and seat.was_cut_off(was, decided, cover)
+    if keys.has(key) and (old @seats).row(key) is some(was) {
+      @seats.row(key) is some(seat)
+        and seat.was_cut_off(was, decided, cover, (old self).declared_cover(key, policy))
     } else {
-      seats.row(key) == (old seats).row(key)
+      @seats.row(key) == (old @seats).row(key)
     }
   }
 
   for done, key in keys {
     invariant every other: SeatKey {
-      if keys[..done].has(other) and (old seats).row(other) is some(was) {
-        seats.row(other) is some(seat) and seat.was_cut_off(was, decided, cover)
+      if keys[..done].has(other) and (old @seats).row(other) is some(was) {
+        @seats.row(other) is some(seat)
+          and seat.was_cut_off(was, decided, cover, (old self).declared_cover(other, policy))
       } else {
-        seats.row(other) == (old seats).row(other)
+        @seats.row(other) == (old @seats).row(other)
       }
     }
 
-    _ = seats.update(key, seat => seat.cut_off(decided, cover))
+    declared = @declared_cover(key, policy)
+    _ = @seats.update(key, seat => seat.cut_off(decided, cover, declared))
+  }
+}
+
+// Gives a new declaration's students back the seconds of it that have already been counted.
+pub fn State.restore_declared(edit self, exam: Exam, outage: Declaration) {
+  span = outage.span(exam.policy)
+  keys = @seats.all().under(exam.name).keys()
+  for key in keys {
+    if outage.applies_to(key.1) { _ = @seats.update(key, seat => seat.restore_declared(span)) }
   }
 }

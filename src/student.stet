@@ -92,7 +92,8 @@ pub fn respond(edit state: State, session: Session, request: Request, reading: R
   exam = state.exams.get(session.key.0) else panic("exams are never removed")
   var seat = state.seats.get(session.key) else panic("seats are never removed")
   if exam.phase is :running {
-    seat.check_in(exam.timeline.now, exam.room.cover(exam.policy))
+    declared = state.declared_cover(session.key, exam.policy)
+    seat.check_in(exam.timeline.now, exam.room.cover(exam.policy), declared)
   }
 
   reply: Reply = match request {

@@ -1,8 +1,10 @@
 // What the supervisor can ask of the daemon. Nothing here waits or reads the time.
 import json { Json }
+import unicode
 import ./account
+import ./declaration { Declaration }
 import ./exam { Exam }
-import ./exam_clock { Limit }
+import ./exam_clock { Limit, Seconds }
 import ./plan { Name, Plan }
 import ./policy { Policy }
 import ./seat { Approval, Seat, new_code }
@@ -12,7 +14,12 @@ import ./validity { fits, is_valid }
 
 pub data Extra { student: Name, section: Name, seconds: Limit, reason: Text }
 
-pub type Change = load(Plan) | start | extra(Extra) | end
+pub type Reason = Text where not unicode.trim(it).is_empty(), "can't be blank"
+
+// By default it's for everyone, starts now and stays open.
+pub data Declare { students: Set<Name>, from: Seconds?, to: Seconds?, reason: Reason }
+
+pub type Change = load(Plan) | start | extra(Extra) | declare(Declare) | lift(number: Int) | end
 
 // A query that names no exam is about the latest one.
 pub type Query = codes | report(exam: Name?, student: Name?) | answers(exam: Name?)
@@ -40,6 +47,8 @@ pub fn carry_out(edit state: State, change: Change, policy: Policy, reading: Rea
     :load(plan) => load(edit state, plan, policy, reading)
     :start => start(edit state, reading)
     :extra(extra) => approve(edit state, extra)
+    :declare(order) => declare(edit state, order)
+    :lift(number) => lift(edit state, number)
     :end => end(edit state)
   }
 }
@@ -80,6 +89,12 @@ fn no_such_student(exam: Exam, student: Name) -> Refused {
 
 fn latest_exam(state: State) -> Exam {
   state.latest_exam() else fail Refused { why: "no exam has been loaded" }
+}
+
+fn running_exam(state: State) -> Exam {
+  exam = latest_exam(state)
+  if exam.phase is not :running { fail Refused { why: "{exam.name} isn't running" } }
+  exam
 }
 
 fn load(edit state: State, plan: Plan, policy: Policy, reading: Reading) -> Text {
@@ -143,7 +158,8 @@ fn approve(edit state: State, extra: Extra) -> Text {
   key: SeatKey = (exam.name, extra.student)
   var seat = state.seats.get(key) else fail no_such_student(exam, extra.student)
   approval = Approval { at: exam.timeline.now, section, extra: extra.seconds, reason: extra.reason }
-  seat.approve(approval, exam.room.cover(exam.policy)) catch refusal {
+  declared = state.declared_cover(key, exam.policy)
+  seat.approve(approval, exam.room.cover(exam.policy), declared) catch refusal {
     why: Text = match refusal {
       :section_closed => "{extra.section} has already closed for {extra.student}"
       :already_used => "{extra.student} has already used that much time"
@@ -156,6 +172,47 @@ fn approve(edit state: State, extra: Extra) -> Text {
   "{extra.student} has {extra.seconds} extra seconds in {extra.section}\n"
 }
 
+fn declare(edit state: State, order: Declare) -> Text {
+  exam = running_exam(state)
+  for student in order.students {
+    if not state.seats.has((exam.name, student)) { fail no_such_student(exam, student) }
+  }
+
+  now = exam.timeline.now
+  from = order.from else now
+  if max(from, order.to else now) > now { fail Refused { why: "that time is in the future" } }
+  if order.to is some(to) and to <= from { fail Refused { why: "--to has to be after the start" } }
+
+  outage = Declaration {
+    from,
+    to: order.to,
+    declared_at: now,
+    students: order.students,
+    reason: order.reason,
+  }
+
+  state.restore_declared(exam, outage)
+  var all = state.declarations_in(exam.name)
+  all.push(outage)
+  number = all.size
+  state.declarations.put(exam.name, all)
+  "declared outage {number}\n"
+}
+
+fn lift(edit state: State, number: Int) -> Text {
+  exam = running_exam(state)
+  var all = state.declarations_in(exam.name)
+  if number < 1 or number > all.size {
+    fail Refused { why: "{exam.name} has no declared outage {number}" }
+  }
+
+  edit outage = all[number - 1]
+  if outage.to is not none { fail Refused { why: "outage {number} has already ended" } }
+  outage.to = exam.timeline.now
+  state.declarations.put(exam.name, all)
+  "lifted outage {number}\n"
+}
+
 fn end(edit state: State) -> Text {
   claim if succeeds { is_fair_order(state, old state) }
 
@@ -166,13 +223,20 @@ fn end(edit state: State) -> Text {
   for done, key in keys {
     invariant every other: SeatKey {
       if keys[..done].has(other) and (old state).seats.row(other) is some(was) {
-        state.seats.row(other) is some(seat) and seat.has_ended(was, exam.timeline.now, cover)
+        state.seats.row(other) is some(seat)
+          and seat.has_ended(
+            was,
+            exam.timeline.now,
+            cover,
+            (old state).declared_cover(other, exam.policy),
+          )
       } else {
         state.seats.row(other) == (old state).seats.row(other)
       }
     }
 
-    _ = state.seats.update(key, seat => seat.end(exam.timeline.now, cover))
+    declared = state.declared_cover(key, exam.policy)
+    _ = state.seats.update(key, seat => seat.end(exam.timeline.now, cover, declared))
   }
 
   state.exams.put(exam.name, Exam { ..exam, phase: :ended })
