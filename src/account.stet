@@ -3,7 +3,7 @@
 import time
 import unicode { Align, format_table }
 import ./exam { Exam }
-import ./exam_clock { ExamClock, Stage, Use }
+import ./exam_clock { ExamClock, Seconds, Stage, Use }
 import ./plan { Name }
 import ./seat { Seat }
 
@@ -143,3 +143,41 @@ fn hms(seconds: Int) -> Text {
 }
 
 expect hms(0) == "0:00:00" and hms(90_061) == "25:01:01"
+
+// Reads a time as the account writes it.
+pub fn parse_hms(text: Str) -> Seconds? {
+  [hours, minutes, seconds] = text.split(':').list() else return none
+  past_the_hour = (try parse_sixtieths(minutes)) * 60 + (try parse_sixtieths(seconds))
+  whole_hours = try Int.of(try hours.to_u64())
+  (try whole_hours.checked_mul(3_600)).checked_add(past_the_hour)
+}
+
+fn parse_sixtieths(digits: Str) -> Int? {
+  number = try digits.to_u64()
+  if digits.size == 2 and number < 60 { Int(number) } else { none }
+}
+
+test "a time is read as it's written" (seconds: Seconds) {
+  expect parse_hms(hms(seconds)) == seconds
+}
+
+test "anything else isn't a time" {
+  text = each(
+    "",
+    "90",
+    "1:30",
+    "0:0:00:00",
+    ":00:00",
+    "0:1:00",
+    "0:00:000",
+    "0:60:00",
+    "0:00:60",
+    "-0:00:01",
+    "+0:00:01",
+    "0:+1:00",
+    " 0:00:01",
+    "2562047788015215:30:08",
+    "99999999999999999999:00:00",
+  )
+  expect parse_hms(text) is none
+}

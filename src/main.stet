@@ -3,12 +3,14 @@ import cli
 import io
 import json
 import system
+import ./account
 import ./control
 import ./daemon
+import ./exam_clock { Seconds }
 import ./plan { Name, Plan }
 import ./policy { Percent, Policy }
 import ./privacy
-import ./supervisor { Extra, Order }
+import ./supervisor { Declare, Extra, Order, Reason }
 
 // Keeps each student's exam clock through dead terminals and power cuts.
 data Options {
@@ -24,6 +26,8 @@ type Command =
   | codes  // print the codes again
   | start  // start the exam
   | extra(student: Name, section: Name, time: LimitOption, Approve)  // set a student's extra time
+  | declare(students: List<Name>, Outage)  // declare an outage for these students, or for everyone
+  | lift(number: Int)  // end a declared outage that's still open
   | end  // close every section that's still open
   | report(student: Name?, Which)  // account for every clock, or for one in full
   | answers(Which)  // print the saved answers
@@ -35,6 +39,20 @@ data Which {
 data Approve {
   reason: Text,  // why it was approved, for the account
 }
+
+data Outage {
+  reason: Reason,     // what happened, for the account
+  from: TimeOption?,  // when it began, from the exam's start, as in 0:12:30 (now by default)
+  to: TimeOption?,    // when it ended (by default it stays open until it's lifted)
+}
+
+type TimeOption = Text where account.parse_hms(it) is not none, "must be a time such as 0:12:30"
+
+Outage is cli.Cli {
+  reason as "--reason WHY", from as "--from TIME", to as "--to TIME"
+}
+
+fn seconds_in(time: TimeOption?) -> Seconds? { account.parse_hms(try time) }
 
 data Serve {
   data: cli.File?,               // where clocks and answers are saved (data by default)
@@ -87,6 +105,11 @@ pub fn main() -> u8 {
     :start => :change(:start)
     :extra(student, section, time, approve) =>
       :change(:extra(Extra { student, section, seconds: time.seconds(), reason: approve.reason }))
+    :declare(students, outage) => {
+      (from, to) = (seconds_in(outage.from), seconds_in(outage.to))
+      :change(:declare(Declare { students: Set.of(students), from, to, reason: outage.reason }))
+    }
+    :lift(number) => :change(:lift(number))
     :end => :change(:end)
     :codes => :query(:codes)
     :report(student, which) => :query(:report(which.exam, student))

@@ -1,0 +1,178 @@
+// Declared outages, against the real main on a simulated machine.
+import server/scenarios { main_host, run_command, wait }
+import ./center { Desk, sit, supervise }
+import ./main
+
+with scenarios
+
+const one_hour = `{"name": "p", "minutes": 60, "questions": 1}`
+
+// Each terminal checks in every second, except between the two times of one of its absences.
+type Hall {
+  absences: List<(Text, Int, Int)>,
+  started: MonotonicTime,
+  desks: Map<Text, Desk> = Map(),
+  next_second: Int = 0,
+}
+
+fn with_hall(sections: Str, absences: List<(Text, Int, Int)>, scene: fn(edit Hall)) {
+  exam = `{"name": "mock", "students": ["a", "b", "c", "d"], "sections": [` + sections + "]}"
+  scenarios.run(main.main, autostart: false, files: [("exam.json", exam)], () => {
+    main_host().start_service("serve --allowance 30s --grace 20s")
+    wait(1s)
+    _ = supervise("load exam.json")
+    expect refusal_of("declare --reason x") == (1, "mock isn't running")
+    _ = supervise("start")
+    var hall = Hall { absences, started: Clock.monotonic() }
+    scene(edit hall)
+  })
+}
+
+fn Hall.run_to(edit self, end: Int) {
+  for now in @next_second..=end {
+    wait(@started + 1s * now - Clock.monotonic())
+    for student in ["a", "b", "c", "d"] {
+      if @absences.any(((who, from, to)) => who == student and from < now < to) { continue }
+      if not @desks.has(student) { @desks[student] = sit(student) }
+      expect @desks[student].ask("CHECKIN").starts_with("OK ")
+    }
+  }
+
+  @next_second = end + 1
+}
+
+// The seconds left in each student's reply at 300 s.
+fn Hall.left(edit self, stage: Str = "section p") -> List<Int> {
+  @run_to(300)
+  ["a", "b", "c", "d"].map(student => {
+    @desks[student].last_reply.trim_prefix("OK {stage} ").to_int() else panic("another stage")
+  })
+}
+
+fn declare(arguments: Str) -> Text { supervise("declare {arguments} --reason 'phase failed'") }
+
+fn refusal_of(command: Str) -> (Int, Text) {
+  outcome = run_command(command)
+  (outcome.exit_code, outcome.stderr.trim_prefix("timekeeper: ").trim())
+}
+
+// The rows of the report's table whose first title is this one, with single spaces.
+fn rows_under(title: Str, command: Str) -> List<Text> {
+  report = supervise(command)
+  paragraph =
+    report.split_text("\n\n").first_where(text => text.starts_with("{title} ")) else return []
+  paragraph.lines()[1..].map(line => line.words().list().join(" "))
+}
+
+// A student's totals under restored:room, restored:declared, restored:own and not-restored.
+fn restored_to(student: Str) -> Text {
+  rows = rows_under("student", "report")
+  row = rows.first_where(text => text.starts_with("{student} ")) else panic("no such student")
+  row.words().list()[7..11].join(" ")
+}
+
+test "an open declaration covers everyone until it's lifted, and then for the grace period" {
+  with_hall(one_hour, [("a", 10, 200), ("b", 10, 250)], hall => {
+    hall.run_to(100)
+    expect declare("--from 0:00:10") == "declared outage 1\n"
+    hall.run_to(190)
+    expect supervise("lift 1") == "lifted outage 1\n"
+    expect hall.left() == [3_490, 3_530, 3_300, 3_300]
+    expect restored_to("a") == "0:00:00 0:03:10 0:00:00 0:00:00"
+    expect restored_to("b") == "0:00:00 0:03:20 0:00:30 0:00:10"
+    expect rows_under("room-outage", "report").is_empty()
+  })
+}
+
+test "a declaration is only for the students that it names" {
+  with_hall(one_hour, [("a", 10, 200), ("b", 10, 200)], hall => {
+    hall.run_to(220)
+    _ = declare("a c --from 0:00:00 --to 0:03:20")
+    expect hall.left() == [3_490, 3_330, 3_300, 3_300]
+  })
+}
+
+test "allowance that comes back pays for a later absence, as if it had never been used" {
+  with_hall(one_hour, [("a", 10, 60), ("a", 150, 200)], hall => {
+    if each(true, false) {
+      hall.run_to(220)
+      _ = declare("a --from 0:00:10 --to 0:01:00")
+    } else {
+      hall.run_to(10)
+      _ = declare("a")
+      hall.run_to(60)
+      _ = supervise("lift 1")
+    }
+
+    expect hall.left() == [3_380, 3_300, 3_300, 3_300]
+    expect rows_under("from", "report a").filter(row => not row.ends_with("worked")) == [
+      "0:00:10 0:01:00 0:00:50 p restored:declared",
+      "0:02:30 0:03:00 0:00:30 p restored:own",
+      "0:03:00 0:03:20 0:00:20 p not-restored",
+    ]
+  })
+}
+
+test "declarations that overlap each other and the room's outage restore each second once" {
+  with_hall(one_hour, [("a", 10, 200), ("b", 100, 140), ("c", 100, 140)], hall => {
+    hall.run_to(220)
+    expect declare("a --from 0:00:10 --to 0:02:00") == "declared outage 1\n"
+    expect declare("a --from 0:00:50 --to 0:03:20") == "declared outage 2\n"
+    expect hall.left() == [3_490, 3_340, 3_340, 3_300]
+    expect restored_to("a") == "0:01:01 0:02:09 0:00:00 0:00:00"
+    expect rows_under("room-outage", "report") == ["1 0:01:40 0:02:21 0:00:00"]
+  })
+}
+
+test "an open declaration outlasts a kill, and ends with the exam" {
+  with_hall(one_hour, [("a", 10, 200)], hall => {
+    hall.run_to(20)
+    _ = declare("a")
+    hall.run_to(50)
+    main_host().kill()
+    wait(9s + 500ms)
+    main_host().start()
+    (hall.desks, hall.next_second) = (Map(), 60)
+    expect hall.left() == [3_490, 3_310, 3_310, 3_310]
+    expect restored_to("a") == "0:00:31 0:02:29 0:00:10 0:00:00"
+  })
+}
+
+test "a refusal changes nothing, and uses no number" {
+  with_hall(one_hour, [("a", 10, 90)], hall => {
+    hall.run_to(100)
+    report = supervise("report")
+    for (arguments, why) in [
+      ("a zed --from 0:00:10", "mock has no student named zed"),
+      ("a zed", "mock has no student named zed"),
+      ("--from 0:01:41", "that time is in the future"),
+      ("--from 2562047788015215:30:07", "that time is in the future"),
+      ("--from 0:00:10 --to 0:01:41", "that time is in the future"),
+      ("--from 0:00:10 --to 0:00:10", "--to has to be after the start"),
+      ("--to 0:01:40", "--to has to be after the start"),
+    ] {
+      expect refusal_of("declare {arguments} --reason x") == (1, why)
+    }
+
+    for number in [1, 0, -1, Int.min_value(), Int.max_value()] {
+      expect refusal_of("lift {number}") == (1, "mock has no declared outage {number}")
+    }
+
+    for arguments in [
+      "--from 0:61:00 --reason x",
+      "--to 90 --reason x",
+      "a",
+      "--reason ''",
+      "--reason ' \u{a0}'",
+    ] {
+      expect refusal_of("declare {arguments}").0 == 2
+    }
+
+    expect supervise("report") == report
+    expect declare("a a") == "declared outage 1\n"
+    expect supervise("lift 1") == "lifted outage 1\n"
+    expect refusal_of("lift 1") == (1, "outage 1 has already ended")
+    _ = supervise("end")
+    expect refusal_of("declare --reason x") == (1, "mock isn't running")
+  })
+}
