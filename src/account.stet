@@ -2,6 +2,7 @@
 // start.
 import time
 import unicode { Align, format_table }
+import ./declaration { Declaration }
 import ./exam { Exam }
 import ./exam_clock { ExamClock, Seconds, Stage, Use }
 import ./plan { Name }
@@ -19,7 +20,7 @@ table label(use: Use) -> Str {
 
 // A line for each student. Its times, from `waiting` on, add up to the exam's time, or to when the
 // student finished.
-pub fn of_room(exam: Exam, seats: [(Name, Seat)]) -> Text {
+pub fn of_room(exam: Exam, seats: [(Name, Seat)], declarations: [Declaration]) -> Text {
   var titles: List<Text> = ["student", "link", "stage", "left"]
   for use in Use.all { titles.push(label(use)) }
   titles.push("undecided")
@@ -38,11 +39,16 @@ pub fn of_room(exam: Exam, seats: [(Name, Seat)]) -> Text {
   }
 
   alignments = List.filled_by(titles.size, column => if column < 3 { Align.left } else { :right })
-  paragraphs([heading(exam), format_table(rows, alignments), outages(exam)])
+  paragraphs([
+    heading(exam),
+    format_table(rows, alignments),
+    outages(exam),
+    declared_outages(exam, declarations, none),
+  ])
 }
 
 // Everything that happened to one student's clock, in order.
-pub fn of_student(exam: Exam, student: Name, seat: Seat) -> Text {
+pub fn of_student(exam: Exam, student: Name, seat: Seat, declarations: [Declaration]) -> Text {
   sign_ins = "{student}: {seat.session.with_noun("sign-in", "sign-ins")}, last terminal {seat.terminal else "none"}\n"
   paragraphs([
     heading(exam),
@@ -50,6 +56,7 @@ pub fn of_student(exam: Exam, student: Name, seat: Seat) -> Text {
     stages(exam, seat),
     ledger(exam, seat),
     approvals(exam, seat),
+    declared_outages(exam, declarations, student),
   ])
 }
 
@@ -87,6 +94,33 @@ fn outages(exam: Exam) -> Text {
   }
 
   titled(["room-outage", "from", "to", "daemon-down"], rows)
+}
+
+fn declared_outages(exam: Exam, declarations: [Declaration], only_for: Name?) -> Text {
+  var rows = List<List<Text>>()
+  for position, outage in declarations {
+    if only_for is some(student) and not outage.applies_to(student) { continue }
+
+    // One that was never lifted ends with the exam, whose time then stops.
+    is_open = outage.to is none and exam.phase is :running
+    to: Text = if is_open { "now" } else { hms(outage.to else exam.timeline.now) }
+    students: Text = if outage.students.is_empty() {
+      "(all)"
+    } else {
+      outage.students.keys().join(",")
+    }
+
+    rows.push([
+      "{position + 1}",
+      hms(outage.from),
+      to,
+      hms(outage.declared_at),
+      students,
+      outage.reason,
+    ])
+  }
+
+  titled(["declared-outage", "from", "to", "declared", "students", "reason"], rows)
 }
 
 fn stages(exam: Exam, seat: Seat) -> Text {

@@ -1,5 +1,5 @@
 // Declared outages, against the real main on a simulated machine.
-import server/scenarios { main_host, run_command, wait }
+import server/scenarios { main_host, read_file, run_command, wait, write_file }
 import ./center { Desk, sit, supervise }
 import ./main
 
@@ -64,6 +64,8 @@ fn rows_under(title: Str, command: Str) -> List<Text> {
   paragraph.lines()[1..].map(line => line.words().list().join(" "))
 }
 
+fn listed_by(command: Str) -> List<Text> { rows_under("declared-outage", command) }
+
 // A student's totals under restored:room, restored:declared, restored:own and not-restored.
 fn restored_to(student: Str) -> Text {
   rows = rows_under("student", "report")
@@ -81,6 +83,11 @@ test "an open declaration covers everyone until it's lifted, and then for the gr
     expect restored_to("a") == "0:00:00 0:03:10 0:00:00 0:00:00"
     expect restored_to("b") == "0:00:00 0:03:20 0:00:30 0:00:10"
     expect rows_under("room-outage", "report").is_empty()
+    expect supervise("report").split_text("\n\n").last() == """
+      declared-outage  from     to       declared  students  reason
+      1                0:00:10  0:03:10  0:01:40   (all)     phase failed
+
+      """
   })
 }
 
@@ -89,6 +96,16 @@ test "a declaration is only for the students that it names" {
     hall.run_to(220)
     _ = declare("a c --from 0:00:00 --to 0:03:20")
     expect hall.left() == [3_490, 3_330, 3_300, 3_300]
+    for student in ["a", "c"] {
+      expect listed_by("report {student}") == ["1 0:00:00 0:03:20 0:03:40 a,c phase failed"]
+    }
+
+    for student in ["b", "d"] {
+      expect not supervise("report {student}").contains("declared")
+    }
+
+    _ = declare("d b")
+    expect listed_by("report b") == ["2 0:05:00 now 0:05:00 d,b phase failed"]
   })
 }
 
@@ -135,6 +152,25 @@ test "an open declaration outlasts a kill, and ends with the exam" {
     (hall.desks, hall.next_second) = (Map(), 60)
     expect hall.left() == [3_490, 3_310, 3_310, 3_310]
     expect restored_to("a") == "0:00:31 0:02:29 0:00:10 0:00:00"
+    expect listed_by("report") == ["1 0:00:20 now 0:00:20 a phase failed"]
+    _ = supervise("end")
+    wait(5s)
+    expect listed_by("report") == ["1 0:00:20 0:05:00 0:00:20 a phase failed"]
+    expect refusal_of("lift 1") == (1, "mock isn't running")
+  })
+}
+
+test "a declaration stays with its own exam" {
+  with_hall(one_hour, [], hall => {
+    _ = declare("")
+    hall.run_to(5)
+    write_file("next.json", (read_file("exam.json") else "").replace("mock", "next"))
+    for command in ["end", "load next.json", "start"] { _ = supervise(command) }
+    _ = sit("a")
+    wait(40s)
+    expect sit("a").last_reply == "OK section p 3590"
+    expect declare("b") == "declared outage 1\n"
+    expect listed_by("report --exam mock") == ["1 0:00:00 0:00:05 0:00:00 (all) phase failed"]
   })
 }
 
@@ -170,6 +206,7 @@ test "a refusal changes nothing, and uses no number" {
 
     expect supervise("report") == report
     expect declare("a a") == "declared outage 1\n"
+    expect listed_by("report") == ["1 0:01:40 now 0:01:40 a phase failed"]
     expect supervise("lift 1") == "lifted outage 1\n"
     expect refusal_of("lift 1") == (1, "outage 1 has already ended")
     _ = supervise("end")

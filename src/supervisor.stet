@@ -244,14 +244,15 @@ fn end(edit state: State) -> Text {
 }
 
 fn report(state: State, exam: Exam, student: Name?) -> Text {
+  declarations = state.declarations_in(exam.name)
   if student is some(name) {
     seat = state.seats.get((exam.name, name)) else fail no_such_student(exam, name)
-    return account.of_student(exam, name, seat)
+    return account.of_student(exam, name, seat, declarations)
   }
 
   var seats = List<(Name, Seat)>()
   for row in state.seats.all().under(exam.name) { seats.push((row.key().1, row.value())) }
-  account.of_room(exam, seats)
+  account.of_room(exam, seats, declarations)
 }
 
 fn answers(state: State, exam: Exam) -> Text {
