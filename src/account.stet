@@ -172,7 +172,7 @@ fn titled(take titles: List<Text>, take rows: List<List<Text>>) -> Text {
 
 fn paragraphs(texts: [Text]) -> Text { texts.filter(text => text != "").join("\n") }
 
-fn hms(seconds: Int) -> Text {
+pub fn hms(seconds: Int) -> Text {
   "{seconds / 3_600}:{(seconds / 60 % 60).zero_pad(2)}:{(seconds % 60).zero_pad(2)}"
 }
 

@@ -141,6 +141,41 @@ test "declarations that overlap each other and the room's outage restore each se
   })
 }
 
+fn short_then_long(break_minutes: Int) -> Text {
+  """
+    \{"name": "p", "minutes": 1, "questions": 1, "break_minutes": {break_minutes}},
+    \{"name": "m", "minutes": 60, "questions": 1}
+    """
+}
+
+test "a section that has closed stays closed, and the supervisor is told what it cost" {
+  with_hall(short_then_long(0), [("a", 10, 200)], hall => {
+    hall.run_to(220)
+    expect declare("--from 0:00:10 --to 0:03:20") == "declared outage 1\na 0:00:50 too late\n"
+    expect hall.desks["a"].ask("ANSWER p 1 B") == "ERR closed"
+    expect hall.left("section m") == [3_500, 3_360, 3_360, 3_360]
+    expect restored_to("a") == "0:00:00 0:02:20 0:00:00 0:00:50"
+  })
+}
+
+test "a declaration gives back a break that's still going on" {
+  with_hall(short_then_long(5), [("a", 70, 130)], hall => {
+    hall.run_to(150)
+    expect declare("a --from 0:01:10 --to 0:02:10") == "declared outage 1\n"
+    expect hall.left("break") == [120, 60, 60, 60]
+  })
+}
+
+test "a section that only runs out in undecided seconds is still open to a declaration" {
+  with_hall(short_then_long(0), [("a", 10, 200)], hall => {
+    (second, too_late, reply) =
+      each((119, "", "OK section p 50"), (120, "a 0:00:50 too late\n", "OK section m 3600"))
+    hall.run_to(second)
+    expect declare("--from 0:00:10") == "declared outage 1\n{too_late}"
+    expect sit("a").last_reply == reply
+  })
+}
+
 test "an open declaration outlasts a kill, and ends with the exam" {
   with_hall(one_hour, [("a", 10, 200)], hall => {
     hall.run_to(20)

@@ -246,6 +246,21 @@ pub fn ExamClock.total(self, use: Use) -> Int {
   @ledger.sum(entry => if @shown_use(entry) == use { entry.seconds } else { 0 })
 }
 
+// How many of the seconds in `from..to` weren't restored, in sections that have closed.
+pub fn ExamClock.lost_for_good(self, from: Seconds, to: Seconds) -> Int {
+  var lost = 0, start = 0
+  for entry in @ledger {
+    if entry.stage < @current and @shown_use(entry) is :not_restored {
+      (_, inside, _) = entry.split(start, from, to)
+      lost += inside
+    }
+
+    start += entry.seconds
+  }
+
+  lost
+}
+
 pub spec fn ExamClock.room_seconds(self) -> Int {
   @ledger.sum(entry => if entry.use is :restored_room { entry.seconds } else { 0 })
 }

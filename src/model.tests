@@ -1,5 +1,6 @@
 // A slow timekeeper, written from README.md and NOTES.md, that the real one has to agree with. It
 // keeps a mark for each second of each student, and counts marks to answer any question.
+import ./account { hms }
 import ./exam_clock { Use }
 import ./policy { Policy }
 import ./sitting { Event, History, Sitting, Subject, Who }
@@ -110,6 +111,15 @@ fn Student.hear_declaration(edit self, hall: Hall) {
   }
 }
 
+fn Student.lost_in_closed_sections(self, from: Int, to: Int) -> Int {
+  var lost = 0
+  for second, mark in @marks {
+    if from <= second < to and mark.use is :not_restored and mark.stage < @stage { lost += 1 }
+  }
+
+  lost
+}
+
 data Model { hall: Hall, students: List<Student> = Who.all.map(who => Student { who }) }
 
 fn Student.was_sitting(self, second: Int) -> Bool {
@@ -197,8 +207,15 @@ fn Model.play(edit self, event: Event) -> Text {
       if end is some(to) and not (from < to <= @hall.now) { return "refused" }
       students = Who.all.filter(who => named.is_empty() or named.has(who))
       @hall.declared.push(Declared { students, from, to: end })
-      for edit student in @students { student.hear_declaration(@hall) }
-      "done"
+      var shown = "declared outage {@hall.declared.size}\n"
+      for who in students {
+        edit student = @students[Int(who)]
+        student.hear_declaration(@hall)
+        lost = student.lost_in_closed_sections(from, (end else @hall.now) + @hall.policy.grace)
+        if lost > 0 { shown.add("{who.name} {hms(lost)} too late\n") }
+      }
+
+      shown
     }
     :lift(number) => {
       edit outage = @hall.declared.get(number - 1) else return "refused"

@@ -90,9 +90,9 @@ fn Sitting.ask(edit self, who: Who, request: Request) -> Text {
 
 fn Sitting.order(edit self, change: Change) -> Text {
   var draft = copy @state
-  _ = supervisor.carry_out(edit draft, change, @policy, @reading()) catch _ { return "refused" }
+  shown = supervisor.carry_out(edit draft, change, @policy, @reading()) catch _ { return "refused" }
   @state = draft
-  "done"
+  if change is :declare(_) { shown } else { "done" }
 }
 
 pub fn Sitting.exam(self) -> Exam { @state.latest_exam() else panic("no exam") }

@@ -196,7 +196,20 @@ fn declare(edit state: State, order: Declare) -> Text {
   all.push(outage)
   number = all.size
   state.declarations.put(exam.name, all)
-  "declared outage {number}\n"
+  "declared outage {number}\n{too_late(state, exam, outage)}"
+}
+
+fn too_late(state: State, exam: Exam, outage: Declaration) -> Text {
+  span = outage.span(exam.policy)
+  var lines = ""
+  for row in state.seats.all().under(exam.name) {
+    (_, student) = row.key()
+    if not outage.applies_to(student) { continue }
+    lost = row.value().clock.lost_for_good(span.from, span.to)
+    if lost > 0 { lines.add("{student} {account.hms(lost)} too late\n") }
+  }
+
+  lines
 }
 
 fn lift(edit state: State, number: Int) -> Text {
