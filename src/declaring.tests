@@ -1,6 +1,7 @@
 // Declared outages, against the real main on a simulated machine.
+import tasks
 import server/scenarios { main_host, read_file, run_command, wait, write_file }
-import ./center { Desk, sit, supervise }
+import ./center { Desk, cut_power, sit, supervise }
 import ./main
 
 with scenarios
@@ -246,5 +247,37 @@ test "a refusal changes nothing, and uses no number" {
     expect refusal_of("lift 1") == (1, "outage 1 has already ended")
     _ = supervise("end")
     expect refusal_of("declare --reason x") == (1, "mock isn't running")
+  })
+}
+
+test "whatever fails, a declaration or a lifting that succeeded survives" {
+  with_hall(one_hour, [("a", 0, 16)], hall => {
+    hall.run_to(16)
+    var has_declared = false, has_lifted = false
+    simulate(() => {
+      has_declared = run_command("declare a --from 0:00:00 --reason x").exit_code == 0
+      has_lifted = run_command("lift 1").exit_code == 0
+    })
+
+    cut_power(1s)
+    listed = listed_by("report")
+    if has_declared { expect listed.size == 1 }
+    if has_lifted { expect not listed[0].contains("now") }
+    use = if listed.is_empty() { "restored:own" } else { "restored:declared" }
+    expect rows_under("from", "report a")[0] == "0:00:00 0:00:16 0:00:16 p {use}"
+  })
+}
+
+test "orders that race each other and the student's return get a number each, and restore once" {
+  with_hall(one_hour, [("a", 0, 100)], hall => {
+    hall.run_to(16)
+    var shown: List<Text> = ["", "", ""]
+    simulate(only: [], () => tasks.each(edit shown, (position, text) => {
+      if position == 0 { _ = sit("a") } else { text = declare("a --from 0:00:00 --to 0:00:15") }
+    }))
+
+    expect shown.sorted() == ["", "declared outage 1\n", "declared outage 2\n"]
+    expect rows_under("from", "report a")[0] == "0:00:00 0:00:16 0:00:16 p restored:declared"
+    expect rows_under("stage", "report a") == ["p 1:00:00 0:00:00 0:00:00"]
   })
 }
