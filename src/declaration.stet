@@ -31,14 +31,29 @@ pub spec fn any_covers(all: [Declaration], policy: Policy, student: Name, second
   any declaration in all { declaration.covers(policy, student, second) }
 }
 
-// The times when this student's being cut off is put down to a declaration. They may overlap.
-pub fn cover(all: [Declaration], policy: Policy, student: Name) -> List<Span> {
+// `span` and `cover`, as claims name them, with no sum that could overflow.
+pub spec fn Declaration.exact_span(self, policy: Policy) -> Span {
+  Span { from: @from, to: min((@to else Int.max_value()) + policy.grace, Int.max_value()) }
+}
+
+pub spec fn exact_cover(all: [Declaration], policy: Policy, student: Name) -> [Span] {
   claim every second in 0..Int.max_value() {
     room.is_covered(result, second) == any_covers(all, policy, student, second)
   }
 
+  last = all.last() else return []
+  earlier = exact_cover(all[..all.size - 1], policy, student)
+  if last.applies_to(student) { earlier + [last.exact_span(policy)] } else { earlier }
+}
+
+// The times when this student's being cut off is put down to a declaration. They may overlap.
+pub fn cover(all: [Declaration], policy: Policy, student: Name) -> List<Span> {
+  claim result == exact_cover(all, policy, student)
+
   var spans = List<Span>()
-  for declaration in all {
+  for done, declaration in all {
+    invariant spans == exact_cover(all[..done], policy, student)
+
     if declaration.applies_to(student) { spans.push(declaration.span(policy)) }
   }
 

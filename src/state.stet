@@ -19,6 +19,7 @@ pub type SeatKey = (Name, Name)
 pub type AnswerKey = (Name, Name, Size, Question)
 
 type Seats = store.Table<SeatKey, Seat>
+pub type Declarations = store.Table<Name, List<Declaration>>
 pub type Answers = store.Table<AnswerKey, Choice>
 
 pub type State {
@@ -71,16 +72,18 @@ pub fn State.declarations_in(self, exam: Name) -> List<Declaration> {
 
 // Whether a declaration that the report lists covers this student in this second.
 pub spec fn State.is_declared(self, key: SeatKey, policy: Policy, second: Int) -> Bool {
-  @declarations.row(key.0) is some(all) and declaration.any_covers(all, policy, key.1, second)
+  declaration.any_covers(@declarations_in(key.0), policy, key.1, second)
 }
 
-pub fn State.declared_cover(self, key: SeatKey, policy: Policy) -> List<Span> {
-  claim every second in 0..Int.max_value() {
-    room.is_covered(result, second) == @is_declared(key, policy, second)
-  }
+pub spec fn exact_cover(declarations: Declarations, key: SeatKey, policy: Policy) -> [Span] {
+  declaration.exact_cover(declarations.row(key.0) else [], policy, key.1)
+}
+
+pub fn declared_cover(declarations: Declarations, key: SeatKey, policy: Policy) -> List<Span> {
+  claim result == exact_cover(declarations, key, policy)
 
   // Every request comes here, so it reads the declarations without copying them.
-  @declarations.read(key.0, all => declaration.cover(all, policy, key.1)) else []
+  declarations.read(key.0, all => declaration.cover(all, policy, key.1)) else []
 }
 
 // One student's answers to one section, in the order of its questions.
@@ -133,7 +136,8 @@ pub fn State.catch_up(edit self, reading: Reading) {
   (sitters, cut_off) = call_roll(@seats, exam, was_down)
   began = exam.room.observe(exam.policy, Span { from: previous, to: now }, was_down, sitters)
   if began is some(from) { rebook(edit @seats, exam.name, from) }
-  @count_absences(cut_off, now - exam.policy.lookback(), exam.room.cover(exam.policy), exam.policy)
+  (decided, cover) = (now - exam.policy.lookback(), exam.room.cover(exam.policy))
+  count_absences(edit @seats, cut_off, decided, cover, @declarations, exam.policy)
   @exams.put(exam.name, exam)
 }
 
@@ -289,36 +293,67 @@ fn rebook(edit seats: Seats, exam: Name, from: Seconds) {
   }
 }
 
-fn State.count_absences(edit self, keys: [SeatKey], decided: Int, cover: [Span], policy: Policy) {
+fn count_absences(
+  edit seats: Seats,
+  keys: [SeatKey],
+  decided: Int,
+  cover: [Span],
+  declarations: Declarations,
+  policy: Policy,
+) {
   claim every key: SeatKey {
-    if keys.has(key) and (old @seats).row(key) is some(was) {
-      @seats.row(key) is some(seat)
-        and seat.was_cut_off(was, decided, cover, (old self).declared_cover(key, policy))
+    if keys.has(key) and (old seats).row(key) is some(was) {
+      seats.row(key) is some(seat)
+        and seat.was_cut_off(was, decided, cover, exact_cover(declarations, key, policy))
     } else {
-      @seats.row(key) == (old @seats).row(key)
+      seats.row(key) == (old seats).row(key)
     }
   }
 
   for done, key in keys {
     invariant every other: SeatKey {
-      if keys[..done].has(other) and (old @seats).row(other) is some(was) {
-        @seats.row(other) is some(seat)
-          and seat.was_cut_off(was, decided, cover, (old self).declared_cover(other, policy))
+      if keys[..done].has(other) and (old seats).row(other) is some(was) {
+        seats.row(other) is some(seat)
+          and seat.was_cut_off(was, decided, cover, exact_cover(declarations, other, policy))
       } else {
-        @seats.row(other) == (old @seats).row(other)
+        seats.row(other) == (old seats).row(other)
       }
     }
 
-    declared = @declared_cover(key, policy)
-    _ = @seats.update(key, seat => seat.cut_off(decided, cover, declared))
+    declared = declared_cover(declarations, key, policy)
+    _ = seats.update(key, seat => seat.cut_off(decided, cover, declared))
   }
 }
 
 // Gives a new declaration's students back the seconds of it that have already been counted.
 pub fn State.restore_declared(edit self, exam: Exam, outage: Declaration) {
+  claim every key: SeatKey { @has_restored(old self, key, exam, outage) }
+
   span = outage.span(exam.policy)
   keys = @seats.all().under(exam.name).keys()
-  for key in keys {
+  for done, key in keys {
+    invariant every other: SeatKey {
+      if keys[..done].has(other) {
+        @has_restored(old self, other, exam, outage)
+      } else {
+        @seats.row(other) == (old @seats).row(other)
+      }
+    }
+
     if outage.applies_to(key.1) { _ = @seats.update(key, seat => seat.restore_declared(span)) }
+  }
+}
+
+pub spec fn State.has_restored(
+  self,
+  was: State,
+  key: SeatKey,
+  exam: Exam,
+  outage: Declaration,
+) -> Bool {
+  if key.0 == exam.name and outage.applies_to(key.1) and was.seats.row(key) is some(earlier) {
+    @seats.row(key) is some(seat) and seat.is_restored(earlier, outage.exact_span(exam.policy))
+  } else {
+    @seats.row(key) == was.seats.row(key)
   }
 }

@@ -8,7 +8,7 @@ import ./exam_clock { Limit, Seconds }
 import ./plan { Name, Plan }
 import ./policy { Policy }
 import ./seat { Approval, Seat, new_code }
-import ./state { SeatKey, State }
+import ./state { SeatKey, State, declared_cover, exact_cover }
 import ./timeline { Reading, Timeline }
 import ./validity { fits, is_valid }
 
@@ -32,7 +32,7 @@ pub data Refused { why: Text }
 // Returns what the supervisor is shown. The caller has to discard the edits of a refused change.
 pub fn carry_out(edit state: State, change: Change, policy: Policy, reading: Reading) -> Text
     fails Refused {
-  claim if succeeds { is_fair_order(state, old state) }
+  claim if succeeds { is_fair_order(state, old state, change is :declare(_)) }
 
   // An order is carried out at the time that was read for it.
   claim if succeeds
@@ -43,6 +43,7 @@ pub fn carry_out(edit state: State, change: Change, policy: Policy, reading: Rea
   }
 
   state.catch_up(reading)
+  prove is_fair_order(state, old state, may_restore: false)
   match change {
     :load(plan) => load(edit state, plan, policy, reading)
     :start => start(edit state, reading)
@@ -53,20 +54,32 @@ pub fn carry_out(edit state: State, change: Change, policy: Policy, reading: Rea
   }
 }
 
-// No order changes an answer, takes a seat from its terminal or opens a closed section.
-spec fn is_fair_order(state: State, was: State) -> Bool {
+// No order changes an answer, takes a seat from its terminal, opens a closed section or takes back
+// a declaration.
+spec fn is_fair_order(state: State, was: State, may_restore: Bool) -> Bool {
   identical(state.answers, was.answers)
-    and keeps_seats(state, was)
+    and keeps_seats(state, was, may_restore)
+    and every name: Name {
+      keeps_declarations(state.declarations_in(name), was.declarations_in(name))
+    }
     and if is_valid(was) { is_valid(state) }
 }
 
-spec fn keeps_seats(state: State, was: State) -> Bool {
+spec fn keeps_seats(state: State, was: State, may_restore: Bool) -> Bool {
   every key: SeatKey {
     if was.seats.row(key) is some(earlier) {
       state.seats.row(key) is some(seat)
         and seat.session == earlier.session
-        and seat.clock.follows(earlier.clock)
+        and seat.clock.keeps_progress(earlier.clock)
+        and (may_restore or seat.clock.follows(earlier.clock))
     }
+  }
+}
+
+// Each keeps its number, and can only change by being given the end that it lacked.
+spec fn keeps_declarations(all: [Declaration], was: [Declaration]) -> Bool {
+  all.size >= was.size and every position, earlier in was {
+    identical(all[position], Declaration { ..earlier, to: earlier.to else all[position].to })
   }
 }
 
@@ -98,7 +111,7 @@ fn running_exam(state: State) -> Exam {
 }
 
 fn load(edit state: State, plan: Plan, policy: Policy, reading: Reading) -> Text {
-  claim if succeeds { is_fair_order(state, old state) }
+  claim if succeeds { is_fair_order(state, old state, may_restore: false) }
 
   if state.exams.has(plan.name) {
     fail Refused { why: "there is already an exam named {plan.name}" }
@@ -133,7 +146,7 @@ fn codes(state: State) -> Text {
 }
 
 fn start(edit state: State, reading: Reading) -> Text {
-  claim if succeeds { is_fair_order(state, old state) }
+  claim if succeeds { is_fair_order(state, old state, may_restore: false) }
 
   exam = latest_exam(state)
   if exam.phase is not :loaded {
@@ -145,7 +158,7 @@ fn start(edit state: State, reading: Reading) -> Text {
 }
 
 fn approve(edit state: State, extra: Extra) -> Text {
-  claim if succeeds { is_fair_order(state, old state) }
+  claim if succeeds { is_fair_order(state, old state, may_restore: false) }
 
   // Setting extra time closes nothing.
   claim every key: SeatKey {
@@ -158,7 +171,7 @@ fn approve(edit state: State, extra: Extra) -> Text {
   key: SeatKey = (exam.name, extra.student)
   var seat = state.seats.get(key) else fail no_such_student(exam, extra.student)
   approval = Approval { at: exam.timeline.now, section, extra: extra.seconds, reason: extra.reason }
-  declared = state.declared_cover(key, exam.policy)
+  declared = declared_cover(state.declarations, key, exam.policy)
   seat.approve(approval, exam.room.cover(exam.policy), declared) catch refusal {
     why: Text = match refusal {
       :section_closed => "{extra.section} has already closed for {extra.student}"
@@ -173,6 +186,28 @@ fn approve(edit state: State, extra: Extra) -> Text {
 }
 
 fn declare(edit state: State, order: Declare) -> Text {
+  claim if succeeds { is_fair_order(state, old state, may_restore: true) }
+
+  // It's taken just when the exam is running, the students are known and the times have come.
+  claim succeeds
+    == ((old state).latest_exam() is some(latest)
+      and latest.phase is :running
+      and order.students.all(name => (old state).seats.has((latest.name, name)))
+      and (order.from else 0) <= latest.timeline.now
+      and if order.to is some(end) {
+        (order.from else latest.timeline.now) < end <= latest.timeline.now
+      })
+
+  // It's listed next, as it was ordered, and its students alone get back what was counted.
+  claim if succeeds and (old state).latest_exam() is some(latest) {
+    listed = state.declarations_in(latest.name)
+    listed.size == (old state).declarations_in(latest.name).size + 1
+      and listed.last() is some(added)
+      and (added.from, added.to) == (order.from else latest.timeline.now, order.to)
+      and identical(added.students, order.students)
+      and every key: SeatKey { state.has_restored(old state, key, latest, added) }
+  }
+
   exam = running_exam(state)
   for student in order.students {
     if not state.seats.has((exam.name, student)) { fail no_such_student(exam, student) }
@@ -213,6 +248,15 @@ fn too_late(state: State, exam: Exam, outage: Declaration) -> Text {
 }
 
 fn lift(edit state: State, number: Int) -> Text {
+  claim if succeeds { is_fair_order(state, old state, may_restore: false) }
+
+  // It ends that declaration now, and takes nothing from any clock.
+  claim if succeeds and (old state).latest_exam() is some(latest) {
+    state.declarations_in(latest.name).get(number - 1)?.to == latest.timeline.now
+  }
+
+  claim identical(state.seats, old state.seats)
+
   exam = running_exam(state)
   var all = state.declarations_in(exam.name)
   if number < 1 or number > all.size {
@@ -227,7 +271,7 @@ fn lift(edit state: State, number: Int) -> Text {
 }
 
 fn end(edit state: State) -> Text {
-  claim if succeeds { is_fair_order(state, old state) }
+  claim if succeeds { is_fair_order(state, old state, may_restore: false) }
 
   exam = latest_exam(state)
   if exam.phase is :ended { fail Refused { why: "{exam.name} has already ended" } }
@@ -241,14 +285,14 @@ fn end(edit state: State) -> Text {
             was,
             exam.timeline.now,
             cover,
-            (old state).declared_cover(other, exam.policy),
+            exact_cover(state.declarations, other, exam.policy),
           )
       } else {
         state.seats.row(other) == (old state).seats.row(other)
       }
     }
 
-    declared = state.declared_cover(key, exam.policy)
+    declared = declared_cover(state.declarations, key, exam.policy)
     _ = state.seats.update(key, seat => seat.end(exam.timeline.now, cover, declared))
   }
 

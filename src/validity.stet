@@ -1,7 +1,9 @@
 // What's true of the exams and seats between any two changes. Only proofs read this.
+import ./declaration { Declaration, any_covers }
 import ./exam { Exam }
 import ./exam_clock { ExamClock }
 import ./plan { Name }
+import ./policy { Policy }
 import ./seat { Seat }
 import ./state { SeatKey, State }
 
@@ -16,7 +18,9 @@ pub spec fn is_valid(state: State) -> Bool {
   }
     and every key: SeatKey {
       if state.seats.row(key) is some(seat) {
-        state.exams.row(key.0) is some(exam) and fits(seat, exam)
+        state.exams.row(key.0) is some(exam)
+          and fits(seat, exam)
+          and agrees_with_declarations(seat.clock, state.declarations_in(key.0), exam.policy, key.1)
       }
     }
 }
@@ -38,13 +42,30 @@ pub spec fn fits(seat: Seat, exam: Exam) -> Bool {
 }
 
 // No second outside the listed outages is booked to the room. Inside them, no disconnection costs
-// any allowance, or any time in a stage that's open.
+// any allowance, or any time in a stage that's open, and none is put down to a declaration.
 pub spec fn agrees_with_outages(clock: ExamClock, exam: Exam) -> Bool {
   every second in 0..clock.counted {
     if exam.room.covers(exam.policy, second) {
       not clock.booking(second).is_refundable(clock.current)
+        and clock.booking(second).use is not :restored_declared
     } else {
       clock.booking(second).use is not :restored_room
+    }
+  }
+}
+
+// The same goes for the declarations that cover this student.
+pub spec fn agrees_with_declarations(
+  clock: ExamClock,
+  all: [Declaration],
+  policy: Policy,
+  student: Name,
+) -> Bool {
+  every second in 0..clock.counted {
+    if any_covers(all, policy, student, second) {
+      not clock.booking(second).is_refundable(clock.current)
+    } else {
+      clock.booking(second).use is not :restored_declared
     }
   }
 }
