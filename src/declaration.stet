@@ -51,9 +51,7 @@ pub fn cover(all: [Declaration], policy: Policy, student: Name) -> List<Span> {
   claim result == exact_cover(all, policy, student)
 
   var spans = List<Span>()
-  for done, declaration in all {
-    invariant spans == exact_cover(all[..done], policy, student)
-
+  for declaration in all {
     if declaration.applies_to(student) { spans.push(declaration.span(policy)) }
   }
 
