@@ -77,7 +77,7 @@ fn compare_totals(sitting: Sitting, who: Who) {
 }
 
 test "a ledger never has a gap or split row, and the room's report gives its totals" (seed: u32) {
-  history = History(seed)
+  history = each(History(seed), History.with_declarations(seed))
   var sitting = Sitting(history.policy)
   for position, event in history.events {
     _ = sitting.play(event)

@@ -78,6 +78,10 @@ def full_room_survives_a_kill():
         for terminal in terminals:
             assert terminal.hear().startswith("OK section s0 ")
 
+    reason = "x" * 100_000
+    declared = supervise("declare", *STUDENTS, "--from", "0:00:00", "--reason", reason)
+    assert declared == "declared outage 1\n"
+
     daemon.kill()
     daemon.wait()
     terminals.clear()
@@ -88,6 +92,9 @@ def full_room_survives_a_kill():
     report = supervise("report")
     assert "allowance 0:10:00" in report, "an exam has to keep its policy"
     assert "room-outage" in report
+    _, start, end, _, students, why = report.splitlines()[-1].split()
+    assert (start, end, students.split(","), why) == ("0:00:00", "now", STUDENTS, reason)
+    assert supervise("lift", "1") == "lifted outage 1\n"
     supervise("end")
     assert supervise("report").count("finished") == len(STUDENTS)
     daemon.terminate()
