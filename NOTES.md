@@ -3,6 +3,7 @@
 ## Open questions
 - **Is a section still open to a declaration if it would run out in seconds that are undecided?** Taken as yes: it's open for as long as the report shows it open. So in a one-minute section that a dead terminal uses up at 90 s, a declaration is in time until 120 s, unless the student is back sooner. Extra time is stricter, but deciding those seconds early could cost the student time, against rule 11.
 - **Does rule 11 reach what happens later because a student has more time?** Taken as no. As with extra time, they sit for longer, so they count toward the room's share for longer, and a later disconnection may fall in a section where it would have fallen in a break.
+- **Whose closed section excuses rule 10?** Taken as mine, or anyone's last. A student who finishes for want of a prompt declaration leaves the room's share, which can change whether the room is out. Extra time that was refused in the meantime also stays refused.
 
 ## Rules that must always hold
 1. Overlapping outages never earn me the same second twice.
