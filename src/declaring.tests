@@ -270,14 +270,14 @@ test "whatever fails, a declaration or a lifting that succeeded survives" {
 
 test "orders that race each other and the student's return get a number each, and restore once" {
   with_hall(one_hour, [("a", 0, 100)], hall => {
-    hall.run_to(16)
+    hall.run_to(21)  // The grace period ends here, however late the sign-in is.
     var shown: List<Text> = ["", "", ""]
     simulate(only: [], () => tasks.each(edit shown, (position, text) => {
-      if position == 0 { _ = sit("a") } else { text = declare("a --from 0:00:00 --to 0:00:15") }
+      if position == 0 { _ = sit("a") } else { text = declare("a --from 0:00:00 --to 0:00:01") }
     }))
 
     expect shown.sorted() == ["", "declared outage 1\n", "declared outage 2\n"]
-    expect rows_under("from", "report a")[0] == "0:00:00 0:00:16 0:00:16 p restored:declared"
+    expect rows_under("from", "report a")[0] == "0:00:00 0:00:21 0:00:21 p restored:declared"
     expect rows_under("stage", "report a") == ["p 1:00:00 0:00:00 0:00:00"]
   })
 }
