@@ -1,9 +1,8 @@
 # Notes
 
 ## Open questions
-- **Is a section still open to a declaration if it would run out in seconds that are undecided?** Taken as yes: it's open for as long as the report shows it open. So in a one-minute section that a dead terminal uses up at 90 s, a declaration is in time until 120 s, unless the student is back sooner. Extra time is stricter, but deciding those seconds early could cost the student time, against rule 11.
-- **Does rule 11 reach what happens later because a student has more time?** Taken as no. As with extra time, they sit for longer, so they count toward the room's share for longer, and a later disconnection may fall in a section where it would have fallen in a break.
-- **Whose closed section excuses rule 10?** Taken as mine, or anyone's last. A student who finishes for want of a prompt declaration leaves the room's share, which can change whether the room is out. Extra time that was refused in the meantime also stays refused.
+- **Should `enter` take a slip for a section that has closed?** The ticket doesn't list that among its refusals, but it doesn't lift rule 3 either, which comes from SPEC.md. So it's refused with exit 1, and a slip has to be entered before its section closes. To take slips that are handed in afterwards, rule 3 needs an exception.
+- **Does `enter` go by the report, or by the student's deadline?** The report can show a section as open for up to two silence limits after a silent student's time in it ran out. Taken as both: the report has to show it open, and a check-in now would have to find it open too. So in those seconds, neither that section nor the next takes an entry. Accepting one could put it past the deadline, and deciding the seconds early would change a clock, against rule 14.
 
 ## Rules that must always hold
 1. Overlapping outages never earn me the same second twice.
@@ -15,10 +14,12 @@
 7. The supervisor's account explains every second of my clock.
 8. If my terminal's dying leaves the room's share cut off, the room is out from my last check-in at the latest, however slowly the others died.
 9. Other students finishing never turns my own disconnection into an outage of the room.
-10. A late declaration gives me the same clock as a prompt one, unless a section or break closed in between.
-11. A declaration never costs me time or allowance, and restores only seconds in which it covers me and I was cut off. Allowance that it gives back may restore others.
+10. A late declaration gives me the same clock as a prompt one, unless a section or break of mine, or anyone's last section, closed in between. Extra time that was refused in the meantime stays refused.
+11. A declaration never costs me time or allowance, and restores only seconds in which it covers me and I was cut off. Allowance that it gives back may restore others. This doesn't reach what happens later because a student sits for longer, such as a change in the room's share.
 12. However declarations and the room's outages overlap, no second is restored twice.
 13. A declaration or a lifting that succeeded survives a crash, and one that's refused changes nothing.
+14. Entering an answer for me changes that one answer, and nobody's clock or connection.
+15. Once `enter` has succeeded, the answer and its line in my report survive a crash. If it's refused, nothing changes.
 
 ## Other rules
 - Time is counted in whole seconds.
@@ -30,14 +31,15 @@
 - A student who is back before an outage is noticed gets its seconds back when it is, so their time left can go up.
 - An outage of the room stops a break too. A student's own disconnection doesn't, and uses no allowance during it.
 - If the room's share leaves without submitting, that's an outage, and their clocks wait until the supervisor ends the exam.
+- A section is open to a declaration for as long as the report shows it open, even if it would run out in seconds that are undecided.
 - A declaration that's lifted in the second that it starts still has its grace period.
 - `too late` counts the seconds that the new declaration and its grace period cover, even if an earlier one reported them too. It leaves out breaks.
 - Allowance that was used in a section that has closed still comes back.
-- A declaration lists its students in the order that they were first named. A word that can't be a name is a bad option, as it is for `extra`.
+- A declaration lists its students in the order that they were first named. A word that can't be a name is a bad option, as it is for `extra` and `enter`.
 - A time has two digits each for its minutes and seconds, and any number for its hours. One that's too large to count is malformed.
 - The time between two runs of the daemon is measured by the date. A wrong date makes the outage's length wrong in the report, but changes nobody's time left.
 - Time that's left in a submitted section doesn't carry over, and a break can't be skipped.
-- Sending a closed section the answer that it already has gets `OK`, and changes nothing.
+- Sending a closed section the answer that it already has gets `OK`, and changes nothing. `enter` is refused even then.
 - Extra time is at most 24 hours a section. It can be lowered, but has to leave some time, and is refused once the section has closed. It's judged as if the student had just checked in, so a refusal may not stand once their undecided seconds are restored.
 - An exam that's ended without being started is reported as starting when it was loaded.
 - A sign-in code ignores case, and is good for one exam. An exam's name can't be used again.
