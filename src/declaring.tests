@@ -1,78 +1,16 @@
 // Declared outages, against the real main on a simulated machine.
 import tasks
 import server/scenarios { main_host, read_file, run_command, wait, write_file }
-import ./center { Desk, cut_power, sit, supervise }
-import ./main
+import ./center { cut_power, sit, supervise }
+import ./hall { refusal_of, restored_to, rows_under, short_then_long, with_hall }
 
 with scenarios
 
 const one_hour = `{"name": "p", "minutes": 60, "questions": 1}`
 
-// Each terminal checks in every second, except between the two times of one of its absences.
-type Hall {
-  absences: List<(Text, Int, Int)>,
-  started: MonotonicTime,
-  desks: Map<Text, Desk> = Map(),
-  next_second: Int = 0,
-}
-
-fn with_hall(sections: Str, absences: List<(Text, Int, Int)>, scene: fn(edit Hall)) {
-  exam = `{"name": "mock", "students": ["a", "b", "c", "d"], "sections": [` + sections + "]}"
-  scenarios.run(main.main, autostart: false, files: [("exam.json", exam)], () => {
-    main_host().start_service("serve --allowance 30s --grace 20s")
-    wait(1s)
-    _ = supervise("load exam.json")
-    expect refusal_of("declare --reason x") == (1, "mock isn't running")
-    _ = supervise("start")
-    var hall = Hall { absences, started: Clock.monotonic() }
-    scene(edit hall)
-  })
-}
-
-fn Hall.run_to(edit self, end: Int) {
-  for now in @next_second..=end {
-    wait(@started + 1s * now - Clock.monotonic())
-    for student in ["a", "b", "c", "d"] {
-      if @absences.any(((who, from, to)) => who == student and from < now < to) { continue }
-      if not @desks.has(student) { @desks[student] = sit(student) }
-      expect @desks[student].ask("CHECKIN").starts_with("OK ")
-    }
-  }
-
-  @next_second = end + 1
-}
-
-// The seconds left in each student's reply at 300 s.
-fn Hall.left(edit self, stage: Str = "section p") -> List<Int> {
-  @run_to(300)
-  ["a", "b", "c", "d"].map(student => {
-    @desks[student].last_reply.trim_prefix("OK {stage} ").to_int() else panic("another stage")
-  })
-}
-
 fn declare(arguments: Str) -> Text { supervise("declare {arguments} --reason 'phase failed'") }
 
-fn refusal_of(command: Str) -> (Int, Text) {
-  outcome = run_command(command)
-  (outcome.exit_code, outcome.stderr.trim_prefix("timekeeper: ").trim())
-}
-
-// The rows of the report's table whose first title is this one, with single spaces.
-fn rows_under(title: Str, command: Str) -> List<Text> {
-  report = supervise(command)
-  paragraph =
-    report.split_text("\n\n").first_where(text => text.starts_with("{title} ")) else return []
-  paragraph.lines()[1..].map(line => line.words().list().join(" "))
-}
-
 fn listed_by(command: Str) -> List<Text> { rows_under("declared-outage", command) }
-
-// A student's totals under restored:room, restored:declared, restored:own and not-restored.
-fn restored_to(student: Str) -> Text {
-  rows = rows_under("student", "report")
-  row = rows.first_where(text => text.starts_with("{student} ")) else panic("no such student")
-  row.words().list()[7..11].join(" ")
-}
 
 test "an open declaration covers everyone until it's lifted, and then for the grace period" {
   with_hall(one_hour, [("a", 10, 200), ("b", 10, 250)], hall => {
@@ -140,13 +78,6 @@ test "declarations that overlap each other and the room's outage restore each se
     expect restored_to("a") == "0:01:01 0:02:09 0:00:00 0:00:00"
     expect rows_under("room-outage", "report") == ["1 0:01:40 0:02:21 0:00:00"]
   })
-}
-
-fn short_then_long(break_minutes: Int) -> Text {
-  """
-    \{"name": "p", "minutes": 1, "questions": 1, "break_minutes": {break_minutes}},
-    \{"name": "m", "minutes": 60, "questions": 1}
-    """
 }
 
 test "a section that has closed stays closed, and the supervisor is told what it cost" {
