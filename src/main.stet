@@ -7,10 +7,10 @@ import ./account
 import ./control
 import ./daemon
 import ./exam_clock { Seconds }
-import ./plan { Name, Plan }
+import ./plan { Name, Plan, Question }
 import ./policy { Percent, Policy }
 import ./privacy
-import ./supervisor { Declare, Extra, Order, Reason }
+import ./supervisor { Declare, Extra, Order, Reason, Slip, SlipChoice }
 
 // Keeps each student's exam clock through dead terminals and power cuts.
 data Options {
@@ -26,11 +26,13 @@ type Command =
   | codes  // print the codes again
   | start  // start the exam
   | extra(student: Name, section: Name, time: LimitOption, Approve)  // set a student's extra time
+  // save an answer that a student handed in
+  | enter(student: Name, section: Name, question: Question, choice: cli.AnyText)
   | declare(students: List<Name>, Outage)  // declare an outage for these students, or for everyone
-  | lift(number: Int)  // end a declared outage that's still open
-  | end  // close every section that's still open
-  | report(student: Name?, Which)  // account for every clock, or for one in full
-  | answers(Which)  // print the saved answers
+  | lift(number: Int)                      // end a declared outage that's still open
+  | end                                    // close every section that's still open
+  | report(student: Name?, Which)          // account for every clock, or for one in full
+  | answers(Which)                         // print the saved answers
 
 data Which {
   exam: Name?,  // an earlier exam (the latest by default)
@@ -105,6 +107,11 @@ pub fn main() -> u8 {
     :start => :change(:start)
     :extra(student, section, time, approve) =>
       :change(:extra(Extra { student, section, seconds: time.seconds(), reason: approve.reason }))
+    :enter(student, section, question, written) => {
+      choice = SlipChoice.of(written.text())
+        else return complain(2, "CHOICE must be one word of 1 to 256 ASCII characters")
+      :change(:enter(Slip { student, section, question, choice }))
+    }
     :declare(students, outage) => {
       (from, to) = (seconds_in(outage.from), seconds_in(outage.to))
       :change(:declare(Declare { students: Set.of(students), from, to, reason: outage.reason }))

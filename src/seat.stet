@@ -144,6 +144,14 @@ pub fn Seat.standing(self, section: Size) -> Standing {
   }
 }
 
+// Whether a check-in would find this section closed. Only a copy is counted, since the last few
+// seconds may yet be restored.
+pub fn Seat.closes_by(self, section: Size, now: Seconds, cover: [Span], declared: [Span]) -> Bool {
+  var by_now = copy self
+  by_now.count(now, cover, declared)
+  by_now.standing(section) is :closed
+}
+
 pub fn Seat.submit(edit self, section: Size) { @clock.submit(section) }
 
 pub fn Seat.approve(edit self, take approval: Approval, cover: [Span], declared: [Span]) {

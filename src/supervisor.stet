@@ -5,8 +5,9 @@ import ./account
 import ./declaration { Declaration }
 import ./exam { Exam }
 import ./exam_clock { Limit, Seconds }
-import ./plan { Name, Plan }
+import ./plan { Name, Plan, Question }
 import ./policy { Policy }
+import ./protocol { Choice }
 import ./seat { Approval, Seat, new_code }
 import ./state { SeatKey, State, declared_cover, exact_cover }
 import ./timeline { Reading, Timeline }
@@ -19,7 +20,18 @@ pub type Reason = Text where not unicode.trim(it).is_empty(), "can't be blank"
 // By default it's for everyone, starts now and stays open.
 pub data Declare { students: Set<Name>, from: Seconds?, to: Seconds?, reason: Reason }
 
-pub type Change = load(Plan) | start | extra(Extra) | declare(Declare) | lift(number: Int) | end
+// An answer that a student handed in on paper.
+pub data Slip { student: Name, section: Name, question: Question, choice: SlipChoice }
+pub type SlipChoice = Choice where it != ""
+
+pub type Change =
+  | load(Plan)
+  | start
+  | extra(Extra)
+  | enter(Slip)
+  | declare(Declare)
+  | lift(number: Int)
+  | end
 
 // A query that names no exam is about the latest one.
 pub type Query = codes | report(exam: Name?, student: Name?) | answers(exam: Name?)
@@ -48,6 +60,7 @@ pub fn carry_out(edit state: State, change: Change, policy: Policy, reading: Rea
     :load(plan) => load(edit state, plan, policy, reading)
     :start => start(edit state, reading)
     :extra(extra) => approve(edit state, extra)
+    :enter(slip) => enter(edit state, slip)
     :declare(order) => declare(edit state, order)
     :lift(number) => lift(edit state, number)
     :end => end(edit state)
@@ -98,6 +111,10 @@ fn find_exam(state: State, name: Name?) -> Exam {
 
 fn no_such_student(exam: Exam, student: Name) -> Refused {
   Refused { why: "{exam.name} has no student named {student}" }
+}
+
+fn no_such_section(exam: Exam, section: Name) -> Refused {
+  Refused { why: "{exam.name} has no section named {section}" }
 }
 
 fn latest_exam(state: State) -> Exam {
@@ -166,8 +183,7 @@ fn approve(edit state: State, extra: Extra) -> Text {
   }
 
   exam = latest_exam(state)
-  section = exam.find_section(extra.section)
-    else fail Refused { why: "{exam.name} has no section named {extra.section}" }
+  section = exam.find_section(extra.section) else fail no_such_section(exam, extra.section)
   key: SeatKey = (exam.name, extra.student)
   var seat = state.seats.get(key) else fail no_such_student(exam, extra.student)
   approval = Approval { at: exam.timeline.now, section, extra: extra.seconds, reason: extra.reason }
@@ -183,6 +199,32 @@ fn approve(edit state: State, extra: Extra) -> Text {
 
   state.seats.put(key, seat)
   "{extra.student} has {extra.seconds} extra seconds in {extra.section}\n"
+}
+
+fn enter(edit state: State, slip: Slip) -> Text {
+  exam = running_exam(state)
+  key: SeatKey = (exam.name, slip.student)
+  seat = state.seats.get(key) else fail no_such_student(exam, slip.student)
+  section = exam.find_section(slip.section) else fail no_such_section(exam, slip.section)
+  if slip.question > exam.sections[section].questions {
+    fail Refused { why: "{slip.section} has no question {slip.question}" }
+  }
+
+  if seat.link is :not_arrived { fail Refused { why: "{slip.student} hasn't arrived" } }
+  match seat.standing(section) {
+    :not_open_yet => fail Refused { why: "{slip.student} hasn't reached {slip.section}" }
+    :closed => fail Refused { why: "{slip.section} has already closed for {slip.student}" }
+    :open => {}
+  }
+
+  // A silent student's clock is behind, so it can show a section as open after its deadline.
+  declared = declared_cover(state.declarations, key, exam.policy)
+  if seat.closes_by(section, exam.timeline.now, exam.room.cover(exam.policy), declared) {
+    fail Refused { why: "{slip.student} has run out of time in {slip.section}" }
+  }
+
+  state.answers.put((exam.name, slip.student, section, slip.question), slip.choice)
+  "entered {slip.student} {slip.section} {slip.question} {slip.choice}\n"
 }
 
 fn declare(edit state: State, order: Declare) -> Text {

@@ -1,0 +1,164 @@
+// Answers that the supervisor enters, against the real main on a simulated machine.
+import server/scenarios
+import ./center { sit, supervise, with_exam }
+import ./hall { refusal_of, restored_to, rows_under, short_then_long, with_hall }
+
+with scenarios
+
+const two_hours = """
+  \{"name": "p", "minutes": 60, "questions": 5},
+  \{"name": "m", "minutes": 60, "questions": 5}
+  """
+
+fn everything_shown() -> List<Text> {
+  ["answers", "report", "report a", "report b", "report c", "report d"].map(
+    command => supervise(command)
+  )
+}
+
+test "an answer is entered for a student who is cut off, and stays so" {
+  with_hall(two_hours, [("a", 10, 200)], hall => {
+    hall.run_to(100)
+    report = supervise("report")
+    expect supervise("enter a p 1 B") == "entered a p 1 B\n"
+    expect supervise("report") == report
+    expect rows_under("student", "report")[0].starts_with("a cut_off ")
+    hall.run_to(200)
+    expect hall.desks["a"].ask("ANSWERS p") == "OK answers 1=B"
+    expect hall.left() == [3_330, 3_300, 3_300, 3_300]
+    expect restored_to("a") == "0:00:00 0:00:00 0:00:30 0:02:40"
+  })
+}
+
+test "an entered answer replaces the student's, who can then change or clear it" {
+  with_hall(two_hours, [], hall => {
+    hall.run_to(20)
+    expect hall.desks["b"].ask("ANSWER p 2 A") == "OK section p 3580"
+    hall.run_to(30)
+    _ = supervise("enter b p 2 C")
+    expect supervise("answers") == "b p 2 C\n"
+    hall.run_to(40)
+    expect hall.desks["b"].ask("ANSWER p 2 D") == "OK section p 3560"
+    expect supervise("answers") == "b p 2 D\n"
+    expect hall.desks["b"].ask("CLEAR p 2") == "OK section p 3560"
+    expect supervise("answers") == ""
+    expect supervise("report b").contains("b: 1 sign-in,")
+  })
+}
+
+test "an answer can be entered twice" {
+  with_hall(two_hours, [], hall => {
+    for second in [20, 21] {
+      hall.run_to(second)
+      expect supervise("enter a p 5 -2.5") == "entered a p 5 -2.5\n"
+    }
+
+    expect supervise("answers") == "a p 5 -2.5\n"
+  })
+}
+
+test "a choice can be as long as a terminal's, or look like an option" {
+  with_hall(two_hours, [], hall => {
+    hall.run_to(0)
+    for written in ["x".repeat(256), "-pi/2", "--x", "-", "-- -h", "-- --", "-- --control"] {
+      line = "a p 1 {written.trim_prefix("-- ")}\n"
+      expect supervise("enter a p 1 {written}") == "entered {line}"
+      expect supervise("answers") == line
+    }
+  })
+}
+
+test "a later section takes an entry only for a student who has reached it" {
+  with_hall(two_hours, [], hall => {
+    hall.run_to(20)
+    expect hall.desks["a"].ask("SUBMIT p") == "OK section m 3600"
+    hall.run_to(30)
+    _ = supervise("enter a m 1 A")
+    expect refusal_of("enter b m 1 A") == (1, "b hasn't reached m")
+    expect supervise("answers") == "a m 1 A\n"
+    hall.run_to(300)
+    expect hall.desks["a"].last_reply == "OK section m 3320"
+  })
+}
+
+test "a section that was submitted or has run out takes no entry, even of the answer that it has" {
+  with_hall(short_then_long(each(0, 5)), [], hall => {
+    hall.run_to(20)
+    _ = hall.desks["a"].ask("SUBMIT p")
+    expect refusal_of("enter a p 1 A") == (1, "p has already closed for a")
+    hall.run_to(59)
+    _ = supervise("enter b p 1 A")
+    hall.run_to(60)
+    shown = everything_shown()
+    for choice in ["A", "B"] {
+      expect refusal_of("enter b p 1 {choice}") == (1, "p has already closed for b")
+    }
+
+    expect everything_shown() == shown
+    expect supervise("answers") == "b p 1 A\n"
+  })
+}
+
+test "a dead terminal's section takes no entry after its deadline, though the report lags" {
+  with_hall(short_then_long(0), [("a", 10, 200)], hall => {
+    hall.run_to(89)
+    _ = supervise("enter a p 1 A")
+    for second in [90, 119] {
+      hall.run_to(second)
+      expect rows_under("student", "report")[0].starts_with("a cut_off p ")
+      expect refusal_of("enter a p 1 B") == (1, "a has run out of time in p")
+      expect refusal_of("enter a m 1 B") == (1, "a hasn't reached m")
+    }
+
+    if each(true, false) {
+      _ = supervise("declare a --from 0:00:10 --reason x")
+      _ = supervise("enter a p 1 C")
+      expect supervise("answers") == "a p 1 C\n"
+    } else {
+      hall.run_to(120)
+      expect refusal_of("enter a p 1 C") == (1, "p has already closed for a")
+      _ = supervise("enter a m 1 C")
+      expect supervise("answers") == "a p 1 A\na m 1 C\n"
+    }
+  })
+}
+
+test "nothing is entered before the exam starts, or after it ends" {
+  with_exam(() => {
+    var desk = sit("asha")
+    expect refusal_of("enter asha physics 1 A") == (1, "mock isn't running")
+    _ = supervise("start")
+    expect refusal_of("enter asha physics 1 A") == (1, "asha hasn't arrived")
+    _ = desk.ask("CHECKIN")
+    _ = supervise("end")
+    expect refusal_of("enter asha physics 1 A") == (1, "mock isn't running")
+    expect supervise("answers") == ""
+  })
+}
+
+test "an entry that's refused changes nothing" {
+  with_hall(two_hours, [("d", -1, 300)], hall => {
+    hall.run_to(100)
+    shown = everything_shown()
+    for (arguments, why) in [
+      ("zed p 1 A", "mock has no student named zed"),
+      ("a x 1 A", "mock has no section named x"),
+      ("a p 6 A", "p has no question 6"),
+      ("a p 1000 A", "p has no question 1000"),
+      ("d p 1 A", "d hasn't arrived"),
+    ] {
+      expect refusal_of("enter {arguments}") == (1, why)
+    }
+
+    for question in ["0", "-1", "1001", "one"] {
+      expect refusal_of("enter a p {question} A").0 == 2
+    }
+
+    for choice in ["x".repeat(257), "''", "'A B'", "A B", "", "'A\n'", "é"] {
+      expect refusal_of("enter a p 1 {choice}").0 == 2
+    }
+
+    expect everything_shown() == shown
+    expect supervise("answers") == ""
+  })
+}
