@@ -7,6 +7,7 @@ import ./exam { Exam }
 import ./exam_clock { ExamClock, Seconds, Stage, Use }
 import ./plan { Name }
 import ./seat { Seat }
+import ./state { Entered }
 
 table label(use: Use) -> Str {
   :waiting           => "waiting"
@@ -47,8 +48,14 @@ pub fn of_room(exam: Exam, seats: [(Name, Seat)], declarations: [Declaration]) -
   ])
 }
 
-// Everything that happened to one student's clock, in order.
-pub fn of_student(exam: Exam, student: Name, seat: Seat, declarations: [Declaration]) -> Text {
+// Everything that happened to one student's clock, in order, and what was entered for them.
+pub fn of_student(
+  exam: Exam,
+  student: Name,
+  seat: Seat,
+  entered: [Entered],
+  declarations: [Declaration],
+) -> Text {
   sign_ins = "{student}: {seat.session.with_noun("sign-in", "sign-ins")}, last terminal {seat.terminal else "none"}\n"
   paragraphs([
     heading(exam),
@@ -56,6 +63,7 @@ pub fn of_student(exam: Exam, student: Name, seat: Seat, declarations: [Declarat
     stages(exam, seat),
     ledger(exam, seat),
     approvals(exam, seat),
+    entered_answers(exam, entered),
     declared_outages(exam, declarations, student),
   ])
 }
@@ -157,6 +165,16 @@ fn approvals(exam: Exam, seat: Seat) -> Text {
   }
 
   titled(["approved", "section", "extra", "reason"], rows)
+}
+
+fn entered_answers(exam: Exam, entered: [Entered]) -> Text {
+  var rows = List<List<Text>>()
+  for answer in entered {
+    section = exam.sections[answer.section].name
+    rows.push([hms(answer.at), section, "{answer.question}", answer.choice])
+  }
+
+  titled(["entered", "section", "question", "choice"], rows)
 }
 
 fn stage_name(exam: Exam, stage: Stage) -> Text {

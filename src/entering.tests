@@ -1,5 +1,5 @@
 // Answers that the supervisor enters, against the real main on a simulated machine.
-import server/scenarios
+import server/scenarios { read_file, write_file }
 import ./center { sit, supervise, with_exam }
 import ./hall { refusal_of, restored_to, rows_under, short_then_long, with_hall }
 
@@ -9,6 +9,8 @@ const two_hours = """
   \{"name": "p", "minutes": 60, "questions": 5},
   \{"name": "m", "minutes": 60, "questions": 5}
   """
+
+fn entered_for(student: Str) -> List<Text> { rows_under("entered", "report {student}") }
 
 fn everything_shown() -> List<Text> {
   ["answers", "report", "report a", "report b", "report c", "report d"].map(
@@ -27,6 +29,8 @@ test "an answer is entered for a student who is cut off, and stays so" {
     expect hall.desks["a"].ask("ANSWERS p") == "OK answers 1=B"
     expect hall.left() == [3_330, 3_300, 3_300, 3_300]
     expect restored_to("a") == "0:00:00 0:00:00 0:00:30 0:02:40"
+    expect entered_for("a") == ["0:01:40 p 1 B"]
+    expect not supervise("report b").contains("entered")
   })
 }
 
@@ -43,10 +47,11 @@ test "an entered answer replaces the student's, who can then change or clear it"
     expect hall.desks["b"].ask("CLEAR p 2") == "OK section p 3560"
     expect supervise("answers") == ""
     expect supervise("report b").contains("b: 1 sign-in,")
+    expect entered_for("b") == ["0:00:30 p 2 C"]
   })
 }
 
-test "an answer can be entered twice" {
+test "an answer that's entered twice is saved once, and listed twice" {
   with_hall(two_hours, [], hall => {
     for second in [20, 21] {
       hall.run_to(second)
@@ -54,6 +59,45 @@ test "an answer can be entered twice" {
     }
 
     expect supervise("answers") == "a p 5 -2.5\n"
+    expect entered_for("a") == ["0:00:20 p 5 -2.5", "0:00:21 p 5 -2.5"]
+  })
+}
+
+test "the report lists entries after the extra time, and before the declarations" {
+  with_hall(two_hours, [("a", 10, 200)], hall => {
+    hall.run_to(20)
+    _ = supervise("declare a --from 0:00:10 --reason dark")
+    hall.run_to(30)
+    _ = supervise("extra a p 1m --reason moved")
+    hall.run_to(100)
+    _ = supervise("enter a p 3 D")
+    expect hall.left() == [3_550, 3_300, 3_300, 3_300]
+    expect restored_to("a") == "0:00:00 0:03:10 0:00:00 0:00:00"
+    expect supervise("report a").split_text("\n\n").last_items(3).join("\n\n") == """
+      approved  section  extra    reason
+      0:00:30   p        0:01:00  moved
+
+      entered  section  question  choice
+      0:01:40  p        3         D
+
+      declared-outage  from     to   declared  students  reason
+      1                0:00:10  now  0:00:20   a         dark
+
+      """
+  })
+}
+
+test "entries of the same second keep their order, and stay with their own exam" {
+  with_hall(two_hours, [], hall => {
+    hall.run_to(5)
+    slips = List.filled_by(12, position => "p {5 - position % 5} {12 - position}")
+    for slip in slips { _ = supervise("enter a {slip}") }
+    write_file("next.json", (read_file("exam.json") else "").replace("mock", "next"))
+    for command in ["end", "load next.json", "start"] { _ = supervise(command) }
+    _ = sit("a")
+    _ = supervise("enter a p 1 A")
+    expect entered_for("a") == ["0:00:00 p 1 A"]
+    expect entered_for("a --exam mock") == slips.map(slip => "0:00:05 {slip}")
   })
 }
 

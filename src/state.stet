@@ -18,6 +18,12 @@ pub type SeatKey = (Name, Name)
 // A seat, a section's position and a question.
 pub type AnswerKey = (Name, Name, Size, Question)
 
+// A seat, and how many answers were entered for it before this one.
+pub type EnteredKey = (Name, Name, Int)
+
+// The record of an answer that the supervisor entered.
+pub data Entered { at: Seconds, section: Size, question: Question, choice: Choice }
+
 type Seats = store.Table<SeatKey, Seat>
 pub type Declarations = store.Table<Name, List<Declaration>>
 pub type Answers = store.Table<AnswerKey, Choice>
@@ -31,6 +37,9 @@ pub type State {
   // Each exam's, in the order that they were made. They're kept out of its row, which is saved
   // every second.
   pub declarations: store.Table<Name, List<Declaration>> = store.Table(),
+
+  // These are kept out of the seat's row, which is saved at every check-in.
+  pub entered: store.Table<EnteredKey, Entered> = store.Table(),
 }
 
 pub State is store.Tables
@@ -68,6 +77,11 @@ pub fn State.latest_exam(self) -> Exam? { @exams.get(try @latest) }
 
 pub fn State.declarations_in(self, exam: Name) -> List<Declaration> {
   @declarations.get(exam) else []
+}
+
+// Oldest first.
+pub fn State.entered_for(self, seat: SeatKey) -> List<Entered> {
+  @entered.all().under(seat).values()
 }
 
 // Whether a declaration that the report lists covers this student in this second.

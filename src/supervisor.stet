@@ -9,7 +9,7 @@ import ./plan { Name, Plan, Question }
 import ./policy { Policy }
 import ./protocol { Choice }
 import ./seat { Approval, Seat, new_code }
-import ./state { SeatKey, State, declared_cover, exact_cover }
+import ./state { Entered, SeatKey, State, declared_cover, exact_cover }
 import ./timeline { Reading, Timeline }
 import ./validity { fits, is_valid }
 
@@ -224,6 +224,13 @@ fn enter(edit state: State, slip: Slip) -> Text {
   }
 
   state.answers.put((exam.name, slip.student, section, slip.question), slip.choice)
+  state.entered.insert((exam.name, slip.student, state.entered.count_under(key)), Entered {
+    at: exam.timeline.now,
+    section,
+    question: slip.question,
+    choice: slip.choice,
+  })
+
   "entered {slip.student} {slip.section} {slip.question} {slip.choice}\n"
 }
 
@@ -346,7 +353,7 @@ fn report(state: State, exam: Exam, student: Name?) -> Text {
   declarations = state.declarations_in(exam.name)
   if student is some(name) {
     seat = state.seats.get((exam.name, name)) else fail no_such_student(exam, name)
-    return account.of_student(exam, name, seat, declarations)
+    return account.of_student(exam, name, seat, state.entered_for((exam.name, name)), declarations)
   }
 
   var seats = List<(Name, Seat)>()
