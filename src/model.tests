@@ -26,6 +26,7 @@ data Student {
   extra: [Int; 3] = [0; 3],
   marks: List<Mark> = [],
   answers: Map<Subject, Text> = Map(),
+  entered: List<(Int, Subject, Text)> = [],
 }
 
 fn Student.used(self, stage: Int) -> Int {
@@ -201,6 +202,16 @@ fn Model.play(edit self, event: Event) -> Text {
       student.extra[stage] = seconds
       "done"
     }
+    :enter(who, subject, choice) => {
+      edit student = @students[Int(who)]
+      var by_now = copy student
+      by_now.mark_until(@hall.now, @hall)
+      is_open = student.stage == stage_of(subject) and by_now.stage == student.stage
+      if student.heard is none or not is_open { return "refused" }
+      student.answers[subject] = choice
+      student.entered.push((@hall.now, subject, choice))
+      "done"
+    }
     :declare(named, start, end) => {
       from = start else @hall.now
       if @hall.has_ended or from > @hall.now { return "refused" }
@@ -269,6 +280,9 @@ fn compare(history: History) -> Model {
       entry => List.filled(entry.seconds, (Int(entry.stage), clock.shown_use(entry)))
     )
     expect booked == model.students[Int(who)].marks.map(mark => (mark.stage, mark.use))
+    entered: List<(Int, Subject, Text)> = sitting.state.entered_for(("mock", who.name))
+      .map(answer => (answer.at, Subject.all[answer.section], answer.choice))
+    expect entered == model.students[Int(who)].entered
   }
 
   model
@@ -281,6 +295,8 @@ test "every reply, outage and ledger of a whole exam agrees with the model" (see
 test "so does an exam with declared outages" (seed: u32) {
   _ = compare(History.with_declarations(seed))
 }
+
+test "so does an exam with entered answers" (seed: u32) { _ = compare(History.with_slips(seed)) }
 
 test "in those exams, deadlines, breaks, submissions and extra time do meet outages" {
   var met = Set<Text>()

@@ -9,7 +9,7 @@ import ./protocol { Choice, Request, SignIn }
 import ./seat { Seat }
 import ./state { State }
 import ./student { Session }
-import ./supervisor { Change, Declare, Extra }
+import ./supervisor { Change, Declare, Extra, Slip, SlipChoice }
 import ./timeline { Reading }
 
 pub type Who = asha | bala | chitra | dev
@@ -24,6 +24,7 @@ pub type Event =
   | list_answers(Who, Subject)
   | submit(Who, Subject)
   | extra(Who, Subject, seconds: Int)
+  | enter(Who, Subject, SlipChoice)
   | declare(students: List<Who>, from: Seconds?, to: Seconds?)
   | lift(number: Int)
   | end
@@ -71,6 +72,8 @@ pub fn Sitting.play(edit self, event: Event) -> Text {
     :submit(who, subject) => @ask(who, :submit(subject.name))
     :extra(who, subject, seconds) =>
       @order(:extra(Extra { student: who.name, section: subject.name, seconds, reason: "x" }))
+    :enter(who, subject, choice) =>
+      @order(:enter(Slip { student: who.name, section: subject.name, question: 1, choice }))
     :declare(students, from, to) => {
       names: List<Name> = students.map(who => who.name)
       @order(:declare(Declare { students: Set.of(names), from, to, reason: "x" }))
@@ -173,4 +176,20 @@ pub fn History.with_declarations(seed: u32) -> History {
   }
 
   History { ..plain, events }
+}
+
+// The same again, in which the supervisor also enters answers, or tries to.
+pub fn History.with_slips(seed: u32) -> History {
+  declared = History.with_declarations(seed)
+  var rng = random.new(seed +% 1), events = List<Event>()
+  for event in declared.events {
+    events.push(event)
+    if rng.below(5) == 0 {
+      events.push(
+        :enter(Who.all[rng.below(4)], Subject.all[rng.below(2)], ["A", "C"][rng.below(2)])
+      )
+    }
+  }
+
+  History { ..declared, events }
 }

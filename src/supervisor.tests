@@ -20,3 +20,38 @@ test "at any moment, extra time is judged as if the student had just checked in"
     expect unheard.seat(who).clock == heard.seat(who).clock
   }
 }
+
+test "entered answers make no difference to anyone's clock or connection, then or later" (
+  seed: u32,
+) {
+  history = History.with_slips(seed)
+  var with_slips = Sitting(history.policy)
+  var without = copy with_slips
+  for event in history.events {
+    _ = with_slips.play(event)
+    if event is not :enter(_, _, _) { _ = without.play(event) }
+    for who in Who.all { expect with_slips.seat(who) == without.seat(who) }
+  }
+}
+
+test "the final ledger has the student in that section at the time of each entry" (seed: u32) {
+  history = History.with_slips(seed)
+  var sitting = Sitting(history.policy)
+  for event in history.events { _ = sitting.play(event) }
+  for who in Who.all {
+    ledger = sitting.seat(who).clock.ledger
+    for answer in sitting.state.entered_for(("mock", who.name)) {
+      stage = 2 * answer.section  // There's a break between the two.
+      opened = ledger.sum(entry => if entry.stage < stage or entry.use is :waiting {
+        entry.seconds
+      } else {
+        0
+      })
+
+      closed = ledger.sum(entry => if entry.stage <= stage { entry.seconds } else { 0 })
+
+      // A section can be submitted, or the exam ended, in the second of an entry.
+      expect opened <= answer.at <= closed
+    }
+  }
+}
