@@ -1,6 +1,7 @@
 // Answers that the supervisor enters, against the real main on a simulated machine.
-import server/scenarios { read_file, write_file }
-import ./center { sit, supervise, with_exam }
+import tasks
+import server/scenarios { main_host, read_file, run_command, wait, write_file }
+import ./center { cut_power, sit, supervise, with_exam }
 import ./hall { refusal_of, restored_to, rows_under, short_then_long, with_hall }
 
 with scenarios
@@ -11,6 +12,8 @@ const two_hours = """
   """
 
 fn entered_for(student: Str) -> List<Text> { rows_under("entered", "report {student}") }
+
+fn without_time(row: Str) -> Text { row.words().list()[1..].join(" ") }
 
 fn everything_shown() -> List<Text> {
   ["answers", "report", "report a", "report b", "report c", "report d"].map(
@@ -204,5 +207,52 @@ test "an entry that's refused changes nothing" {
 
     expect everything_shown() == shown
     expect supervise("answers") == ""
+  })
+}
+
+test "an entry outlasts a kill" {
+  with_hall(two_hours, [], hall => {
+    hall.run_to(50)
+    _ = supervise("enter c p 4 A")
+    main_host().kill()
+    main_host().start()
+    wait(1s)
+    expect supervise("answers") == "c p 4 A\n"
+    expect entered_for("c") == ["0:00:50 p 4 A"]
+  })
+}
+
+test "whatever fails, an entry that succeeded survives, and its answer and line go together" {
+  with_hall(two_hours, [], hall => {
+    hall.run_to(0)
+    var has_entered = false
+    simulate(() => { has_entered = run_command("enter c p 4 A").exit_code == 0 })
+    cut_power(1s)
+    saved = supervise("answers")
+    if has_entered { expect saved == "c p 4 A\n" }
+    expect entered_for("c").map(row => "c {without_time(row)}\n").join("") == saved
+  })
+}
+
+test "entries that race each other and a submission are listed if taken, and the last one stands" {
+  with_hall(two_hours, [], hall => {
+    hall.run_to(0)
+    _ = supervise("enter a p 1 0")
+    var shown: List<Text> = ["", "", ""]
+    simulate(only: [], () => tasks.each(edit shown, (position, text) => {
+      if position == 0 {
+        var desk = sit("a")
+        _ = desk.ask("SUBMIT p")
+        text = desk.ask("ANSWERS p")
+      } else {
+        text = run_command("enter a p 1 {position}").stdout.trim_prefix("entered a ").trim()
+      }
+    }))
+
+    listed = entered_for("a").map(row => without_time(row))
+    expect listed[1..].sorted() == shown[1..].filter(text => text != "")
+    last = listed[listed.size - 1]
+    expect supervise("answers") == "a {last}\n"
+    expect shown[0] == "OK answers 1={last.trim_prefix("p 1 ")}"
   })
 }

@@ -81,6 +81,8 @@ def full_room_survives_a_kill():
     reason = "x" * 100_000
     declared = supervise("declare", *STUDENTS, "--from", "0:00:00", "--reason", reason)
     assert declared == "declared outage 1\n"
+    slip = f"{STUDENTS[-1]} s0 1000 {CHOICE.upper()}"
+    assert supervise("enter", *slip.split()) == f"entered {slip}\n"
 
     daemon.kill()
     daemon.wait()
@@ -88,7 +90,8 @@ def full_room_survives_a_kill():
     daemon = start_daemon("--allowance", "1s")
     terminals = seat_everyone(codes)
     expected = [f"{student} s0 {n} {CHOICE}" for student in STUDENTS for n in questions]
-    assert supervise("answers").splitlines() == expected
+    assert supervise("answers").splitlines() == expected[:-1] + [slip]
+    assert CHOICE.upper() in supervise("report", STUDENTS[-1])
     report = supervise("report")
     assert "allowance 0:10:00" in report, "an exam has to keep its policy"
     assert "room-outage" in report
