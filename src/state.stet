@@ -67,6 +67,10 @@ pub State is saved_state.Stored {
     )
     proved require kept_are_in_time
 
+    are_all_new = after.entered.all_changes(before.entered, (_, was, _) => was is none)
+    kept_are_all_new = tx.keeps_rule("the record of an entered answer never changes", are_all_new)
+    proved require kept_are_all_new
+
     if not tx.skips_proof {
       proved require if is_valid(before) { is_valid(after) }
     }

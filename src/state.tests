@@ -91,7 +91,8 @@ test "with no allowance at all, an outage of the room still costs nobody a secon
   }
 }
 
-// Asha and Bala have each worked for 10 s and given an answer, and Asha has submitted hers.
+// Asha and Bala have each worked for 10 s and given an answer. Bala's was entered for him, and Asha
+// has submitted hers.
 fn is_allowed(make_edit: fn(edit State)) -> Bool {
   var before = running_exam(0)
   for who in [Who.asha, :bala] {
@@ -99,6 +100,7 @@ fn is_allowed(make_edit: fn(edit State)) -> Bool {
     before.answers.put(("mock", who.name, 0, 2), "B")
   }
 
+  before.entered.put(("mock", "bala", 0), Entered { at: 10, section: 0, question: 2, choice: "B" })
   _ = before.seats.update(("mock", "asha"), seat => seat.submit(0))
   var after = copy before, tx = saved_state.fake_tx("", Moment.epoch())
   make_edit(edit after)
@@ -125,6 +127,13 @@ test "the store refuses to remove an answer or a clock, whether its section is o
   who = each(Who.asha, Who.bala)
   expect not is_allowed(state => state.answers.remove(("mock", who.name, 0, 2)))
   expect not is_allowed(state => state.seats.remove(("mock", who.name)))
+}
+
+test "the store lets the record of entered answers grow, but never change" {
+  line = Entered { at: 10, section: 0, question: 2, choice: "C" }
+  expect is_allowed(state => state.entered.put(("mock", "bala", 1), line))
+  expect not is_allowed(state => state.entered.put(("mock", "bala", 0), line))
+  expect not is_allowed(state => state.entered.remove(("mock", "bala", 0)))
 }
 
 // When each outage began, if the terminals check in every second until these times, and then die.

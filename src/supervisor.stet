@@ -9,7 +9,7 @@ import ./plan { Name, Plan, Question }
 import ./policy { Policy }
 import ./protocol { Choice }
 import ./seat { Approval, Seat, new_code }
-import ./state { Entered, SeatKey, State, declared_cover, exact_cover }
+import ./state { AnswerKey, Entered, EnteredKey, SeatKey, State, declared_cover, exact_cover }
 import ./timeline { Reading, Timeline }
 import ./validity { fits, is_valid }
 
@@ -44,7 +44,16 @@ pub data Refused { why: Text }
 // Returns what the supervisor is shown. The caller has to discard the edits of a refused change.
 pub fn carry_out(edit state: State, change: Change, policy: Policy, reading: Reading) -> Text
     fails Refused {
-  claim if succeeds { is_fair_order(state, old state, change is :declare(_)) }
+  claim if succeeds and change is not :enter(_) {
+    is_fair_order(state, old state, change is :declare(_))
+  }
+
+  // Entering an answer changes just that one, and only time acts on the clocks and connections.
+  claim if succeeds and change is :enter(slip) {
+    has_entered(state, old state, slip)
+      and keeps_exams(state, old state, may_restore: false)
+      and every key: SeatKey { state.has_only_aged(old state, key) }
+  }
 
   // An order is carried out at the time that was read for it.
   claim if succeeds
@@ -67,11 +76,14 @@ pub fn carry_out(edit state: State, change: Change, policy: Policy, reading: Rea
   }
 }
 
-// No order changes an answer, takes a seat from its terminal, opens a closed section or takes back
-// a declaration.
+// No order but `enter` changes an answer.
 spec fn is_fair_order(state: State, was: State, may_restore: Bool) -> Bool {
-  identical(state.answers, was.answers)
-    and keeps_seats(state, was, may_restore)
+  identical(state.answers, was.answers) and keeps_exams(state, was, may_restore)
+}
+
+// No order takes a seat from its terminal, opens a closed section or takes back a declaration.
+spec fn keeps_exams(state: State, was: State, may_restore: Bool) -> Bool {
+  keeps_seats(state, was, may_restore)
     and every name: Name {
       keeps_declarations(state.declarations_in(name), was.declarations_in(name))
     }
@@ -202,6 +214,24 @@ fn approve(edit state: State, extra: Extra) -> Text {
 }
 
 fn enter(edit state: State, slip: Slip) -> Text {
+  claim if succeeds { has_entered(state, old state, slip) } else { identical(state, old state) }
+  claim identical(state, State { ..old state, answers: state.answers, entered: state.entered })
+
+  // It's taken just when the exam is running, and the question's section is open for that student.
+  claim succeeds
+    == ((old state).latest_exam() is some(latest)
+      and latest.phase is :running
+      and (old state).seats.row((latest.name, slip.student)) is some(sitter)
+      and latest.find_section(slip.section) is some(found)
+      and slip.question <= latest.sections[found].questions
+      and sitter.standing(found) is :open
+      and not sitter.closes_by(
+        found,
+        latest.timeline.now,
+        latest.room.cover(latest.policy),
+        declared_cover(old state.declarations, (latest.name, slip.student), latest.policy),
+      ))
+
   exam = running_exam(state)
   key: SeatKey = (exam.name, slip.student)
   seat = state.seats.get(key) else fail no_such_student(exam, slip.student)
@@ -232,6 +262,23 @@ fn enter(edit state: State, slip: Slip) -> Text {
   })
 
   "entered {slip.student} {slip.section} {slip.question} {slip.choice}\n"
+}
+
+// Whether the slip's answer alone has changed, in a section that's open, and is recorded next for
+// that student, with the exam's time.
+spec fn has_entered(state: State, was: State, slip: Slip) -> Bool {
+  exam = state.latest_exam() else return false
+  section = exam.sections.find_where(each => each.name == slip.section) else return false
+  key: SeatKey = (exam.name, slip.student)
+  slot: AnswerKey = (exam.name, slip.student, section, slip.question)
+  line: EnteredKey = (exam.name, slip.student, was.entered.count_under(key))
+  state.seats.row(key)?.standing(section) == :open
+    and state.answers.row(slot) == slip.choice
+    and state.answers.differs_only_at(was.answers, slot)
+    and was.entered.row(line) is none
+    and state.entered.row(line)
+      == Entered { at: exam.timeline.now, section, question: slip.question, choice: slip.choice }
+    and state.entered.differs_only_at(was.entered, line)
 }
 
 fn declare(edit state: State, order: Declare) -> Text {
