@@ -76,9 +76,11 @@ pub fn carry_out(edit state: State, change: Change, policy: Policy, reading: Rea
   }
 }
 
-// No order but `enter` changes an answer.
+// No order but `enter` changes an answer, or records one as entered.
 spec fn is_fair_order(state: State, was: State, may_restore: Bool) -> Bool {
-  identical(state.answers, was.answers) and keeps_exams(state, was, may_restore)
+  identical(state.answers, was.answers)
+    and identical(state.entered, was.entered)
+    and keeps_exams(state, was, may_restore)
 }
 
 // No order takes a seat from its terminal, opens a closed section or takes back a declaration.
@@ -188,6 +190,7 @@ fn start(edit state: State, reading: Reading) -> Text {
 
 fn approve(edit state: State, extra: Extra) -> Text {
   claim if succeeds { is_fair_order(state, old state, may_restore: false) }
+  claim identical(state.exams, old state.exams)
 
   // Setting extra time closes nothing.
   claim every key: SeatKey {
@@ -283,6 +286,7 @@ spec fn has_entered(state: State, was: State, slip: Slip) -> Bool {
 
 fn declare(edit state: State, order: Declare) -> Text {
   claim if succeeds { is_fair_order(state, old state, may_restore: true) }
+  claim identical(state.exams, old state.exams)
 
   // It's taken just when the exam is running, the students are known and the times have come.
   claim succeeds
@@ -368,6 +372,10 @@ fn lift(edit state: State, number: Int) -> Text {
 
 fn end(edit state: State) -> Text {
   claim if succeeds { is_fair_order(state, old state, may_restore: false) }
+
+  claim if succeeds and (old state).latest_exam() is some(latest) {
+    state.exams.row(latest.name) == Exam { ..latest, phase: :ended }
+  }
 
   exam = latest_exam(state)
   if exam.phase is :ended { fail Refused { why: "{exam.name} has already ended" } }
