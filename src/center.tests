@@ -71,9 +71,12 @@ pub fn Desk.hear(edit self) -> Text {
   if has_line { @lines.line().utf8_lossy() } else { "" }
 }
 
+// Sends a request without waiting for its reply.
+pub fn Desk.tell(self, request: Str) { @socket.add("{request}\n") }
+
 pub fn Desk.ask(edit self, request: Str) -> Text {
   @last_reply = ""
-  @socket.add("{request}\n") catch _ { return "" }
+  @tell(request) catch _ { return "" }
   @last_reply = @hear()
   @last_reply
 }

@@ -45,18 +45,22 @@ def start_exam(name, students):
 
 
 class Terminal:
-    def __init__(self, student, code):
+    def __init__(self, student, code, name="pc"):
         self.socket = socket.socket(socket.AF_UNIX)
         self.socket.connect("terminals.sock")
         self.socket.settimeout(60)
         self.replies = self.socket.makefile()
-        self.send(f"SIGNIN {student} {code} pc")
+        self.send(f"SIGNIN {student} {code} {name}")
 
     def send(self, line):
         self.socket.sendall(f"{line}\n".encode())
 
     def hear(self):
         return self.replies.readline().strip()
+
+    def hang_up(self):
+        self.replies.close()
+        self.socket.close()
 
 
 def seat_everyone(codes):
@@ -112,6 +116,72 @@ def a_freeze_is_restored():
     daemon.send_signal(signal.SIGCONT)
     terminal.send("CHECKIN")
     assert terminal.hear() == "OK section s0 86400"
+    supervise("end")
+    daemon.terminate()
+    assert daemon.wait(20) == 0
+
+
+def answer_everywhere(codes, name, choice):
+    terminals = [Terminal(student, code, name) for student, code in codes.items()]
+    for terminal in terminals:
+        terminal.send(f"ANSWER s0 1 {choice}")
+    return terminals
+
+
+def the_last_connection_wins_after_a_stall(daemon, size, hangs_up):
+    codes = start_exam(f"stall-{size}-{hangs_up}", STUDENTS[:size])
+    seat_everyone(codes)
+    daemon.send_signal(signal.SIGSTOP)
+    earlier = answer_everywhere(codes, "pc-old", "OLD")
+    if hangs_up:
+        for terminal in earlier:
+            terminal.hang_up()
+    later = answer_everywhere(codes, "pc-new", "NEW")
+    time.sleep(1)
+    daemon.send_signal(signal.SIGCONT)
+    for terminal in later:
+        assert terminal.hear().startswith("OK ") and terminal.hear().startswith("OK ")
+    time.sleep(1)
+    for terminal in later:
+        terminal.send("CHECKIN")
+    for terminal in later:
+        assert terminal.hear().startswith("OK ")
+    assert supervise("answers").splitlines() == [f"{student} s0 1 NEW" for student in codes]
+    for student in STUDENTS[:200]:
+        assert "last terminal pc-new" in supervise("report", student)
+    supervise("end")
+
+
+def start_entering(choice):
+    commands = [
+        subprocess.Popen([PROGRAM, "enter", "a", "s0", f"{n}", choice], stdout=subprocess.DEVNULL)
+        for n in range(1, 8)
+    ]
+    time.sleep(1)
+    return commands
+
+
+def the_last_entry_wins_after_a_stall(daemon, is_killed):
+    seat_everyone(start_exam(f"slips-{is_killed}", ["a"]))
+    daemon.send_signal(signal.SIGSTOP)
+    earlier = start_entering("OLD")
+    if is_killed:
+        for command in earlier:
+            command.kill()
+    later = start_entering("NEW")
+    daemon.send_signal(signal.SIGCONT)
+    assert [command.wait(60) for command in earlier] == [-signal.SIGKILL if is_killed else 0] * 7
+    assert [command.wait(60) for command in later] == [0] * 7
+    assert supervise("answers").splitlines() == [f"a s0 {n} NEW" for n in range(1, 8)]
+    supervise("end")
+
+
+def stalls_keep_the_order():
+    daemon = start_daemon("--data", "stalls")
+    for gives_up in [True, False]:
+        for size in [200, len(STUDENTS)]:
+            the_last_connection_wins_after_a_stall(daemon, size, gives_up)
+        the_last_entry_wins_after_a_stall(daemon, gives_up)
 
 
 _, most_files = resource.getrlimit(resource.RLIMIT_NOFILE)
@@ -119,6 +189,7 @@ resource.setrlimit(resource.RLIMIT_NOFILE, (most_files, most_files))
 try:
     full_room_survives_a_kill()
     a_freeze_is_restored()
+    stalls_keep_the_order()
 finally:
     for started in daemons:
         started.kill()
