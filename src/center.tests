@@ -72,7 +72,7 @@ pub fn Desk.hear(edit self) -> Text {
 }
 
 // Sends a request without waiting for its reply.
-pub fn Desk.tell(self, request: Str) { @socket.add("{request}\n") }
+pub fn Desk.tell(self, request: Str, ending: Str = "\n") { @socket.add(request + ending) }
 
 pub fn Desk.ask(edit self, request: Str) -> Text {
   @last_reply = ""

@@ -176,12 +176,23 @@ def the_last_entry_wins_after_a_stall(daemon, is_killed):
     supervise("end")
 
 
+def a_terminal_that_reads_nothing_holds_nobody_up():
+    codes = start_exam("deaf", ["a"])
+    [deaf] = seat_everyone(codes)
+    deaf.send("\n".join(["CHECKIN"] * 5000))
+    began = time.monotonic()
+    supervise("enter", "a", "s0", "1", "A")
+    seat_everyone(codes)
+    assert time.monotonic() - began < 30
+
+
 def stalls_keep_the_order():
     daemon = start_daemon("--data", "stalls")
     for gives_up in [True, False]:
         for size in [200, len(STUDENTS)]:
             the_last_connection_wins_after_a_stall(daemon, size, gives_up)
         the_last_entry_wins_after_a_stall(daemon, gives_up)
+    a_terminal_that_reads_nothing_holds_nobody_up()
 
 
 _, most_files = resource.getrlimit(resource.RLIMIT_NOFILE)
