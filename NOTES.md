@@ -1,8 +1,7 @@
 # Notes
 
 ## Open questions
-- **Should `enter` take a slip for a section that has closed?** The ticket doesn't list that among its refusals, but it doesn't lift rule 3 either, which comes from SPEC.md. So it's refused with exit 1, and a slip has to be entered before its section closes. To take slips that are handed in afterwards, rule 3 needs an exception.
-- **Does `enter` go by the report, or by the student's deadline?** The report can show a section as open for up to two silence limits after a silent student's time in it ran out. Taken as both: the report has to show it open, and a check-in now would have to find it open too. So in those seconds, neither that section nor the next takes an entry. Accepting one could put it past the deadline, and deciding the seconds early would change a clock, against rule 14.
+- **If a terminal and an `enter` both connect during one stall, and both wait it out, whose answer stands?** They use two sockets, and the system only keeps the order of each. So either may, if they're for the same question. If one of them hangs up, the other's stands, and `enter` always comes after a terminal that connected before the stall.
 
 ## Rules that must always hold
 1. Overlapping outages never earn me the same second twice.
@@ -20,6 +19,7 @@
 13. A declaration or a lifting that succeeded survives a crash, and one that's refused changes nothing.
 14. Entering an answer for me changes that one answer, and nobody's clock or connection.
 15. Once `enter` has succeeded, the answer and its line in my report survive a crash. If it's refused, nothing changes.
+16. My acknowledged answer and my seat are never taken by an earlier connection that waited through the same stall.
 
 ## Other rules
 - Time is counted in whole seconds.
@@ -39,6 +39,10 @@
 - A time has two digits each for its minutes and seconds, and any number for its hours. One that's too large to count is malformed.
 - The time between two runs of the daemon is measured by the date. A wrong date makes the outage's length wrong in the report, but changes nobody's time left.
 - Time that's left in a submitted section doesn't carry over, and a break can't be skipped.
+- A slip has to be entered before its section closes. Rule 3 has no exception for `enter`.
+- `enter` goes by both the report and the student's deadline: the report has to show the section open, and a check-in now would have to find it open too.
+- `enter` waits until the student's terminal has been served all that it sent, unless that terminal has stopped reading its replies.
+- A sign-in that an earlier connection overtakes while it's being saved is made again, and the report counts both.
 - Sending a closed section the answer that it already has gets `OK`, and changes nothing. `enter` is refused even then.
 - Extra time is at most 24 hours a section. It can be lowered, but has to leave some time, and is refused once the section has closed. It's judged as if the student had just checked in, so a refusal may not stand once their undecided seconds are restored.
 - An exam that's ended without being started is reported as starting when it was loaded.

@@ -11,20 +11,25 @@ import server/listener
 import server/rules
 import server/saved_state
 import ./policy { Policy }
+import ./queueing { Served }
 import ./state { database }
 import ./supervisor { Change, Order, Refused }
 import ./timeline { Reading }
 
 const max_order_bytes = 1 << 20  // The largest plan takes about 140 KB.
 
-pub const options: listener.Options = listener.Options { max_connections: 16, shutdown_timeout: 4s }
+pub const options: listener.Options = listener.Options {
+  max_connections: 128,  // One student's entries take turns.
+  queues_new_callers: false,
+  shutdown_timeout: 4s,
+}
 
 pub type Outcome = done(Text) | failed(Text)
 Outcome is Json
 
 pub fn handle_connection(edit connection: listener.Connection, policy: Policy, run: Int) {
   // Only the daemon's own user and root can read or change anything through this socket.
-  claim before respond(_, _, _) {
+  claim before respond(_, _, _, _) {
     any Sockets.peer_credentials(_) returned credentials {
       credentials is :known(peer)
         and (peer.user == 0 or any Process.user() returned own { own == peer.user })
@@ -33,13 +38,14 @@ pub fn handle_connection(edit connection: listener.Connection, policy: Policy, r
 
   claim never uses saved_state.Store except [respond]
 
+  _served = Served(connection.socket)
   line = connection.read_line(max_order_bytes)
 
   // The socket's mode follows the umask, which may let other users connect.
   is_trusted = Sockets.peer_credentials(connection.socket) is :known(peer)
     and (peer.user == Process.user() or peer.user == 0)
   outcome: Outcome = if is_trusted {
-    respond(line, policy, timeline.read_clocks(run))
+    respond(connection.socket, line, policy, timeline.read_clocks(run))
   } else {
     :failed("only the daemon's user may supervise")
   }
@@ -47,11 +53,14 @@ pub fn handle_connection(edit connection: listener.Connection, policy: Policy, r
   connection.send("{json.encode(outcome)}\n")
 }
 
-fn respond(line: [u8], policy: Policy, reading: Reading) -> Outcome {
+fn respond(socket: net.ConnId, line: [u8], policy: Policy, reading: Reading) -> Outcome {
   // allow(mass-assignment): the supervisor sets every field of a plan.
   order = json.decode_strict<Order>(line) catch e { return :failed("that isn't an order: {e}") }
   match order {
-    :change(change) => save(change, policy, reading)
+    :change(change) => {
+      if change is :enter(slip) { queueing.wait_turn(socket, slip.student, :entry) }
+      save(change, policy, reading)
+    }
     // A query saves nothing, so it works even when the disk is full.
     :query(query) =>
       :done(supervisor.look_up(database.state(), query) catch e { return :failed(e.why) })

@@ -1,6 +1,6 @@
 // Opens the store and the sockets, and serves them until SIGTERM.
-import error
 import net
+import serving
 import tasks
 import server/config
 import server/listener
@@ -8,6 +8,7 @@ import server/rules
 import server/saved_state
 import ./control
 import ./policy { Policy }
+import ./queueing { Line, Places }
 import ./state { database }
 import ./terminals
 import ./timeline
@@ -16,10 +17,11 @@ pub fn serve(folder: Path, control_socket: Path, terminal_socket: Path, policy: 
   run = timeline.new_run()
 
   // The store locks its folder, so a second daemon stops here, before it touches any socket.
-  with saved_state.Store = database.open_in(folder) {
+  with saved_state.Store = database.open_in(folder), Line = Places() {
     // Terminals run as other users, and can do nothing without a student's code.
     config.any_socket_world_access(terminal_socket)
     database.upkeep().run(() => {
+      _serving = serving.begin()
       _ = tasks.all(
         () => serve_supervisor(control_socket, policy, run),
         () => serve_terminals(terminal_socket, run),
@@ -28,29 +30,29 @@ pub fn serve(folder: Path, control_socket: Path, terminal_socket: Path, policy: 
   }
 }
 
-fn serve_supervisor(socket: Path, policy: Policy, run: Int) {
-  has_listened = listener.serve(
-    net.socket_at(socket),
-    0,
+fn serve_supervisor(path: Path, policy: Policy, run: Int) {
+  socket = net.listen_at(path)
+  Log.line("ready for the supervisor")
+  listener.serve_on(
+    socket,
     control.options,
-    _ => Log.line("ready for the supervisor"),
+    () => queueing.accept(socket),
     connection => control.handle_connection(edit connection, policy, run),
     (_, _) => {},
   )
-  if not has_listened { fail error.other("can't listen for the supervisor") }
 }
 
-fn serve_terminals(socket: Path, run: Int) {
-  has_listened = listener.serve(
-    net.socket_at(socket),
-    0,
+fn serve_terminals(path: Path, run: Int) {
+  socket = net.listen_at(path)
+  Log.line("ready for terminals")
+  listener.serve_on(
+    socket,
     terminals.options,
-    _ => Log.line("ready for terminals"),
+    () => queueing.accept(socket),
     connection => terminals.handle_connection(edit connection, run),
     terminals.send_goodbye,
     background: () => keep_time(run),
   )
-  if not has_listened { fail error.other("can't listen for terminals") }
 }
 
 // Saves the running exam's time every second, even if no terminal is heard from.

@@ -18,6 +18,12 @@ pub fn Session.is_replaced(self, state: State) -> Bool {
 }
 
 // Returns none unless the code is that student's, for the latest exam.
+pub fn seat_for(state: State, given: SignIn) -> SeatKey? {
+  key: SeatKey = (try state.latest, given.student)
+  seat = try state.seats.get(key)
+  if sha256.constant_time_eq(seat.code, given.code) { key } else { none }
+}
+
 pub fn sign_in(edit state: State, given: SignIn, reading: Reading) -> (Session, Reply)? {
   // The right code always gets in, and a wrong one changes nothing.
   claim (result is not none)
@@ -43,9 +49,8 @@ pub fn sign_in(edit state: State, given: SignIn, reading: Reading) -> (Session, 
     is_valid(state) and has_counted_to_now(state, old state, session.key, reading)
   }
 
-  key: SeatKey = (try state.latest, given.student)
+  key = try seat_for(state, given)
   var seat = try state.seats.get(key)
-  if not sha256.constant_time_eq(seat.code, given.code) { return none }
   seat.sign_in(given.terminal)
   session = Session { key, number: seat.session }
   state.seats.put(key, seat)
