@@ -5,11 +5,11 @@ import ./policy { Policy }
 import ./protocol { SignIn }
 import ./state { State }
 import ./student
-import ./supervisor
+import ./supervisor { Extra }
 import ./timeline { Reading }
 
 // It checks in every second from arriving to submitting, except between the two times in `away`.
-data Terminal { arrives: Int = 0, away: (Int, Int)? = none, submits: Int? = none }
+data Terminal { arrives: Int = 0, away: (Int, Int)? = none, submits: Int? = none, extra: Int = 0 }
 
 const working = Terminal {}
 
@@ -27,13 +27,24 @@ fn at(second: Int) -> Reading {
   Reading { run: 0, uptime: second, date: Moment.from_seconds(second) }
 }
 
-fn sit(terminals: [Terminal], until: Int = 200) -> Outcome {
-  policy = Policy { silence: 15, allowance: 30, room_percent: 75, grace: 20 }
+fn sit(terminals: [Terminal], until: Int = 200, minutes: Int = 60, allowance: Int = 30) -> Outcome {
+  policy = Policy { silence: 15, allowance, room_percent: 75, grace: 20 }
   students: List<Name> = List.filled_by(terminals.size, number => "s{number}")
-  sections: List<Section> = [Section { name: "physics", minutes: 60, questions: 1 }]
+  sections: List<Section> = [Section { name: "physics", minutes, questions: 1 }]
   var state = State {}, replies: List<Text> = List.filled(terminals.size, "")
   for order in [supervisor.Change.load(Plan { name: "mock", sections, students }), :start] {
     _ = supervisor.carry_out(edit state, order, policy, at(0))
+  }
+
+  for number, terminal in terminals {
+    extra = Extra {
+      student: students[number],
+      section: "physics",
+      seconds: terminal.extra,
+      reason: "x",
+    }
+
+    _ = supervisor.carry_out(edit state, :extra(extra), policy, at(0))
   }
 
   for now in 0..=until {
@@ -124,6 +135,40 @@ test "a latecomer doesn't undo an outage that had yet to be noticed" {
   three_of_four: List<Terminal> = [dead(10), dead(40), dead(70), working]
   expect sit(three_of_four + [Terminal { arrives: each(71, 80, 85) }]).outages == [(70, 87)]
   expect sit(three_of_four + [Terminal { arrives: 70 }]).outages == []
+}
+
+// The exam lasts a minute, with no allowance, so this student runs out at second 60.
+const walks_out = Terminal { away: (10, 999) }
+const works_longer = Terminal { extra: 300 }
+
+fn dead_with_extra(last_heard: Int, back: Int = 150) -> Terminal {
+  Terminal { away: (last_heard, back), extra: 300 }
+}
+
+// The outages, and the seconds that those with extra time have left at second 150.
+fn sit_briefly(terminals: [Terminal]) -> (List<(Int, Int)>, List<Int>) {
+  outcome = sit(terminals, 150, minutes: 1, allowance: 0)
+  (outcome.outages, outcome.left.last_items(terminals.count(terminal => terminal.extra > 0)))
+}
+
+test "a student who has run out doesn't make one dead terminal the room" {
+  expect sit_briefly([walks_out, dead_with_extra(each(60, 65))]) == ([], [210])
+  expect sit_briefly([walks_out, dead_with_extra(59)]) == ([(59, 150)], [301])
+}
+
+test "students who have run out don't make up the share" {
+  room = List.filled(4, walks_out) + List.filled(2, dead_with_extra(65))
+  expect sit_briefly(room + List.filled(2, works_longer)) == ([], [210, 210, 210, 210])
+}
+
+test "students who have run out don't keep an outage going" {
+  room = List.filled(4, walks_out) + [dead_with_extra(65, 85), dead_with_extra(65)]
+  expect sit_briefly(room) == ([(65, 86)], [230, 251])
+}
+
+test "an outage can't start by saving the student that it needs" {
+  room: List<Terminal> = [walks_out, dead_with_extra(55), dead_with_extra(65), works_longer]
+  expect sit_briefly(room) == ([], [210, 210, 210])
 }
 
 type Delay = Int where 0 <= it <= 30
