@@ -45,6 +45,7 @@ data Hall {
   now: Int = 0,
   outages: List<(Int, Int)> = [],
   is_out: Bool = false,
+  fatal_death: Int = 0,  // The last check-in that the latest outage goes by.
   declared: List<Declared> = [],
   has_ended: Bool = false,
 }
@@ -123,15 +124,30 @@ fn Student.lost_in_closed_sections(self, from: Int, to: Int) -> Int {
 
 data Model { hall: Hall, students: List<Student> = Who.all.map(who => Student { who }) }
 
-fn Student.was_sitting(self, second: Int) -> Bool {
+// Whether the last section had run out by then, were there no outages but the hall's.
+fn Student.had_run_out(self, second: Int, hall: Hall) -> Bool {
+  if not @is_away { return false }
+  var without = copy self
+  while without.marks.size > (@heard else 0)
+      and without.marks.last()?.use == :restored_room
+      and not hall.covers(without.marks.size - 1) {
+    _ = without.marks.pop()
+  }
+
+  without.mark_until(second, hall)
+  without.stage == finished and without.marks.size <= second
+}
+
+fn Student.was_sitting(self, second: Int, hall: Hall) -> Bool {
   @heard is not none
+    and not @had_run_out(second, hall)
     and @marks.get(second)?.use != :waiting
     and (@stage < finished or second < @marks.size)
 }
 
 // Whether a terminal that was last heard from at `death` left the room's share cut off.
 fn Model.is_fatal(self, death: Int, lately: Int, last_out: Int) -> Bool {
-  in_use = @students.filter(student => student.was_sitting(death))
+  in_use = @students.filter(student => student.was_sitting(death, @hall))
   silent = in_use.count(student => {
     student.is_away
       or student.absences.any(
@@ -148,7 +164,7 @@ fn Model.pass(edit self, seconds: Int, is_restart: Bool) {
   last_out = @hall.outages.last()?.1 else 0
   ongoing = if @hall.is_out { @hall.outages.pop() } else { none }
   lately = previous - 2 * silence
-  var in_use = 0, silent = List<Int>(), deaths = List<Int>()
+  var deaths = List<Int>()
   for edit student in @students {
     heard = student.heard else continue
     if student.stage == finished { continue }
@@ -156,7 +172,15 @@ fn Model.pass(edit self, seconds: Int, is_restart: Bool) {
       student.is_away = true
       deaths.push(heard)
     }
+  }
 
+  @hall.now = now
+  fatal = deaths.filter(death => was_down or @is_fatal(death, lately, last_out))
+  if ongoing is none { @hall.fatal_death = fatal.min() else previous }
+  var in_use = 0, silent = List<Int>()
+  for student in @students {
+    heard = student.heard else continue
+    if student.stage == finished or student.had_run_out(@hall.fatal_death, @hall) { continue }
     in_use += 1
     if student.is_away {
       silent.push(heard)
@@ -166,13 +190,8 @@ fn Model.pass(edit self, seconds: Int, is_restart: Bool) {
     }
   }
 
-  @hall.now = now
   @hall.is_out = was_down
-    or if ongoing is none {
-      deaths.any(death => @is_fatal(death, lately, last_out))
-    } else {
-      @hall.is_share(silent.size, in_use)
-    }
+    or if ongoing is none { not fatal.is_empty() } else { @hall.is_share(silent.size, in_use) }
 
   if @hall.is_out or ongoing is not none {
     from = ongoing?.0 else silent.filter(heard => heard >= lately).min() else previous

@@ -196,3 +196,18 @@ test "the room is out whenever a death leaves its share dead, and for no other r
   for death in deaths { expect outages.any(((from, to)) => from <= death < to) }
   for (from, _) in outages { expect deaths.any(death => death - 15 <= from <= death) }
 }
+
+type FirstMinute = Int where 0 <= it < 60
+
+test "students who ran out before the others' terminals died make no difference to the others" (
+  walk_outs: [FirstMinute?; 4],
+  stays: [(Delay, Gap); 3],
+  allowance: Delay,
+) {
+  gone = walk_outs.filter_map(left => left).map(left => Terminal { away: (left, 999) })
+  over = 60 + allowance
+  rest = stays.map(((works, gap)) => dead_with_extra(over + works, over + works + gap))
+  (alone, together) = (sit(rest, 220, 1, allowance), sit(rest + gone, 220, 1, allowance))
+  expect together.outages == alone.outages
+  expect together.clocks[..3] == alone.clocks
+}
