@@ -13,19 +13,22 @@
 7. The supervisor's account explains every second of my clock.
 8. If my terminal's dying leaves the room's share cut off, the room is out from my last check-in at the latest, however slowly the others died.
 9. Other students finishing never turns my own disconnection into an outage of the room.
-10. A late declaration gives me the same clock as a prompt one, unless a section or break of mine, or anyone's last section, closed in between. Extra time that was refused in the meantime stays refused.
+10. A late declaration gives me the same clock as a prompt one, unless a section or break of mine, or anyone's last section, closed in between. A last section that runs out has closed, however late the report shows it. Extra time that was refused in the meantime stays refused.
 11. A declaration never costs me time or allowance, and restores only seconds in which it covers me and I was cut off. Allowance that it gives back may restore others. This doesn't reach what happens later because a student sits for longer, such as a change in the room's share.
 12. However declarations and the room's outages overlap, no second is restored twice.
 13. A declaration or a lifting that succeeded survives a crash, and one that's refused changes nothing.
 14. Entering an answer for me changes that one answer, and nobody's clock or connection.
 15. Once `enter` has succeeded, the answer and its line in my report survive a crash. If it's refused, nothing changes.
 16. My acknowledged answer and my seat are never taken by an earlier connection that waited through the same stall.
+17. A student who has finished never counts toward an outage of the room.
 
 ## Other rules
 - Time is counted in whole seconds.
 - A gap no longer than the silence limit is charged as work, even if the terminal hung up in it, unless the daemon restarted.
 - A daemon that's frozen, suspended or unable to save for longer than the silence limit counts as down.
 - A terminal that's already back counts toward starting an outage if it was cut off when the newly found one died, or itself died within the last two silence limits. It doesn't if it was back by the time that the room was last out.
+- For as long as an outage lasts, who had run out goes by the last check-in that started it. If the daemon was down, that's the earliest among the terminals that were still connected, or else its own last save.
+- An outage that reaches back still restores its seconds to a student who had run out without it, unless the report already showed their section as closed.
 - A student who arrives, returns or finishes in the very second of a terminal's last check-in did so before it died.
 - An outage is listed as ending when the daemon sees that it's over, which for a short one can be up to a silence limit late. One that dips under the room's share is only listed again if another terminal is cut off, and the two can overlap.
 - A student who is back before an outage is noticed gets its seconds back when it is, so their time left can go up.

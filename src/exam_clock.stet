@@ -195,6 +195,18 @@ pub spec fn ExamClock.has_run_on(self, was: ExamClock) -> Bool {
 
 pub fn ExamClock.is_finished(self) -> Bool { @current == @stages.size }
 
+// A clock with the time and allowance that this one has left, but at this second and with no past.
+pub fn ExamClock.moved_to(self, second: Seconds) -> ExamClock {
+  ExamClock {
+    stages: @stages,
+    current: @current,
+    allowance: @allowance_left,
+    allowance_left: @allowance_left,
+    counted: second,
+    ledger: [Entry { stage: @current, use: :waiting, seconds: second }],
+  }
+}
+
 pub type Standing = not_open_yet | open | closed
 
 pub fn ExamClock.standing(self, section: Size) -> Standing {

@@ -6,10 +6,12 @@ import ./policy { Policy }
 // `daemon_down` is for how much of it the daemon wasn't running, or couldn't save.
 pub data Outage { from: Seconds, to: Seconds, daemon_down: Seconds = 0 }
 
-// A student who has arrived. One who has finished is never cut off.
+// A student who has arrived. One whose clock has finished is never cut off. The clock of one who is
+// cut off lags, so `ran_out` says when their last section did, if it has.
 pub data Sitter {
   arrived: Seconds = 0,
   finished: Seconds? = none,
+  ran_out: Seconds? = none,
   last_heard: Seconds,
   is_cut_off: Bool,
   was_cut_off: Bool,  // Whether that was already known.
@@ -19,8 +21,13 @@ pub data Sitter {
 fn Sitter.is_newly_cut_off(self) -> Bool { @is_cut_off and not @was_cut_off }
 
 fn Sitter.was_sitting(self, second: Int) -> Bool {
-  @arrived <= second and not (@finished is some(end) and end <= second)
+  @arrived <= second and not (@finished is some(end) and end <= second) and not @had_run_out(second)
 }
+
+fn Sitter.had_run_out(self, second: Int) -> Bool { @ran_out is some(end) and end <= second }
+
+// Whether they're still part of the room, in an outage that goes by this check-in.
+fn Sitter.is_in_room(self, death: Seconds) -> Bool { @finished is none and not @had_run_out(death) }
 
 // The seconds from `from` up to but not including `to`.
 pub data Span { from: Seconds, to: Seconds }
@@ -28,6 +35,10 @@ pub data Span { from: Seconds, to: Seconds }
 pub type Room {
   pub readonly outages: List<Outage> = [],
   pub readonly is_out: Bool = false,  // Whether the last outage is still going on.
+
+  // The last check-in of the terminal that started it. Whoever had run out by then is no part of
+  // it.
+  pub readonly fatal_death: Seconds = 0,
 }
 
 pub Room is store.Row
@@ -73,6 +84,13 @@ spec fn away_since(sitters: [Sitter], second: Int) -> Int {
   })
 }
 
+// How many of those who were sitting at that second have ever been cut off.
+spec fn ever_away(sitters: [Sitter], second: Seconds) -> Int {
+  sitters.count(sitter => {
+    sitter.was_sitting(second) and (sitter.is_cut_off or sitter.past_absence is not none)
+  })
+}
+
 // Records whether the room was out during the time since the daemon last looked. If that's
 // a new outage, returns when it began, which may be before that time.
 pub fn Room.observe(
@@ -104,7 +122,7 @@ pub fn Room.observe(
     if not old @is_out
         and sitter.is_newly_cut_off()
         and is_share(policy, (old self).away_at(sitters, death), sitting_at(sitters, death)) {
-      result is not none
+      result is not none and @fatal_death <= death
     }
   }
 
@@ -113,7 +131,7 @@ pub fn Room.observe(
   claim if result is some(from) {
     from >= lately
       and every sitter in sitters {
-        if sitter.is_cut_off and sitter.finished is none and sitter.last_heard >= lately {
+        if sitter.is_cut_off and sitter.is_in_room(@fatal_death) and sitter.last_heard >= lately {
           from <= sitter.last_heard
         }
       }
@@ -140,35 +158,67 @@ pub fn Room.observe(
     }
   }
 
-  // An outage lasts while the room's share is cut off, however long ago each terminal died.
-  spec in_use = sitters.count(sitter => sitter.finished is none)
-  claim if old @is_out {
-    @is_out == (was_down or is_share(policy, sitters.count(sitter => sitter.is_cut_off), in_use))
+  // Nobody who had finished or run out by that check-in makes up the share.
+  claim if not was_down and result is not none {
+    is_share(policy, ever_away(sitters, @fatal_death), sitting_at(sitters, @fatal_death))
   }
 
-  sitting = sitters.filter(sitter => sitter.finished is none)
+  // An outage lasts while the room's share is cut off, however long ago each terminal died.
+  spec in_use = sitters.count(sitter => sitter.is_in_room(old @fatal_death))
+  spec dead = sitters.count(sitter => sitter.is_in_room(old @fatal_death) and sitter.is_cut_off)
+  claim if old @is_out {
+    @is_out == (was_down or is_share(policy, dead, in_use)) and @fatal_death == old @fatal_death
+  }
+
   daemon_down = if was_down { passed.to - passed.from } else { 0 }
   if @is_out {
-    @is_out =
-      was_down or policy.is_whole_room(sitters.count(sitter => sitter.is_cut_off), sitting.size)
+    silent = sitters.count(sitter => sitter.is_in_room(@fatal_death) and sitter.is_cut_off)
+    sitting = sitters.count(sitter => sitter.is_in_room(@fatal_death))
+    @is_out = was_down or policy.is_whole_room(silent, sitting)
     edit outage = @outages[@outages.size - 1]
     outage.to = passed.to
     outage.daemon_down += daemon_down
     return none
   }
 
-  // It takes a newly dead terminal to start an outage. Otherwise two students who had walked out
-  // would become one as soon as everyone else had finished.
   since = passed.from - policy.lookback()
-  deaths =
-    Set.of(sitters.filter(sitter => sitter.is_newly_cut_off()).map(sitter => sitter.last_heard))
-  @is_out = was_down or deaths.any(death => @has_lost_share(policy, sitters, death, since))
+  fatal_death = @find_fatal_death(policy, sitters, was_down, since)
+  @is_out = was_down or fatal_death is not none
   if not @is_out { return none }
 
+  @fatal_death = fatal_death else passed.from
+  sitting = sitters.filter(sitter => sitter.is_in_room(@fatal_death))
   cut_offs = sitting.filter_map(sitter => @cut_off_at(sitter))
   from = cut_offs.filter(last_heard => last_heard >= since).min() else passed.from
   @outages.push(Outage { from, to: passed.to, daemon_down })
   from
+}
+
+// It takes a newly dead terminal to start an outage. Otherwise two students who had walked out
+// would become one as soon as everyone else had finished. Returns the earliest one's last check-in.
+fn Room.find_fatal_death(
+  self,
+  policy: Policy,
+  sitters: [Sitter],
+  was_down: Bool,
+  since: Int,
+) -> Seconds? {
+  claim every sitter in sitters {
+    death = sitter.last_heard
+    if sitter.is_newly_cut_off()
+        and is_share(policy, @away_at(sitters, death), sitting_at(sitters, death)) {
+      result is some(first) and first <= death
+    }
+  }
+
+  claim if result is some(death) and not was_down {
+    any sitter in sitters { sitter.is_newly_cut_off() and sitter.last_heard == death }
+      and @has_lost_share(policy, sitters, death, since)
+  }
+
+  deaths =
+    Set.of(sitters.filter(sitter => sitter.is_newly_cut_off()).map(sitter => sitter.last_heard))
+  deaths.keys().filter(death => was_down or @has_lost_share(policy, sitters, death, since)).min()
 }
 
 // Whether a terminal that was last heard from at `death` left the room's share cut off. It's only
@@ -184,6 +234,7 @@ fn Room.has_lost_share(
   spec in_use = sitting_at(sitters, death)
   claim if is_share(policy, @away_at(sitters, death), in_use) { result }
   claim if result and death >= since { is_share(policy, away_since(sitters, since), in_use) }
+  claim if result { is_share(policy, ever_away(sitters, death), in_use) }
 
   silent = sitters.count(sitter => {
     sitter.was_sitting(death)
@@ -200,6 +251,25 @@ fn Room.cut_off_at(self, sitter: Sitter) -> Seconds? {
   absence = try sitter.past_absence
   last_out = @outages.last()?.to else 0
   if absence.to > last_out { absence.from } else { none }
+}
+
+// When the last section of a student who is cut off ran out, if it has by `now`. An outage that's
+// still going on is left aside, since it's the one in question.
+pub fn Room.ran_out(
+  self,
+  policy: Policy,
+  clock: ExamClock,
+  last_heard: Seconds,
+  now: Seconds,
+  declared: [Span],
+) -> Seconds? {
+  var cover = @cover(policy), start = clock.counted
+
+  // Their clock has stood still since it began.
+  if @is_out and cover.pop() is some(ongoing) { start = min(start, max(ongoing.from, last_heard)) }
+  var by_now = clock.moved_to(start)
+  count_absence(edit by_now, now, cover, declared)
+  if by_now.is_finished() { by_now.counted } else { none }
 }
 
 // The times when being cut off is put down to the room. They may overlap.

@@ -171,6 +171,11 @@ test "an outage can't start by saving the student that it needs" {
   expect sit_briefly(room) == ([], [210, 210, 210])
 }
 
+test "a student who had run out isn't part of an outage, even if it reaches back and saves them" {
+  room: List<Terminal> = [walks_out, dead_with_extra(55, 100)] + List.filled(2, dead_with_extra(65))
+  expect sit_briefly(room) == ([(55, 101)], [255, 266, 266])
+}
+
 type Delay = Int where 0 <= it <= 30
 type Gap = Int where 0 <= it <= 80
 

@@ -151,7 +151,7 @@ pub fn State.catch_up(edit self, reading: Reading) {
   // save.
   was_down = is_restart or now - previous > exam.policy.silence
 
-  (sitters, cut_off) = call_roll(@seats, exam, was_down)
+  (sitters, cut_off) = call_roll(@seats, @declarations, exam, was_down)
   began = exam.room.observe(exam.policy, Span { from: previous, to: now }, was_down, sitters)
   if began is some(from) { rebook(edit @seats, exam.name, from) }
   (decided, cover) = (now - exam.policy.lookback(), exam.room.cover(exam.policy))
@@ -233,8 +233,18 @@ fn is_silent(seat: Seat, exam: Exam) -> Bool {
   seat.link is :cut_off or exam.timeline.now - seat.last_heard > exam.policy.silence
 }
 
+fn ran_out(seat: Seat, key: SeatKey, declarations: Declarations, exam: Exam) -> Seconds? {
+  declared = declared_cover(declarations, key, exam.policy)
+  exam.room.ran_out(exam.policy, seat.clock, seat.last_heard, exam.timeline.now, declared)
+}
+
 // Returns those who have arrived, and the keys of those among them who are cut off.
-fn call_roll(seats: Seats, exam: Exam, was_down: Bool) -> (List<Sitter>, List<SeatKey>) {
+fn call_roll(
+  seats: Seats,
+  declarations: Declarations,
+  exam: Exam,
+  was_down: Bool,
+) -> (List<Sitter>, List<SeatKey>) {
   claim every key: SeatKey {
     result.1.has(key)
       == (key.0 == exam.name
@@ -247,7 +257,8 @@ fn call_roll(seats: Seats, exam: Exam, was_down: Bool) -> (List<Sitter>, List<Se
     any key: SeatKey {
       key.0 == exam.name
         and seats.row(key) is some(seat)
-        and sitter == seat.sitter(seat.is_sitting() and (was_down or is_silent(seat, exam)))
+        and sitter
+          == seat.sitter(seat.is_sitting() and (was_down or is_silent(seat, exam)), sitter.ran_out)
     }
   }
 
@@ -266,14 +277,22 @@ fn call_roll(seats: Seats, exam: Exam, was_down: Bool) -> (List<Sitter>, List<Se
       any key: SeatKey {
         key.0 == exam.name
           and seats.row(key) is some(seat)
-          and sitter == seat.sitter(seat.is_sitting() and (was_down or is_silent(seat, exam)))
+          and sitter == seat.sitter(
+            seat.is_sitting() and (was_down or is_silent(seat, exam)),
+            sitter.ran_out,
+          )
       }
     }
 
     seat = row.value()
     if seat.link is :not_arrived { continue }
     is_cut_off = seat.is_sitting() and (was_down or is_silent(seat, exam))
-    sitters.push(seat.sitter(is_cut_off))
+    sitters.push(
+      seat.sitter(
+        is_cut_off,
+        if is_cut_off { ran_out(seat, row.key(), declarations, exam) } else { none },
+      )
+    )
     if is_cut_off { cut_off.push(row.key()) }
   }
 
