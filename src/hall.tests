@@ -13,9 +13,13 @@ pub data Hall {
 }
 
 pub fn with_hall(sections: Str, absences: List<(Text, Int, Int)>, scene: fn(edit Hall)) {
+  with_policy("--allowance 30s --grace 20s", sections, absences, scene)
+}
+
+pub fn with_policy(options: Str, sections: Str, absences: List<(Text, Int, Int)>, scene: fn(edit Hall)) {
   exam = `{"name": "mock", "students": ["a", "b", "c", "d"], "sections": [` + sections + "]}"
   scenarios.run(main.main, autostart: false, files: [("exam.json", exam)], () => {
-    main_host().start_service("serve --allowance 30s --grace 20s")
+    main_host().start_service("serve {options}")
     wait(1s)
     _ = supervise("load exam.json")
     expect refusal_of("declare --reason x") == (1, "mock isn't running")
