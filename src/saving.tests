@@ -1,8 +1,9 @@
 // What the supervisor sees while nothing can be saved, against the real main on a simulated
 // machine.
 import server/scenarios { main_host, wait }
-import ./center { supervise }
-import ./hall { with_policy }
+import ./account { parse_hms }
+import ./center { cut_power, sit, supervise }
+import ./hall { Hall, with_policy }
 
 with scenarios
 
@@ -34,5 +35,57 @@ test "the report warns while writes fail, and only then" {
     hall.next_second = 85
     hall.run_to(90)
     for line in first_lines() { expect line.starts_with("mock: started ") }
+  })
+}
+
+type Length = Int where 1 <= it <= 8
+type Trouble = nothing | full_disk | slow_disk | freeze | power_cut
+
+// Every half second, a report has to be up to date, or else say that it isn't.
+fn watch_reports(hall: Hall, time: Duration, is_saving: Bool) {
+  for halves in 1..=time / 500ms {
+    wait(500ms)
+    lines = supervise(if halves % 2 == 0 { "report" } else { "report a" }).lines()
+    since = lines[0].strip_prefix("warning: nothing has been saved since ")
+    if since is some(last_save) { expect lines[1].ends_with("running for {last_save}") }
+    if is_saving { expect since is none }
+    if since is none and lines[0].contains("running for") {
+      shown = parse_hms(lines[0].last_bytes(7)) else panic("not a time")
+      expect (Clock.monotonic() - hall.started).seconds() - shown <= 3
+    }
+  }
+}
+
+test "whatever goes wrong, the report warns just while saving has stopped" (
+  troubles: [(Trouble, Length); 4],
+) {
+  with_policy("--silence 3s", one_hour, [], hall => {
+    for (trouble, length) in troubles {
+      match trouble {
+        :nothing => {}
+        :full_disk | :slow_disk => {
+          main_host().set_disk_fault(if trouble is :full_disk { :full } else { :slow(10s) })
+          watch_reports(hall, 1s * length, is_saving: false)
+          main_host().set_disk_fault(:ok)
+          if trouble is :slow_disk { wait(10s) }  // A write that has begun stays slow.
+          _ = sit("a")                            // This is answered once something has been saved.
+        }
+        :freeze => {
+          main_host().pause(1s * length)
+          expect supervise("report").starts_with("mock: ")
+        }
+        :power_cut => cut_power(1s * length)
+      }
+
+      expect supervise("report").starts_with("mock: ")
+      watch_reports(hall, 2s, is_saving: true)
+    }
+
+    main_host().set_disk_fault(:full)
+    wait(5s)
+    main_host().set_disk_fault(:ok)
+    _ = supervise("end")
+    main_host().set_disk_fault(:full)
+    watch_reports(hall, 5s, is_saving: true)
   })
 }
