@@ -26,6 +26,7 @@
 - Time is counted in whole seconds.
 - A gap no longer than the silence limit is charged as work, even if the terminal hung up in it, unless the daemon restarted.
 - A daemon that's frozen, suspended or unable to save for longer than the silence limit counts as down.
+- The report's warning can come a second before saving has failed for the silence limit. A restart or a freeze doesn't bring it on.
 - A terminal that's already back counts toward starting an outage if it was cut off when the newly found one died, or itself died within the last two silence limits. It doesn't if it was back by the time that the room was last out.
 - For as long as an outage lasts, who had run out goes by the last check-in that started it. If the daemon was down, that's the earliest among the terminals that were still connected, or else its own last save.
 - An outage that reaches back still restores its seconds to a student who had run out without it, unless the report already showed their section as closed.

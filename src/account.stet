@@ -76,6 +76,11 @@ fn up_to_now(exam: Exam, seat: Seat) -> (ExamClock, Int) {
   (clock, undecided)
 }
 
+// The line that comes first while nothing can be saved, when the rest shows only the last save.
+pub fn warning(exam: Exam) -> Text {
+  "warning: nothing has been saved since {hms(exam.timeline.now)}\n"
+}
+
 fn heading(exam: Exam) -> Text {
   (policy, started) =
     (exam.policy, time.format(Moment.from_seconds(exam.timeline.started.seconds())))

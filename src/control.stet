@@ -11,6 +11,7 @@ import server/listener
 import server/rules
 import server/saved_state
 import ./policy { Policy }
+import ./pulse
 import ./queueing { Served }
 import ./state { database }
 import ./supervisor { Change, Order, Refused }
@@ -62,8 +63,9 @@ fn respond(socket: net.ConnId, line: [u8], policy: Policy, reading: Reading) -> 
       save(change, policy, reading)
     }
     // A query saves nothing, so it works even when the disk is full.
-    :query(query) =>
-      :done(supervisor.look_up(database.state(), query) catch e { return :failed(e.why) })
+    :query(query) => :done(supervisor.look_up(database.state(), query, pulse.is_failing()) catch e {
+      return :failed(e.why)
+    })
   }
 }
 

@@ -4,10 +4,10 @@ import serving
 import tasks
 import server/config
 import server/listener
-import server/rules
 import server/saved_state
 import ./control
 import ./policy { Policy }
+import ./pulse { Beats, Pulse }
 import ./queueing { Line, Places }
 import ./state { database }
 import ./terminals
@@ -17,7 +17,7 @@ pub fn serve(folder: Path, control_socket: Path, terminal_socket: Path, policy: 
   run = timeline.new_run()
 
   // The store locks its folder, so a second daemon stops here, before it touches any socket.
-  with saved_state.Store = database.open_in(folder), Line = Places() {
+  with saved_state.Store = database.open_in(folder), Line = Places(), Pulse = Beats() {
     // Terminals run as other users, and can do nothing without a student's code.
     config.any_socket_world_access(terminal_socket)
     database.upkeep().run(() => {
@@ -51,17 +51,6 @@ fn serve_terminals(path: Path, run: Int) {
     () => queueing.accept(socket),
     connection => terminals.handle_connection(edit connection, run),
     terminals.send_goodbye,
-    background: () => keep_time(run),
+    background: () => pulse.keep_time(run),
   )
-}
-
-// Saves the running exam's time every second, even if no terminal is heard from.
-fn keep_time(run: Int) {
-  while tasks.sleep(1s) is :woke {
-    if database.state().latest_exam()?.phase != :running { continue }
-    reading = timeline.read_clocks(run)
-    database.change(rules.no_caller(), (state, _) => state.catch_up(reading)) catch e {
-      if not tasks.is_canceled() { Log.line("can't save the time: {e}") }
-    }
-  }
 }

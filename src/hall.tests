@@ -16,7 +16,12 @@ pub fn with_hall(sections: Str, absences: List<(Text, Int, Int)>, scene: fn(edit
   with_policy("--allowance 30s --grace 20s", sections, absences, scene)
 }
 
-pub fn with_policy(options: Str, sections: Str, absences: List<(Text, Int, Int)>, scene: fn(edit Hall)) {
+pub fn with_policy(
+  options: Str,
+  sections: Str,
+  absences: List<(Text, Int, Int)>,
+  scene: fn(edit Hall),
+) {
   exam = `{"name": "mock", "students": ["a", "b", "c", "d"], "sections": [` + sections + "]}"
   scenarios.run(main.main, autostart: false, files: [("exam.json", exam)], () => {
     main_host().start_service("serve {options}")

@@ -110,10 +110,14 @@ spec fn keeps_declarations(all: [Declaration], was: [Declaration]) -> Bool {
   }
 }
 
-pub fn look_up(state: State, query: Query) -> Text fails Refused {
+pub fn look_up(state: State, query: Query, cannot_save: Bool = false) -> Text fails Refused {
   match query {
     :codes => codes(state)
-    :report(exam, student) => report(state, find_exam(state, exam), student)
+    :report(name, student) => {
+      exam = find_exam(state, name)
+      shown = report(state, exam, student)
+      if cannot_save and exam.phase is :running { account.warning(exam) + shown } else { shown }
+    }
     :answers(exam) => answers(state, find_exam(state, exam))
   }
 }
