@@ -2,7 +2,7 @@
 import tasks
 import server/scenarios { main_host, read_file, run_command, wait, write_file }
 import ./center { cut_power, sit, supervise, with_exam }
-import ./hall { refusal_of, restored_to, rows_under, short_then_long, with_hall }
+import ./hall { refusal_of, restored_to, rows_under, short_then_long, with_hall, with_policy }
 
 with scenarios
 
@@ -167,6 +167,20 @@ test "a dead terminal's section takes no entry after its deadline, though the re
       _ = supervise("enter a m 1 C")
       expect supervise("answers") == "a p 1 A\na m 1 C\n"
     }
+  })
+}
+
+test "the supervisor is told to try again until it's known whether time has run out" {
+  one_minute = `{"name": "p", "minutes": 1, "questions": 10}`
+  with_policy("", one_minute, [("a", 55, 200)], hall => {
+    for student in ["b", "c", "d"] { _ = supervise("extra {student} p 5m --reason x") }
+    for (second, command) in [(62, "enter a p 2 A"), (65, "extra a p 1m --reason x")] {
+      hall.run_to(second)
+      expect refusal_of(command) == (1, "a's time in p isn't decided yet, so try again shortly")
+    }
+
+    hall.run_to(72)
+    _ = supervise("enter a p 2 A")
   })
 }
 
