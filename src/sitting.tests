@@ -35,6 +35,7 @@ pub data Sitting {
   sessions: Map<Who, Session> = Map(),
   run: Int = 0,
   now: Int = 0,
+  last_refusal: Text = "",
 }
 
 // Physics, the break and maths each last a minute.
@@ -93,7 +94,11 @@ fn Sitting.ask(edit self, who: Who, request: Request) -> Text {
 
 fn Sitting.order(edit self, change: Change) -> Text {
   var draft = copy @state
-  shown = supervisor.carry_out(edit draft, change, @policy, @reading()) catch _ { return "refused" }
+  shown = supervisor.carry_out(edit draft, change, @policy, @reading()) catch e {
+    @last_refusal = e.why
+    return "refused"
+  }
+
   @state = draft
   if change is :declare(_) { shown } else { "done" }
 }

@@ -55,3 +55,28 @@ test "the final ledger has the student in that section at the time of each entry
     }
   }
 }
+
+test "a refusal says nothing of a student's time that their report doesn't" (
+  seed: u32,
+  who: Who,
+  subject: Subject,
+  seconds: FewSeconds,
+) {
+  history = History.with_declarations(seed)
+  var sitting = Sitting(history.policy)
+  for event in history.events {
+    _ = sitting.play(event)
+    if event is not :pass(_) { continue }
+    seat = sitting.seat(who)
+    (standing, used) = (seat.standing(Int(subject)), seat.clock.stages[2 * Int(subject)].used)
+    for order in [Event.enter(who, subject, "A"), :extra(who, subject, seconds)] {
+      var tried = copy sitting
+      if tried.play(order) != "refused" { continue }
+      why = tried.last_refusal
+      expect (why.contains("closed") or why.contains("run out")) == (standing is :closed)
+      if why.contains("already used") { expect used >= 60 + seconds }
+      if standing is :open and not why.contains("already used") { expect why.contains("try again") }
+      if standing is :closed { expect not why.contains("try again") }
+    }
+  }
+}
