@@ -48,7 +48,7 @@
 - `enter` waits until the student's terminal has been served all that it sent, unless that terminal has stopped reading its replies.
 - A sign-in that an earlier connection overtakes while it's being saved is made again, and the report counts both.
 - Sending a closed section the answer that it already has gets `OK`, and changes nothing. `enter` is refused even then.
-- Extra time is at most 24 hours a section. It can be lowered, but has to leave some time, and is refused once the section has closed. It's judged as if the student had just checked in, so a refusal may not stand once their undecided seconds are restored.
+- Extra time is at most 24 hours a section. It can be lowered, but has to leave some time, and is refused once the section has closed. It's judged as if the student had just checked in, and a refusal that rests on their undecided seconds says to try again.
 - An exam that's ended without being started is reported as starting when it was loaded.
 - A sign-in code ignores case, and is good for one exam. An exam's name can't be used again.
 - A connection that's silent for 10 minutes is closed, and its terminal has to sign in again.

@@ -153,7 +153,8 @@ test "a dead terminal's section takes no entry after its deadline, though the re
     for second in [90, 119] {
       hall.run_to(second)
       expect rows_under("student", "report")[0].starts_with("a cut_off p ")
-      expect refusal_of("enter a p 1 B") == (1, "a has run out of time in p")
+      expect refusal_of("enter a p 1 B")
+        == (1, "a's time in p isn't decided yet, so try again shortly")
       expect refusal_of("enter a m 1 B") == (1, "a hasn't reached m")
     }
 

@@ -233,7 +233,8 @@ pub fn ExamClock.close_all(edit self) {
   @current = @stages.size
 }
 
-pub type ExtraRefusal = section_closed | already_used
+// It's `undecided` if the refusal rests on seconds that haven't been counted.
+pub type ExtraRefusal = section_closed | already_used | undecided
 
 // Replaces a section's extra time, so an approval that's sent twice counts once.
 pub fn ExamClock.set_extra(edit self, section: Size, extra: Limit) fails ExtraRefusal {

@@ -1,6 +1,6 @@
 // One student's place in an exam: who may sit at it, and their clock.
 import server/store
-import ./exam_clock { ExamClock, Limit, Presence, Seconds, Standing }
+import ./exam_clock { ExamClock, ExtraRefusal, Limit, Presence, Seconds, Standing }
 import ./plan { Name }
 import ./room { Sitter, Span }
 
@@ -160,7 +160,15 @@ pub fn Seat.approve(edit self, take approval: Approval, cover: [Span], declared:
   // few seconds may yet be restored.
   var by_now = copy self
   by_now.count(approval.at, cover, declared)
-  by_now.clock.set_extra(approval.section, approval.extra)
+  by_now.clock.set_extra(approval.section, approval.extra) catch refusal {
+    // The reason only stands if it holds without those seconds too.
+    var decided = copy @clock
+    decided.set_extra(approval.section, approval.extra) catch same {
+      if same == refusal { fail refusal }
+    }
+
+    fail ExtraRefusal.undecided
+  }
 
   @clock.set_extra(approval.section, approval.extra)
   @approvals.push(approval)

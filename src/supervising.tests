@@ -6,6 +6,8 @@ import ./center { code_of, connect, cut_power, sit, supervise, with_exam, with_r
 
 with scenarios
 
+const undecided = "asha's time in physics isn't decided yet, so try again shortly"
+
 fn refusal_of(command: Str) -> Text {
   outcome = run_command(command)
   expect outcome.exit_code == 1
@@ -47,7 +49,7 @@ test "extra time can't be lowered to less than was used since the last check-in"
     _ = supervise("extra asha physics 50s --reason scribe")
     _ = asha.work(130s)
     wait(4s)
-    expect refusal_of("extra asha physics 11s --reason x") == "asha has already used that much time"
+    expect refusal_of("extra asha physics 11s --reason x") == undecided
     expect asha.ask("ANSWER physics 1 A") == "OK section physics 36"
   })
 }
@@ -56,7 +58,7 @@ test "extra time doesn't open a section that has run out, though no terminal has
   with_running_exam(() => {
     _ = sit("asha")
     wait(10m + 2m + 25s)  // That's her allowance, the section and part of the break.
-    expect refusal_of("extra asha physics 5m --reason x") == "physics has already closed for asha"
+    expect refusal_of("extra asha physics 5m --reason x") == undecided
     expect sit("asha").last_reply == "OK break 35"
   })
 }

@@ -135,6 +135,14 @@ fn no_such_section(exam: Exam, section: Name) -> Refused {
   Refused { why: "{exam.name} has no section named {section}" }
 }
 
+fn has_closed(student: Name, section: Name) -> Refused {
+  Refused { why: "{section} has already closed for {student}" }
+}
+
+fn undecided(student: Name, section: Name) -> Refused {
+  Refused { why: "{student}'s time in {section} isn't decided yet, so try again shortly" }
+}
+
 fn latest_exam(state: State) -> Exam {
   state.latest_exam() else fail Refused { why: "no exam has been loaded" }
 }
@@ -208,12 +216,11 @@ fn approve(edit state: State, extra: Extra) -> Text {
   approval = Approval { at: exam.timeline.now, section, extra: extra.seconds, reason: extra.reason }
   declared = declared_cover(state.declarations, key, exam.policy)
   seat.approve(approval, exam.room.cover(exam.policy), declared) catch refusal {
-    why: Text = match refusal {
-      :section_closed => "{extra.section} has already closed for {extra.student}"
-      :already_used => "{extra.student} has already used that much time"
+    fail match refusal {
+      :section_closed => has_closed(extra.student, extra.section)
+      :already_used => Refused { why: "{extra.student} has already used that much time" }
+      :undecided => undecided(extra.student, extra.section)
     }
-
-    fail Refused { why }
   }
 
   state.seats.put(key, seat)
@@ -250,14 +257,15 @@ fn enter(edit state: State, slip: Slip) -> Text {
   if seat.link is :not_arrived { fail Refused { why: "{slip.student} hasn't arrived" } }
   match seat.standing(section) {
     :not_open_yet => fail Refused { why: "{slip.student} hasn't reached {slip.section}" }
-    :closed => fail Refused { why: "{slip.section} has already closed for {slip.student}" }
+    :closed => fail has_closed(slip.student, slip.section)
     :open => {}
   }
 
   // A silent student's clock is behind, so it can show a section as open after its deadline.
+  // Those seconds may yet be restored.
   declared = declared_cover(state.declarations, key, exam.policy)
   if seat.closes_by(section, exam.timeline.now, exam.room.cover(exam.policy), declared) {
-    fail Refused { why: "{slip.student} has run out of time in {slip.section}" }
+    fail undecided(slip.student, slip.section)
   }
 
   state.answers.put((exam.name, slip.student, section, slip.question), slip.choice)
