@@ -115,6 +115,21 @@ test "a choice can be as long as a terminal's, or look like an option" {
   })
 }
 
+test "a choice that asks for help isn't lost unnoticed" {
+  with_hall(two_hours, [], hall => {
+    hall.run_to(0)
+    for flag in ["-h", "--help"] {
+      (exit_code, why) = refusal_of("enter a p 1 {flag}")
+      expect exit_code == 2 and why.contains("put -- first")
+      expect supervise("enter {flag}").starts_with("usage: timekeeper enter ")
+    }
+
+    expect supervise("answers") == ""
+    for command in ["enter -- a p 1 -h", "enter a p 2 -x"] { _ = supervise(command) }
+    expect supervise("answers") == "a p 1 -h\na p 2 -x\n"
+  })
+}
+
 test "a later section takes an entry only for a student who has reached it" {
   with_hall(two_hours, [], hall => {
     hall.run_to(20)
