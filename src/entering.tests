@@ -130,6 +130,34 @@ test "a choice that asks for help isn't lost unnoticed" {
   })
 }
 
+type Position = Int where 0 <= it <= 5
+
+table Stray      | word: Str {
+  short_help     | "-h"
+  long_help      | "--help"
+  dashes         | "--"
+  control        | "--control supervisor.sock"
+  joined_control | "--control=supervisor.sock"
+  dashed_choice  | "-x"
+}
+
+test "whatever is mixed in with a slip's words, it's saved or the command fails" (
+  given: Position,
+  strays: [(Stray, Position)?; 3],
+) {
+  var words: List<Text> = ["enter", "a", "p", "1", "B"]
+  words.truncate(max(given, 2))
+  for (stray, at) in strays.filter_map(stray => stray) {
+    words.insert(min(at, words.size), stray.word)
+  }
+
+  with_hall(two_hours, [], hall => {
+    hall.run_to(0)
+    has_succeeded = run_command(words.join(" ")).exit_code == 0
+    expect has_succeeded == (supervise("answers") != "")
+  })
+}
+
 test "a later section takes an entry only for a student who has reached it" {
   with_hall(two_hours, [], hall => {
     hall.run_to(20)
