@@ -84,6 +84,10 @@ fn Serve.policy(self) -> Policy {
 
 pub fn main() -> u8 {
   system.private_file_modes()
+  if mixes_help_with_slip(Env.args().map(word => word.text())) {
+    return complain(2, "nothing was entered: for a choice of -h or --help, put -- first")
+  }
+
   options = cli.read<Options>("timekeeper") catch e { return cli.report(e) }
   control_socket: Path = options.control?.path() else "supervisor.sock"
   order: Order = match options.command {
@@ -124,6 +128,26 @@ pub fn main() -> u8 {
   }
 
   send(control_socket, order)
+}
+
+// The help would exit with 0, and a script would take the slip for saved. `cli.read` stops at the
+// first -h, so it can't say whether any words come after it.
+fn mixes_help_with_slip(arguments: [Text]) -> Bool {
+  dashes = arguments.find("--") else arguments.size
+  if not arguments[..dashes].any(word => word is "-h" | "--help") { return false }
+  var is_entering = false
+  for position, word in arguments {
+    is_socket = arguments.get(position - 1) == "--control"
+    if is_entering {
+      is_option = is_socket or word.cut('=').0 == "--control" or word is "-h" | "--help" | "--"
+      if position > dashes or not is_option { return true }
+    } else if not is_socket and not word.starts_with("-") {
+      if word != "enter" { return false }
+      is_entering = true
+    }
+  }
+
+  false
 }
 
 fn send(socket: Path, order: Order) -> u8 {
