@@ -43,6 +43,14 @@ test "extra time can be corrected, but can't undo what has happened" {
   })
 }
 
+test "extra time needs a reason" {
+  with_running_exam(() => {
+    outcome = run_command("extra asha physics 1m --reason '{each("", "   ", "\t")}'")
+    expect outcome.exit_code == 2 and outcome.stderr.contains("can't be blank")
+    expect sit("asha").last_reply == "OK section physics 120"
+  })
+}
+
 test "extra time can't be lowered to less than was used since the last check-in" {
   with_running_exam(() => {
     var asha = sit("asha")
