@@ -13,7 +13,7 @@ import ./state { AnswerKey, Entered, EnteredKey, SeatKey, State, declared_cover,
 import ./timeline { Reading, Timeline }
 import ./validity { fits, is_valid }
 
-pub data Extra { student: Name, section: Name, seconds: Limit, reason: Text }
+pub data Extra { student: Name, section: Name, seconds: Limit, reason: Reason }
 
 pub type Reason = Text where not unicode.trim(it).is_empty(), "can't be blank"
 
