@@ -39,7 +39,7 @@ data Which {
 }
 
 data Approve {
-  reason: Text,  // why it was approved, for the account
+  reason: Reason,  // why it was approved, for the account
 }
 
 data Outage {
