@@ -2,6 +2,7 @@
 
 ## Open questions
 - **If a terminal and an `enter` both connect during one stall, and both wait it out, whose answer stands?** They use two sockets, and the system only keeps the order of each. So either may, if they're for the same question. If one of them hangs up, the other's stands, and `enter` always comes after a terminal that connected before the stall.
+- **Should a late declaration bring back an outage?** A silent student's last section runs out, and another terminal then dies alone, so there's no outage. A declaration made while the report still shows that section open gives the first student their time back, but the room isn't judged again. A prompt one would have kept them in the room. This is taken to fall under rule 10's exception for a last section that has closed.
 
 ## Rules that must always hold
 1. Overlapping outages never earn me the same second twice.

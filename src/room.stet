@@ -158,9 +158,12 @@ pub fn Room.observe(
     }
   }
 
-  // Nobody who had finished or run out by that check-in makes up the share.
+  // Nobody who had finished or run out by the dead terminal's last check-in makes up the share.
   claim if not was_down and result is not none {
     is_share(policy, ever_away(sitters, @fatal_death), sitting_at(sitters, @fatal_death))
+      and any sitter in sitters {
+        sitter.is_newly_cut_off() and sitter.last_heard == @fatal_death
+      }
   }
 
   // An outage lasts while the room's share is cut off, however long ago each terminal died.
