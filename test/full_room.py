@@ -2,6 +2,7 @@
 """Runs the built daemon with the largest room, over real sockets, and freezes and kills it."""
 import json
 import os
+import pathlib
 import resource
 import signal
 import socket
@@ -152,11 +153,20 @@ def the_last_connection_wins_after_a_stall(daemon, size, hangs_up):
     supervise("end")
 
 
+def has_socket(process):
+    files = pathlib.Path(f"/proc/{process.pid}/fd").iterdir()
+    return any(int(file.name) > 2 and file.is_socket() for file in files)
+
+
 def start_entering(choice):
     commands = [
         subprocess.Popen([PROGRAM, "enter", "a", "s0", f"{n}", choice], stdout=subprocess.DEVNULL)
         for n in range(1, 8)
     ]
+    deadline = time.monotonic() + 30
+    while not all(has_socket(command) for command in commands):
+        assert time.monotonic() < deadline, "a command didn't connect"
+        time.sleep(0.1)
     time.sleep(1)
     return commands
 
