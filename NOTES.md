@@ -1,27 +1,23 @@
 # Notes
 
 ## Open questions
-- **If a terminal and an `enter` both connect during one stall, and both wait it out, whose answer stands?** They use two sockets, and the system only keeps the order of each. So either may, if they're for the same question. If one of them hangs up, the other's stands, and `enter` always comes after a terminal that connected before the stall.
-- **Should a late declaration bring back an outage?** A silent student's last section runs out, and another terminal then dies alone, so there's no outage. A declaration made while the report still shows that section open gives the first student their time back, but the room isn't judged again. A prompt one would have kept them in the room. This is taken to fall under rule 10's exception for a last section that has closed.
+There are none.
 
 ## Rules that must always hold
-1. Overlapping outages never earn me the same second twice.
-2. An answer that was acknowledged survives a crash.
-3. A closed section accepts no new answers, and never opens again.
-4. When I reconnect from another terminal, my clock continues, and the earlier connection is shut out.
-5. An outage of the whole room costs me no exam time, and none of my own allowance.
-6. My own disconnections are restored up to the allowance that everyone has, and no further.
-7. The supervisor's account explains every second of my clock.
-8. If my terminal's dying leaves the room's share cut off, the room is out from my last check-in at the latest, however slowly the others died.
-9. Other students finishing never turns my own disconnection into an outage of the room.
-10. A late declaration gives me the same clock as a prompt one, unless a section or break of mine, or anyone's last section, closed in between. A last section that runs out has closed, however late the report shows it. Extra time that was refused in the meantime stays refused.
-11. A declaration never costs me time or allowance, and restores only seconds in which it covers me and I was cut off. Allowance that it gives back may restore others. This doesn't reach what happens later because a student sits for longer, such as a change in the room's share.
-12. However declarations and the room's outages overlap, no second is restored twice.
-13. A declaration or a lifting that succeeded survives a crash, and one that's refused changes nothing.
+1. However outages overlap, whether they're the room's or declared, no second is restored to me twice.
+2. Whatever was acknowledged survives a crash: my answer, a declaration, a lifting, or an entered answer and its line in my report.
+3. A `declare`, `lift` or `enter` that's refused changes nothing.
+4. A closed section accepts no new answers, even from the supervisor, and never opens again.
+5. When I reconnect from another terminal, my clock continues, and the earlier connection is shut out.
+6. My acknowledged answer and my seat are never taken by an earlier connection that waited through the same stall. The exception is a terminal and an `enter` that both connect during the stall and both wait it out. If they answer the same question, either answer may stand.
+7. An outage of the whole room costs me no exam time, and none of my own allowance.
+8. My own disconnections are restored up to the allowance that everyone has, and no further.
+9. The supervisor's account explains every second of my clock.
+10. If my terminal's dying leaves the room's share cut off, the room is out from my last check-in at the latest, however slowly the others died.
+11. A student who has finished never counts toward an outage of the room, and their finishing never turns my own disconnection into one.
+12. A late declaration gives me the same clock as a prompt one, unless a section or break of mine, or anyone's last section, closed in between. A last section that runs out has closed, however late the report shows it. Extra time that was refused in the meantime stays refused.
+13. A declaration never costs me time or allowance, and restores only seconds in which it covers me and I was cut off. Allowance that it gives back may restore others. This doesn't reach what happens later because a student sits for longer, such as a change in the room's share.
 14. Entering an answer for me changes that one answer, and nobody's clock or connection.
-15. Once `enter` has succeeded, the answer and its line in my report survive a crash. If it's refused, nothing changes.
-16. My acknowledged answer and my seat are never taken by an earlier connection that waited through the same stall.
-17. A student who has finished never counts toward an outage of the room.
 
 ## Other rules
 - Time is counted in whole seconds.
@@ -33,10 +29,9 @@
 - An outage that reaches back still restores its seconds to a student who had run out without it, unless the report already showed their section as closed.
 - A student who arrives, returns or finishes in the very second of a terminal's last check-in did so before it died.
 - An outage is listed as ending when the daemon sees that it's over, which for a short one can be up to a silence limit late. One that dips under the room's share is only listed again if another terminal is cut off, and the two can overlap.
-- A student who is back before an outage is noticed gets its seconds back when it is, so their time left can go up.
 - An outage of the room stops a break too. A student's own disconnection doesn't, and uses no allowance during it.
 - If the room's share leaves without submitting, that's an outage, and their clocks wait until the supervisor ends the exam.
-- A section is open to a declaration for as long as the report shows it open, even if it would run out in seconds that are undecided.
+- A section is open to a declaration for as long as the report shows it open, even if it would run out in seconds that are undecided. If that gives a student their last section back, the room isn't judged again, so an outage that a prompt declaration would have allowed doesn't appear.
 - A declaration that's lifted in the second that it starts still has its grace period.
 - `too late` counts the seconds that the new declaration and its grace period cover, even if an earlier one reported them too. It leaves out breaks.
 - Allowance that was used in a section that has closed still comes back.
@@ -44,9 +39,7 @@
 - A time has two digits each for its minutes and seconds, and any number for its hours. One that's too large to count is malformed.
 - The time between two runs of the daemon is measured by the date. A wrong date makes the outage's length wrong in the report, but changes nobody's time left.
 - Time that's left in a submitted section doesn't carry over, and a break can't be skipped.
-- A slip has to be entered before its section closes. Rule 3 has no exception for `enter`.
-- `enter` goes by both the report and the student's deadline: the report has to show the section open, and a check-in now would have to find it open too.
-- `enter` waits until the student's terminal has been served all that it sent, unless that terminal has stopped reading its replies.
+- `enter` waits until the student's terminal has been served all that it sent, unless that terminal has stopped reading its replies. So it comes after a terminal that connected before a stall. If both connected during the stall and one hangs up, the other's answer stands.
 - A sign-in that an earlier connection overtakes while it's being saved is made again, and the report counts both.
 - Sending a closed section the answer that it already has gets `OK`, and changes nothing. `enter` is refused even then.
 - Extra time is at most 24 hours a section. It can be lowered, but has to leave some time, and is refused once the section has closed. It's judged as if the student had just checked in, and a refusal that rests on their undecided seconds says to try again.
