@@ -1,14 +1,8 @@
 // Sets each student's ledger beside the room's outages, as the supervisor finally reads them.
 import ./policy { Policy }
+import ./reports { cells_under }
 import ./sitting { History, Sitting, Who }
 import ./supervisor
-
-// The words in each row of the report's table whose first title is this one.
-fn rows_under(title: Str, report: Str) -> List<List<Str>> {
-  paragraph =
-    report.split_text("\n\n").first_where(text => text.starts_with("{title} ")) else return []
-  paragraph.lines()[1..].map(line => line.words().list())
-}
 
 fn seconds_in(text: Str) -> Int {
   var seconds = 0
@@ -32,11 +26,11 @@ fn compare_ledgers(seed: u32) {
   }
 
   report = supervisor.look_up(sitting.state, :report(none, none))
-  listed = rows_under("room-outage", report)
+  listed = cells_under("room-outage", report)
     .map(row => (seconds_in(row[1]), seconds_in(row[2]) + history.policy.grace))
   for who in Who.all {
     own_report = supervisor.look_up(sitting.state, :report(none, who.name))
-    for row in rows_under("from", own_report) {
+    for row in cells_under("from", own_report) {
       stage = ["physics", "(break)", "maths"].find(row[3]) else panic("no such stage")
       for second in seconds_in(row[0])..seconds_in(row[1]) {
         outage = listed.find_where(((from, to)) => from <= second < to)
@@ -58,7 +52,7 @@ test "each ledger agrees with the outages that the report finally lists" (seed: 
 test "that holds for a student who is back before the outage is noticed" { compare_ledgers(5) }
 
 fn compare_totals(sitting: Sitting, who: Who) {
-  ledger = rows_under("from", supervisor.look_up(sitting.state, :report(none, who.name)))
+  ledger = cells_under("from", supervisor.look_up(sitting.state, :report(none, who.name)))
   var end = 0
   for position, row in ledger {
     expect seconds_in(row[0]) == end
@@ -73,7 +67,7 @@ fn compare_totals(sitting: Sitting, who: Who) {
     "not-restored", "undecided",
   ].map(use => ledger.sum(row => if row[4] == use { seconds_in(row[2]) } else { 0 }))
   report = supervisor.look_up(sitting.state, :report(none, none))
-  expect rows_under("student", report)[Int(who)][4..].map(seconds_in) == totals
+  expect cells_under("student", report)[Int(who)][4..].map(seconds_in) == totals
 }
 
 test "a ledger never has a gap or split row, and the room's report gives its totals" (seed: u32) {
@@ -92,7 +86,7 @@ test "an outage that's still going on is listed as lasting until now" {
   for who in Who.all { _ = sitting.play(:sign_in(who)) }
   for _ in 0..16 { _ = sitting.play(:pass(1)) }
   report = supervisor.look_up(sitting.state, :report(none, none))
-  expect rows_under("room-outage", report) == [["1", "0:00:00", "now", "0:00:00"]]
+  expect cells_under("room-outage", report) == [["1", "0:00:00", "now", "0:00:00"]]
 }
 
 // With no allowance, each terminal checks in every second until its time here, and then dies.
@@ -114,7 +108,7 @@ test "a section that runs out before the outage is noticed stays closed" {
   expect sitting.play(:sign_in(:asha)) == "OK break 54"
   for _ in 0..5 { _ = sitting.play(:pass(1)) }
   expect sitting.play(:answer(:asha, :physics, "A")) == "ERR closed"
-  expect rows_under("from", supervisor.look_up(sitting.state, :report(none, "asha")))[1..3] == [
+  expect cells_under("from", supervisor.look_up(sitting.state, :report(none, "asha")))[1..3] == [
     ["0:00:50", "0:01:00", "0:00:10", "physics", "not-restored"],
     ["0:01:00", "0:01:06", "0:00:06", "(break)", "restored:room"],
   ]
@@ -124,6 +118,6 @@ test "two dead terminals don't become the room when the others' time runs out" {
   // The other two finish at second 180.
   for death in [149, 150] {
     report = supervisor.look_up(sit_until(200, [death, death, 200, 200]).state, :report(none, none))
-    expect rows_under("room-outage", report).is_empty()
+    expect cells_under("room-outage", report).is_empty()
   }
 }

@@ -6,17 +6,34 @@ import tasks
 import server/scenarios { main_host, run_command, wait }
 import ./main
 
-const exam = """
-  \{"name": "mock", "students": ["asha", "bala", "chitra", "dev"], "sections": [
-    \{"name": "physics", "minutes": 2, "questions": 5, "break_minutes": 1},
-    \{"name": "maths", "minutes": 1, "questions": 5}]}
+// An exam's file. The sections are written as JSON, with commas between them.
+pub fn exam_file(name: Str, students: [Str], sections: Str) -> Text {
+  quoted = students.map(student => "\"{student}\"").join(", ")
+  """
+    \{"name": "{name}", "students": [{quoted}], "sections": [{sections}]}
+    """
+}
+
+pub const one_hour = `{"name": "p", "minutes": 60, "questions": 10}`
+
+const physics_and_maths = """
+  \{"name": "physics", "minutes": 2, "questions": 5, "break_minutes": 1},
+  \{"name": "maths", "minutes": 1, "questions": 5}
   """
 
-// Runs a scene in which the exam has been loaded.
-pub fn with_exam(scene: fn()) {
+// Runs a scene in which the daemon is serving with these options, and `exam` is in exam.json. Every
+// other scene is built on this one.
+pub fn with_daemon(exam: Str, options: Str = "", scene: fn()) {
   scenarios.run(main.main, autostart: false, files: [("exam.json", exam)], () => {
-    main_host().start_service("serve")
+    main_host().start_service("serve {options}")
     wait(1s)
+    scene()
+  })
+}
+
+// Runs a scene in which a short exam for four students has been loaded.
+pub fn with_exam(scene: fn()) {
+  with_daemon(exam_file("mock", ["asha", "bala", "chitra", "dev"], physics_and_maths), () => {
     _ = supervise("load exam.json")
     scene()
   })
@@ -44,6 +61,12 @@ pub fn supervise(command: Str) -> Text {
   outcome.stdout
 }
 
+// Runs a command that should fail, and returns its exit code and its complaint.
+pub fn refusal_of(command: Str) -> (Int, Text) {
+  outcome = run_command(command)
+  (outcome.exit_code, outcome.stderr.trim_prefix("timekeeper: ").trim())
+}
+
 pub fn code_of(student: Str) -> Text {
   for line in supervise("codes").lines() {
     if line.strip_prefix("{student} ") is some(code) { return code }
@@ -59,6 +82,7 @@ pub fn connect() -> Desk {
   Desk { socket, lines: streams.LineReader.new(4_096) }
 }
 
+// Signs the student in on a new connection.
 pub fn sit(student: Str) -> Desk {
   var desk = connect()
   expect desk.ask("SIGNIN {student} {code_of(student)} pc-{student}").starts_with("OK ")

@@ -1,12 +1,11 @@
 // Declared outages, against the real main on a simulated machine.
 import tasks
 import server/scenarios { main_host, read_file, run_command, wait, write_file }
-import ./center { cut_power, sit, supervise }
-import ./hall { refusal_of, restored_to, rows_under, short_then_long, with_hall }
+import ./center { cut_power, one_hour, refusal_of, sit, supervise, with_exam }
+import ./hall { short_then_long, with_hall }
+import ./reports { restored_to, rows_under }
 
 with scenarios
-
-const one_hour = `{"name": "p", "minutes": 60, "questions": 1}`
 
 fn declare(arguments: Str) -> Text { supervise("declare {arguments} --reason 'phase failed'") }
 
@@ -18,6 +17,7 @@ test "an open declaration covers everyone until it's lifted, and then for the gr
     expect declare("--from 0:00:10") == "declared outage 1\n"
     hall.run_to(190)
     expect supervise("lift 1") == "lifted outage 1\n"
+    hall.run_to(300)
     expect hall.left() == [3_490, 3_530, 3_300, 3_300]
     expect restored_to("a") == "0:00:00 0:03:10 0:00:00 0:00:00"
     expect restored_to("b") == "0:00:00 0:03:20 0:00:30 0:00:10"
@@ -34,6 +34,7 @@ test "a declaration is only for the students that it names" {
   with_hall(one_hour, [("a", 10, 200), ("b", 10, 200)], hall => {
     hall.run_to(220)
     _ = declare("a c --from 0:00:00 --to 0:03:20")
+    hall.run_to(300)
     expect hall.left() == [3_490, 3_330, 3_300, 3_300]
     for student in ["a", "c"] {
       expect listed_by("report {student}") == ["1 0:00:00 0:03:20 0:03:40 a,c phase failed"]
@@ -60,6 +61,7 @@ test "allowance that comes back pays for a later absence, as if it had never bee
       _ = supervise("lift 1")
     }
 
+    hall.run_to(300)
     expect hall.left() == [3_380, 3_300, 3_300, 3_300]
     expect rows_under("from", "report a").filter(row => not row.ends_with("worked")) == [
       "0:00:10 0:01:00 0:00:50 p restored:declared",
@@ -74,6 +76,7 @@ test "declarations that overlap each other and the room's outage restore each se
     hall.run_to(220)
     expect declare("a --from 0:00:10 --to 0:02:00") == "declared outage 1\n"
     expect declare("a --from 0:00:50 --to 0:03:20") == "declared outage 2\n"
+    hall.run_to(300)
     expect hall.left() == [3_490, 3_340, 3_340, 3_300]
     expect restored_to("a") == "0:01:01 0:02:09 0:00:00 0:00:00"
     expect rows_under("room-outage", "report") == ["1 0:01:40 0:02:21 0:00:00"]
@@ -85,6 +88,7 @@ test "a section that has closed stays closed, and the supervisor is told what it
     hall.run_to(220)
     expect declare("--from 0:00:10 --to 0:03:20") == "declared outage 1\na 0:00:50 too late\n"
     expect hall.desks["a"].ask("ANSWER p 1 B") == "ERR closed"
+    hall.run_to(300)
     expect hall.left("section m") == [3_500, 3_360, 3_360, 3_360]
     expect restored_to("a") == "0:00:00 0:02:20 0:00:00 0:00:50"
   })
@@ -94,6 +98,7 @@ test "a declaration gives back a break that's still going on" {
   with_hall(short_then_long(5), [("a", 70, 130)], hall => {
     hall.run_to(150)
     expect declare("a --from 0:01:10 --to 0:02:10") == "declared outage 1\n"
+    hall.run_to(300)
     expect hall.left("break") == [120, 60, 60, 60]
   })
 }
@@ -117,6 +122,7 @@ test "an open declaration outlasts a kill, and ends with the exam" {
     wait(9s + 500ms)
     main_host().start()
     (hall.desks, hall.next_second) = (Map(), 60)
+    hall.run_to(300)
     expect hall.left() == [3_490, 3_310, 3_310, 3_310]
     expect restored_to("a") == "0:00:31 0:02:29 0:00:10 0:00:00"
     expect listed_by("report") == ["1 0:00:20 now 0:00:20 a phase failed"]
@@ -138,6 +144,12 @@ test "a declaration stays with its own exam" {
     expect sit("a").last_reply == "OK section p 3590"
     expect declare("b") == "declared outage 1\n"
     expect listed_by("report --exam mock") == ["1 0:00:00 0:00:05 0:00:00 (all) phase failed"]
+  })
+}
+
+test "nothing is declared before the exam starts" {
+  with_exam(() => {
+    expect refusal_of("declare --reason x") == (1, "mock isn't running")
   })
 }
 

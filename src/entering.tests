@@ -1,8 +1,9 @@
 // Answers that the supervisor enters, against the real main on a simulated machine.
 import tasks
 import server/scenarios { main_host, read_file, run_command, wait, write_file }
-import ./center { cut_power, sit, supervise, with_exam }
-import ./hall { refusal_of, restored_to, rows_under, short_then_long, with_hall, with_policy }
+import ./center { cut_power, refusal_of, sit, supervise, with_exam }
+import ./hall { short_then_long, with_hall }
+import ./reports { restored_to, rows_under }
 
 with scenarios
 
@@ -30,6 +31,7 @@ test "an answer is entered for a student who is cut off, and stays so" {
     expect rows_under("student", "report")[0].starts_with("a cut_off ")
     hall.run_to(200)
     expect hall.desks["a"].ask("ANSWERS p") == "OK answers 1=B"
+    hall.run_to(300)
     expect hall.left() == [3_330, 3_300, 3_300, 3_300]
     expect restored_to("a") == "0:00:00 0:00:00 0:00:30 0:02:40"
     expect entered_for("a") == ["0:01:40 p 1 B"]
@@ -74,6 +76,7 @@ test "the report lists entries after the extra time, and before the declarations
     _ = supervise("extra a p 1m --reason moved")
     hall.run_to(100)
     _ = supervise("enter a p 3 D")
+    hall.run_to(300)
     expect hall.left() == [3_550, 3_300, 3_300, 3_300]
     expect restored_to("a") == "0:00:00 0:03:10 0:00:00 0:00:00"
     expect supervise("report a").split_text("\n\n").last_items(3).join("\n\n") == """
@@ -216,7 +219,7 @@ test "a dead terminal's section takes no entry after its deadline, though the re
 
 test "the supervisor is told to try again until it's known whether time has run out" {
   one_minute = `{"name": "p", "minutes": 1, "questions": 10}`
-  with_policy("", one_minute, [("a", 55, 200)], hall => {
+  with_hall(one_minute, [("a", 55, 200)], options: "", hall => {
     for student in ["b", "c", "d"] { _ = supervise("extra {student} p 5m --reason x") }
     for (second, command) in [(62, "enter a p 2 A"), (65, "extra a p 1m --reason x")] {
       hall.run_to(second)

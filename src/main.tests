@@ -1,21 +1,14 @@
 // The supervisor's commands, against the real main on a simulated machine.
 import server/scenarios { CommandResult, main_host, power_loss, run_command, wait, write_file }
+import ./center { with_daemon }
 
 with scenarios
 
 const exam =
   `{"name":"mock","sections":[{"name":"physics","minutes":10,"questions":5}],"students":["asha"]}`
 
-fn with_daemon(scene: fn()) {
-  scenarios.run(main, autostart: false, files: [("exam.json", exam)], () => {
-    main_host().start_service("serve")
-    wait(1s)
-    scene()
-  })
-}
-
 test "a loaded exam outlasts a power cut" {
-  with_daemon(() => {
+  with_daemon(exam, () => {
     codes = run_command("load exam.json").stdout
     expect codes.starts_with("asha ") and codes.size == 14
     power_loss()
@@ -28,7 +21,7 @@ test "a loaded exam outlasts a power cut" {
 }
 
 test "a mistake in the exam's file is named" {
-  with_daemon(() => {
+  with_daemon(exam, () => {
     for (right, wrong, message) in [
       (`"asha"`, `"asha","asha"`, "lists a student twice"),
       (`"asha"`, `"asha rao"`, "must be 1 to 64 letters"),
@@ -46,7 +39,7 @@ test "a mistake in the exam's file is named" {
 }
 
 test "a command says so when the daemon is down" {
-  with_daemon(() => {
+  with_daemon(exam, () => {
     power_loss()
     refusal = run_command("load exam.json")
     expect refusal.exit_code == 1
@@ -55,7 +48,7 @@ test "a command says so when the daemon is down" {
 }
 
 test "the room holds one exam at a time, which starts once" {
-  with_daemon(() => {
+  with_daemon(exam, () => {
     expect run_command("start").stderr == "timekeeper: no exam has been loaded\n"
     expect run_command("load exam.json").exit_code == 0
     expect run_command("start") == CommandResult { stdout: "mock has started\n" }

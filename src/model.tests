@@ -40,7 +40,8 @@ fn Student.status(self) -> Text {
   "OK {["section physics", "break", "section maths"][@stage]} {@left()}"
 }
 
-data Hall {
+// What all the students share.
+data Venue {
   policy: Policy,
   now: Int = 0,
   outages: List<(Int, Int)> = [],
@@ -50,43 +51,43 @@ data Hall {
   has_ended: Bool = false,
 }
 
-fn Hall.is_declared(self, who: Who, second: Int) -> Bool {
+fn Venue.is_declared(self, who: Who, second: Int) -> Bool {
   @declared.any(outage => {
     outage.students.has(who) and outage.from <= second < (outage.to else @now) + @policy.grace
   })
 }
 
-fn Hall.covers(self, second: Int) -> Bool {
+fn Venue.covers(self, second: Int) -> Bool {
   @outages.any(((from, to)) => from <= second < to + @policy.grace)
 }
 
-fn Hall.is_share(self, silent: Int, in_use: Int) -> Bool {
+fn Venue.is_share(self, silent: Int, in_use: Int) -> Bool {
   silent > 1 and 100 * silent / in_use >= @policy.room_percent
 }
 
-fn Student.mark_until(edit self, until: Int, hall: Hall) {
+fn Student.mark_until(edit self, until: Int, venue: Venue) {
   while @marks.size < until and @stage < finished {
-    use = @next_use(hall)
+    use = @next_use(venue)
     @marks.push(Mark { stage: @stage, use, was_away: @is_away })
     if @left() == 0 { @stage += 1 }
   }
 }
 
-fn Student.next_use(self, hall: Hall) -> Use {
+fn Student.next_use(self, venue: Venue) -> Use {
   if @heard is none { return :waiting }
-  if @is_away and hall.covers(@marks.size) { return :restored_room }
-  if @is_away and hall.is_declared(@who, @marks.size) { return :restored_declared }
+  if @is_away and venue.covers(@marks.size) { return :restored_room }
+  if @is_away and venue.is_declared(@who, @marks.size) { return :restored_declared }
   if @stage == break_stage { return :rested }
   if not @is_away { return :worked }
   allowance_used = @marks.count(mark => mark.use is :restored_own)
-  if allowance_used < hall.policy.allowance { :restored_own } else { :not_restored }
+  if allowance_used < venue.policy.allowance { :restored_own } else { :not_restored }
 }
 
 // An absence in an outage belongs to the room, unless a stage that has closed was charged for it.
-fn Student.look_back(edit self, hall: Hall) {
+fn Student.look_back(edit self, venue: Venue) {
   for second, edit mark in @marks {
     if mark.was_away
-        and hall.covers(second)
+        and venue.covers(second)
         and (mark.stage == @stage or mark.use is :restored_own | :restored_declared) {
       mark.use = :restored_room
     }
@@ -94,17 +95,17 @@ fn Student.look_back(edit self, hall: Hall) {
 }
 
 // A declaration gives back what it can, and the open section then uses any allowance that there is.
-fn Student.hear_declaration(edit self, hall: Hall) {
+fn Student.hear_declaration(edit self, venue: Venue) {
   for second, edit mark in @marks {
     if mark.was_away
         and mark.use is not :restored_room
-        and hall.is_declared(@who, second)
+        and venue.is_declared(@who, second)
         and (mark.stage == @stage or mark.use is :restored_own) {
       mark.use = :restored_declared
     }
   }
 
-  var allowance = hall.policy.allowance - @marks.count(mark => mark.use is :restored_own)
+  var allowance = venue.policy.allowance - @marks.count(mark => mark.use is :restored_own)
   for edit mark in @marks {
     if allowance > 0 and mark.use is :not_restored and mark.stage == @stage {
       mark.use = :restored_own
@@ -122,32 +123,32 @@ fn Student.lost_in_closed_sections(self, from: Int, to: Int) -> Int {
   lost
 }
 
-data Model { hall: Hall, students: List<Student> = Who.all.map(who => Student { who }) }
+data Model { venue: Venue, students: List<Student> = Who.all.map(who => Student { who }) }
 
-// Whether the last section had run out by then, were there no outages but the hall's.
-fn Student.had_run_out(self, second: Int, hall: Hall) -> Bool {
+// Whether the last section had run out by then, were there no outages but the venue's.
+fn Student.had_run_out(self, second: Int, venue: Venue) -> Bool {
   if not @is_away { return false }
   var without = copy self
   while without.marks.size > (@heard else 0)
       and without.marks.last()?.use == :restored_room
-      and not hall.covers(without.marks.size - 1) {
+      and not venue.covers(without.marks.size - 1) {
     _ = without.marks.pop()
   }
 
-  without.mark_until(second, hall)
+  without.mark_until(second, venue)
   without.stage == finished and without.marks.size <= second
 }
 
-fn Student.was_sitting(self, second: Int, hall: Hall) -> Bool {
+fn Student.was_sitting(self, second: Int, venue: Venue) -> Bool {
   @heard is not none
-    and not @had_run_out(second, hall)
+    and not @had_run_out(second, venue)
     and @marks.get(second)?.use != :waiting
     and (@stage < finished or second < @marks.size)
 }
 
 // Whether a terminal that was last heard from at `death` left the room's share cut off.
 fn Model.is_fatal(self, death: Int, lately: Int, last_out: Int) -> Bool {
-  in_use = @students.filter(student => student.was_sitting(death, @hall))
+  in_use = @students.filter(student => student.was_sitting(death, @venue))
   silent = in_use.count(student => {
     student.is_away
       or student.absences.any(
@@ -155,14 +156,14 @@ fn Model.is_fatal(self, death: Int, lately: Int, last_out: Int) -> Bool {
       )
   })
 
-  @hall.is_share(silent, in_use.size)
+  @venue.is_share(silent, in_use.size)
 }
 
 fn Model.pass(edit self, seconds: Int, is_restart: Bool) {
-  (silence, previous, now) = (@hall.policy.silence, @hall.now, @hall.now + seconds)
+  (silence, previous, now) = (@venue.policy.silence, @venue.now, @venue.now + seconds)
   was_down = is_restart or seconds > silence
-  last_out = @hall.outages.last()?.1 else 0
-  ongoing = if @hall.is_out { @hall.outages.pop() } else { none }
+  last_out = @venue.outages.last()?.1 else 0
+  ongoing = if @venue.is_out { @venue.outages.pop() } else { none }
   lately = previous - 2 * silence
   var deaths = List<Int>()
   for edit student in @students {
@@ -174,13 +175,13 @@ fn Model.pass(edit self, seconds: Int, is_restart: Bool) {
     }
   }
 
-  @hall.now = now
+  @venue.now = now
   fatal = deaths.filter(death => was_down or @is_fatal(death, lately, last_out))
-  if ongoing is none { @hall.fatal_death = fatal.min() else previous }
+  if ongoing is none { @venue.fatal_death = fatal.min() else previous }
   var in_use = 0, silent = List<Int>()
   for student in @students {
     heard = student.heard else continue
-    if student.stage == finished or student.had_run_out(@hall.fatal_death, @hall) { continue }
+    if student.stage == finished or student.had_run_out(@venue.fatal_death, @venue) { continue }
     in_use += 1
     if student.is_away {
       silent.push(heard)
@@ -190,17 +191,17 @@ fn Model.pass(edit self, seconds: Int, is_restart: Bool) {
     }
   }
 
-  @hall.is_out = was_down
-    or if ongoing is none { not fatal.is_empty() } else { @hall.is_share(silent.size, in_use) }
+  @venue.is_out = was_down
+    or if ongoing is none { not fatal.is_empty() } else { @venue.is_share(silent.size, in_use) }
 
-  if @hall.is_out or ongoing is not none {
+  if @venue.is_out or ongoing is not none {
     from = ongoing?.0 else silent.filter(heard => heard >= lately).min() else previous
-    @hall.outages.push((from, now))
+    @venue.outages.push((from, now))
   }
 
   for edit student in @students {
-    if @hall.is_out { student.look_back(@hall) }
-    if student.is_away { student.mark_until(now - 2 * silence, @hall) }
+    if @venue.is_out { student.look_back(@venue) }
+    if student.is_away { student.mark_until(now - 2 * silence, @venue) }
   }
 }
 
@@ -211,12 +212,12 @@ fn Model.play(edit self, event: Event) -> Text {
       ""
     }
     :sign_in(who) | :check_in(who) | :answer(who, _, _) | :list_answers(who, _) | :submit(who, _) =>
-      @students[Int(who)].ask(event, @hall)
+      @students[Int(who)].ask(event, @venue)
     :extra(who, subject, seconds) => {
       edit student = @students[Int(who)]
       stage = stage_of(subject)
       var by_now = copy student
-      by_now.mark_until(@hall.now, @hall)
+      by_now.mark_until(@venue.now, @venue)
       if stage < by_now.stage or by_now.used(stage) >= 60 + seconds { return "refused" }
       student.extra[stage] = seconds
       "done"
@@ -224,39 +225,39 @@ fn Model.play(edit self, event: Event) -> Text {
     :enter(who, subject, choice) => {
       edit student = @students[Int(who)]
       var by_now = copy student
-      by_now.mark_until(@hall.now, @hall)
+      by_now.mark_until(@venue.now, @venue)
       is_open = student.stage == stage_of(subject) and by_now.stage == student.stage
       if student.heard is none or not is_open { return "refused" }
       student.answers[subject] = choice
-      student.entered.push((@hall.now, subject, choice))
+      student.entered.push((@venue.now, subject, choice))
       "done"
     }
     :declare(named, start, end) => {
-      from = start else @hall.now
-      if @hall.has_ended or from > @hall.now { return "refused" }
-      if end is some(to) and not (from < to <= @hall.now) { return "refused" }
+      from = start else @venue.now
+      if @venue.has_ended or from > @venue.now { return "refused" }
+      if end is some(to) and not (from < to <= @venue.now) { return "refused" }
       students = Who.all.filter(who => named.is_empty() or named.has(who))
-      @hall.declared.push(Declared { students, from, to: end })
-      var shown = "declared outage {@hall.declared.size}\n"
+      @venue.declared.push(Declared { students, from, to: end })
+      var shown = "declared outage {@venue.declared.size}\n"
       for who in students {
         edit student = @students[Int(who)]
-        student.hear_declaration(@hall)
-        lost = student.lost_in_closed_sections(from, (end else @hall.now) + @hall.policy.grace)
+        student.hear_declaration(@venue)
+        lost = student.lost_in_closed_sections(from, (end else @venue.now) + @venue.policy.grace)
         if lost > 0 { shown.add("{who.name} {hms(lost)} too late\n") }
       }
 
       shown
     }
     :lift(number) => {
-      edit outage = @hall.declared.get(number - 1) else return "refused"
-      if @hall.has_ended or outage.to is not none { return "refused" }
-      outage.to = @hall.now
+      edit outage = @venue.declared.get(number - 1) else return "refused"
+      if @venue.has_ended or outage.to is not none { return "refused" }
+      outage.to = @venue.now
       "done"
     }
     :end => {
-      @hall.has_ended = true
+      @venue.has_ended = true
       for edit student in @students {
-        student.mark_until(@hall.now, @hall)
+        student.mark_until(@venue.now, @venue)
         student.stage = finished
       }
 
@@ -265,10 +266,10 @@ fn Model.play(edit self, event: Event) -> Text {
   }
 }
 
-fn Student.ask(edit self, event: Event, hall: Hall) -> Text {
-  @mark_until(hall.now, hall)
-  if @is_away and @heard is some(heard) { @absences.push((heard, hall.now)) }
-  (@heard, @is_away) = (hall.now, false)
+fn Student.ask(edit self, event: Event, venue: Venue) -> Text {
+  @mark_until(venue.now, venue)
+  if @is_away and @heard is some(heard) { @absences.push((heard, venue.now)) }
+  (@heard, @is_away) = (venue.now, false)
   match event {
     :answer(_, subject, _) | :submit(_, subject) if stage_of(subject) > @stage =>
       return "ERR not_open_yet"
@@ -286,13 +287,13 @@ fn Student.ask(edit self, event: Event, hall: Hall) -> Text {
 }
 
 fn compare(history: History) -> Model {
-  var sitting = Sitting(history.policy), model = Model { hall: Hall { policy: history.policy } }
+  var sitting = Sitting(history.policy), model = Model { venue: Venue { policy: history.policy } }
   for event in history.events {
     expect (event, sitting.play(event)) == (event, model.play(event))
   }
 
   expect sitting.exam().room.outages.map(outage => (Int(outage.from), Int(outage.to)))
-    == model.hall.outages
+    == model.venue.outages
   for who in Who.all {
     clock = sitting.seat(who).clock
     booked = clock.ledger.flat_map(
@@ -323,7 +324,7 @@ test "in those exams, deadlines, breaks, submissions and extra time do meet outa
     model = compare(History(u32(seed)))
     for student in model.students {
       for second, mark in student.marks {
-        if not model.hall.covers(second) { continue }
+        if not model.venue.covers(second) { continue }
         if mark.use is :restored_room and mark.stage == break_stage { met.add("break") }
         if mark.use is :restored_room and student.used(mark.stage) > 60 { met.add("extra time") }
         if student.marks.get(second + 1) is some(next) and next.stage > mark.stage {
@@ -343,7 +344,7 @@ test "declared outages do meet breaks, the room's outages, working terminals and
     model = compare(History.with_declarations(u32(seed)))
     for student in model.students {
       for second, mark in student.marks {
-        if model.hall.is_declared(student.who, second) {
+        if model.venue.is_declared(student.who, second) {
           met.add((mark.use, mark.stage == break_stage))
         }
       }

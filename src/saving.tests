@@ -2,19 +2,17 @@
 // machine.
 import server/scenarios { main_host, wait }
 import ./account { parse_hms }
-import ./center { cut_power, sit, supervise }
-import ./hall { Hall, with_policy }
+import ./center { cut_power, one_hour, sit, supervise }
+import ./hall { Hall, with_hall }
 
 with scenarios
-
-const one_hour = `{"name": "p", "minutes": 60, "questions": 10}`
 
 fn first_lines() -> List<Text> {
   ["report", "report a"].map(command => supervise(command).lines()[0])
 }
 
 test "the report warns while writes fail, and only then" {
-  with_policy("--silence 3s", one_hour, [], hall => {
+  with_hall(one_hour, [], options: "--silence 3s", hall => {
     hall.run_to(5)
     for line in first_lines() { expect line.starts_with("mock: started ") }
     hall.run_to(9)
@@ -59,7 +57,7 @@ fn watch_reports(hall: Hall, time: Duration, is_saving: Bool) {
 test "whatever goes wrong, the report warns just while saving has stopped" (
   troubles: [(Trouble, Length); 4],
 ) {
-  with_policy("--silence 3s", one_hour, [], hall => {
+  with_hall(one_hour, [], options: "--silence 3s", hall => {
     for (trouble, length) in troubles {
       match trouble {
         :nothing => {}

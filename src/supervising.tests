@@ -2,17 +2,13 @@
 import sockets
 import unix
 import server/scenarios { main_host, read_file, run_command, wait, write_file }
-import ./center { code_of, connect, cut_power, sit, supervise, with_exam, with_running_exam }
+import ./center {
+  code_of, connect, cut_power, refusal_of, sit, supervise, with_exam, with_running_exam,
+}
 
 with scenarios
 
 const undecided = "asha's time in physics isn't decided yet, so try again shortly"
-
-fn refusal_of(command: Str) -> Text {
-  outcome = run_command(command)
-  expect outcome.exit_code == 1
-  outcome.stderr.trim_prefix("timekeeper: ").trim()
-}
 
 test "extra time goes to one section of one student, and a repeat doesn't double it" {
   with_exam(() => {
@@ -31,12 +27,14 @@ test "extra time can be corrected, but can't undo what has happened" {
     var asha = sit("asha")
     _ = supervise("extra asha physics 50m --reason slip")
     _ = asha.work(130s)
-    expect refusal_of("extra asha physics 10s --reason x") == "asha has already used that much time"
+    expect refusal_of("extra asha physics 10s --reason x")
+      == (1, "asha has already used that much time")
     _ = supervise("extra asha physics 50s --reason corrected")
     expect asha.work(40s) == "OK break 60"
-    expect refusal_of("extra asha physics 5m --reason x") == "physics has already closed for asha"
-    expect refusal_of("extra asha art 5m --reason x") == "mock has no section named art"
-    expect refusal_of("extra zoya maths 5m --reason x") == "mock has no student named zoya"
+    expect refusal_of("extra asha physics 5m --reason x")
+      == (1, "physics has already closed for asha")
+    expect refusal_of("extra asha art 5m --reason x") == (1, "mock has no section named art")
+    expect refusal_of("extra zoya maths 5m --reason x") == (1, "mock has no student named zoya")
     for time in ["25h", "1.5s"] {
       expect run_command("extra asha maths {time} --reason x").exit_code == 2
     }
@@ -57,7 +55,7 @@ test "extra time can't be lowered to less than was used since the last check-in"
     _ = supervise("extra asha physics 50s --reason scribe")
     _ = asha.work(130s)
     wait(4s)
-    expect refusal_of("extra asha physics 11s --reason x") == undecided
+    expect refusal_of("extra asha physics 11s --reason x") == (1, undecided)
     expect asha.ask("ANSWER physics 1 A") == "OK section physics 36"
   })
 }
@@ -66,7 +64,7 @@ test "extra time doesn't open a section that has run out, though no terminal has
   with_running_exam(() => {
     _ = sit("asha")
     wait(10m + 2m + 25s)  // That's her allowance, the section and part of the break.
-    expect refusal_of("extra asha physics 5m --reason x") == undecided
+    expect refusal_of("extra asha physics 5m --reason x") == (1, undecided)
     expect sit("asha").last_reply == "OK break 35"
   })
 }
@@ -76,7 +74,7 @@ test "the end closes every section, and an old terminal can't reach the next exa
     var asha = sit("asha")
     old_code = code_of("asha")
     _ = supervise("end")
-    expect refusal_of("end") == "mock has already ended"
+    expect refusal_of("end") == (1, "mock has already ended")
     expect asha.ask("ANSWER physics 1 A") == "ERR closed"
     expect sit("bala").last_reply == "OK finished"
 
@@ -94,7 +92,7 @@ test "another user can't supervise" {
     stranger = sockets.Credentials { process: 1, user: Process.user() + 1, group: 0 }
     for command in ["codes", "end"] {
       Sockets.peer_credentials.answer_next(each(:known(stranger), :unknown))
-      expect refusal_of(command) == "only the daemon's user may supervise"
+      expect refusal_of(command) == (1, "only the daemon's user may supervise")
     }
 
     expect sit("asha").last_reply == "OK section physics 120"
@@ -152,7 +150,7 @@ test "the account explains every second" {
       0:00:10   maths    0:00:30  broken chair
 
       """
-    expect refusal_of("report zoya") == "mock has no student named zoya"
+    expect refusal_of("report zoya") == (1, "mock has no student named zoya")
   })
 }
 
@@ -180,10 +178,11 @@ test "an earlier exam's answers and account can be read, even on a full disk" {
     _ = supervise("load next.json")
 
     main_host().set_disk_fault(:full)
-    expect refusal_of("start").starts_with("nothing was saved")
+    (exit_code, why) = refusal_of("start")
+    expect exit_code == 1 and why.starts_with("nothing was saved")
     expect supervise("answers") == ""
     expect supervise("answers --exam mock") == "asha physics 1 A\nasha physics 2 B\n"
     expect supervise("report --exam mock") == account
-    expect refusal_of("answers --exam other") == "there is no exam named other"
+    expect refusal_of("answers --exam other") == (1, "there is no exam named other")
   })
 }
