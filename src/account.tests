@@ -1,7 +1,6 @@
 // Sets each student's ledger beside the room's outages, as the supervisor finally reads them.
-import ./policy { Policy }
 import ./reports { cells_under }
-import ./sitting { History, Sitting, Who }
+import ./sitting { History, Sitting, Terminal, Who, policy_with }
 import ./supervisor
 
 fn seconds_in(text: Str) -> Int {
@@ -20,7 +19,7 @@ fn compare_ledgers(seed: u32) {
   // For each outage, the stage that each student had reached when it was noticed.
   var reached = List<List<Int>>()
   for event in history.events {
-    stages_before = Who.all.map(who => Int(sitting.seat(who).clock.current))
+    stages_before = Who.all.map(who => Int(sitting.seat(who.name).clock.current))
     _ = sitting.play(event)
     if sitting.exam().room.outages.size > reached.size { reached.push(stages_before) }
   }
@@ -60,7 +59,7 @@ fn compare_totals(sitting: Sitting, who: Who) {
     end = seconds_in(row[1])
   }
 
-  expect end == sitting.now or sitting.seat(who).clock.is_finished()
+  expect end == sitting.now or sitting.seat(who.name).clock.is_finished()
 
   totals = [
     "waiting", "worked", "break", "restored:room", "restored:declared", "restored:own",
@@ -82,7 +81,7 @@ test "a ledger never has a gap or split row, and the room's report gives its tot
 }
 
 test "an outage that's still going on is listed as lasting until now" {
-  var sitting = Sitting(Policy { silence: 15, allowance: 0, room_percent: 75, grace: 0 })
+  var sitting = Sitting(policy_with(allowance: 0, grace: 0))
   for who in Who.all { _ = sitting.play(:sign_in(who)) }
   for _ in 0..16 { _ = sitting.play(:pass(1)) }
   report = supervisor.look_up(sitting.state, :report(none, none))
@@ -91,15 +90,8 @@ test "an outage that's still going on is listed as lasting until now" {
 
 // With no allowance, each terminal checks in every second until its time here, and then dies.
 fn sit_until(end: Int, deaths: [Int; 4]) -> Sitting {
-  var sitting = Sitting(Policy { silence: 15, allowance: 0, room_percent: 75, grace: 0 })
-  for now in 0..end {
-    for who in Who.all {
-      if now <= deaths[Int(who)] { _ = sitting.play(:sign_in(who)) }
-    }
-
-    _ = sitting.play(:pass(1))
-  }
-
+  var sitting = Sitting(policy_with(allowance: 0, grace: 0))
+  _ = sitting.run_to(end, deaths.map(death => Terminal { away: (death, 999) }))
   sitting
 }
 

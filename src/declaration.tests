@@ -2,7 +2,7 @@
 import ./sitting { Event, History, Sitting, Who }
 
 fn finished_in(sitting: Sitting) -> Int {
-  Who.all.count(who => sitting.seat(who).clock.is_finished())
+  Who.all.count(who => sitting.seat(who.name).clock.is_finished())
 }
 
 // The outage starts before these events, and is lifted after `length` of them, if there are so
@@ -31,10 +31,14 @@ fn compare_late(start: Sitting, events: [Event], students: List<Who>, length: In
 
   // Anyone's last section matters to the rest, since its closing changes the room's share.
   if finished_in(late) > finished_in(start) { return 0 }
-  unclosed = Who.all.filter(who => late.seat(who).clock.current == start.seat(who).clock.current)
-  wrong = unclosed.count(who => late.seat(who).clock != prompt.seat(who).clock)
+  unclosed =
+    Who.all.filter(who => late.seat(who.name).clock.current == start.seat(who.name).clock.current)
+  wrong = unclosed.count(who => late.seat(who.name).clock != prompt.seat(who.name).clock)
   expect late.play(:declare(students, start.now, lifted_at)) != "refused"
-  for who in unclosed { expect late.seat(who).clock == prompt.seat(who).clock }
+  for who in unclosed {
+    expect late.seat(who.name).clock == prompt.seat(who.name).clock
+  }
+
   wrong
 }
 

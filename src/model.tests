@@ -292,10 +292,9 @@ fn compare(history: History) -> Model {
     expect (event, sitting.play(event)) == (event, model.play(event))
   }
 
-  expect sitting.exam().room.outages.map(outage => (Int(outage.from), Int(outage.to)))
-    == model.venue.outages
+  expect sitting.outages() == model.venue.outages
   for who in Who.all {
-    clock = sitting.seat(who).clock
+    clock = sitting.seat(who.name).clock
     booked = clock.ledger.flat_map(
       entry => List.filled(entry.seconds, (Int(entry.stage), clock.shown_use(entry)))
     )

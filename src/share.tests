@@ -1,78 +1,35 @@
 // When the room is out, in rooms of any size whose terminals die, return and submit at given times.
 import ./exam_clock { ExamClock, Use }
-import ./plan { Name, Plan, Section }
-import ./policy { Policy }
-import ./protocol { SignIn }
-import ./state { State }
-import ./student
-import ./supervisor { Extra }
-import ./timeline { Reading }
-
-// It checks in every second from arriving to submitting, except between the two times in `away`.
-data Terminal { arrives: Int = 0, away: (Int, Int)? = none, submits: Int? = none, extra: Int = 0 }
+import ./plan { Name }
+import ./sitting { Sitting, Terminal, policy_with }
 
 const working = Terminal {}
 
 fn dead(last_heard: Int, back: Int = 200) -> Terminal { Terminal { away: (last_heard, back) } }
 
-fn Terminal.is_heard(self, now: Int) -> Bool {
-  if @away is some((last_heard, back)) and last_heard < now < back { return false }
-  @arrives <= now <= (@submits else now)
-}
-
 // `left` has the seconds in each last reply, for the students who haven't finished.
 data Outcome { outages: List<(Int, Int)>, left: List<Int>, clocks: List<ExamClock> }
 
-fn at(second: Int) -> Reading {
-  Reading { run: 0, uptime: second, date: Moment.from_seconds(second) }
-}
-
-fn sit(terminals: [Terminal], until: Int = 200, minutes: Int = 60, allowance: Int = 30) -> Outcome {
-  policy = Policy { silence: 15, allowance, room_percent: 75, grace: 20 }
+// Plays an exam of one section, for as many students as there are terminals.
+fn play(
+  terminals: [Terminal],
+  until: Int = 200,
+  minutes: Int = 60,
+  allowance: Int = 30,
+  grace: Int = 20,
+) -> Outcome {
   students: List<Name> = List.filled_by(terminals.size, number => "s{number}")
-  sections: List<Section> = [Section { name: "physics", minutes, questions: 1 }]
-  var state = State {}, replies: List<Text> = List.filled(terminals.size, "")
-  for order in [supervisor.Change.load(Plan { name: "mock", sections, students }), :start] {
-    _ = supervisor.carry_out(edit state, order, policy, at(0))
-  }
-
-  for number, terminal in terminals {
-    extra = Extra {
-      student: students[number],
-      section: "physics",
-      seconds: terminal.extra,
-      reason: "x",
-    }
-
-    _ = supervisor.carry_out(edit state, :extra(extra), policy, at(0))
-  }
-
-  for now in 0..=until {
-    state.catch_up(at(now))
-    for number, terminal in terminals {
-      if not terminal.is_heard(now) { continue }
-      replies[number] = hear_from(edit state, students[number], now, terminal.submits == now)
-    }
-  }
-
-  exam = state.latest_exam() else panic("no exam")
+  var sitting = Sitting.of_physics(policy_with(allowance, grace), minutes, students)
+  replies = sitting.run_to(until, terminals)
   Outcome {
-    outages: exam.room.outages.map(outage => (Int(outage.from), Int(outage.to))),
+    outages: sitting.outages(),
     left: replies.filter_map(reply => reply.strip_prefix("OK section physics ")?.to_int()),
-    clocks: students.map(name => state.seats.get(("mock", name))?.clock else panic("no seat")),
+    clocks: students.map(name => sitting.seat(name).clock),
   }
-}
-
-fn hear_from(edit state: State, name: Name, now: Int, is_submitting: Bool) -> Text {
-  code = state.seats.get(("mock", name))?.code else panic("no seat")
-  given = SignIn { student: name, code, terminal: "pc" }
-  (session, reply) = student.sign_in(edit state, given, at(now)) else panic("denied")
-  if not is_submitting { return reply.line().trim() }
-  student.respond(edit state, session, :submit("physics"), at(now)).line().trim()
 }
 
 test "a room whose batteries run flat one after another is out" {
-  outcome = sit([dead(10), dead(40), dead(70), dead(100)])
+  outcome = play([dead(10), dead(40), dead(70), dead(100)])
   expect outcome.outages == [(70, 200)]
   expect outcome.left == [3_560, 3_560, 3_530, 3_500]
   uses = [Use.restored_own, :not_restored, :restored_room]
@@ -80,32 +37,32 @@ test "a room whose batteries run flat one after another is out" {
 }
 
 test "a large room that dies slowly is out, though a few terminals keep working" {
-  outcome = sit(List.filled_by(96, n => dead(2 * (n + 1), 260)) + List.filled(4, working), 260)
+  outcome = play(List.filled_by(96, n => dead(2 * (n + 1), 260)) + List.filled(4, working), 260)
   expect outcome.outages == [(136, 260)]
   expect [1, 68, 96, 100].map(number => outcome.left[number - 1]) == [3_494, 3_464, 3_408, 3_340]
 }
 
 test "a slow outage ends when the terminal that died first returns" {
-  outcome = sit([dead(10, 120), dead(40), dead(70), working])
+  outcome = play([dead(10, 120), dead(40), dead(70), working])
   expect outcome.outages == [(70, 121)]
   expect outcome.left == [3_480, 3_501, 3_501, 3_400]
 }
 
 test "half a room that dies slowly isn't out" {
-  outcome = sit([dead(10), dead(40), working, working])
+  outcome = play([dead(10), dead(40), working, working])
   expect outcome.outages == []
   expect outcome.left == [3_430, 3_430, 3_400, 3_400]
 }
 
 test "a slow outage reaches back to the terminals that died lately" {
-  outcome = sit([dead(10), dead(60), dead(70), working])
+  outcome = play([dead(10), dead(60), dead(70), working])
   expect outcome.outages == [(60, 200)]
   expect outcome.left == [3_570, 3_540, 3_530, 3_400]
 }
 
 // Two of ten terminals die at second 10.
 fn after_the_rest_submit(second: Int) -> Outcome {
-  sit(List.filled(2, dead(10)) + List.filled(8, Terminal { submits: second }))
+  play(List.filled(2, dead(10)) + List.filled(8, Terminal { submits: second }))
 }
 
 test "two dead terminals don't become the room when the rest finish" {
@@ -127,14 +84,14 @@ test "two dead terminals aren't the room even if the rest finish before they're 
 }
 
 test "a room that died slowly is out even if its first terminal is back before its last is missed" {
-  expect sit([dead(10, each(71, 80, 85)), dead(40), dead(70), working]).outages == [(70, 87)]
-  expect sit([dead(10, 70), dead(40), dead(70), working]).outages == []
+  expect play([dead(10, each(71, 80, 85)), dead(40), dead(70), working]).outages == [(70, 87)]
+  expect play([dead(10, 70), dead(40), dead(70), working]).outages == []
 }
 
 test "a latecomer doesn't undo an outage that had yet to be noticed" {
   three_of_four: List<Terminal> = [dead(10), dead(40), dead(70), working]
-  expect sit(three_of_four + [Terminal { arrives: each(71, 80, 85) }]).outages == [(70, 87)]
-  expect sit(three_of_four + [Terminal { arrives: 70 }]).outages == []
+  expect play(three_of_four + [Terminal { arrives: each(71, 80, 85) }]).outages == [(70, 87)]
+  expect play(three_of_four + [Terminal { arrives: 70 }]).outages == []
 }
 
 // The exam lasts a minute, with no allowance, so this student runs out at second 60.
@@ -146,34 +103,34 @@ fn dead_with_extra(last_heard: Int, back: Int = 150) -> Terminal {
 }
 
 // The outages, and the seconds that those with extra time have left at second 150.
-fn sit_briefly(terminals: [Terminal]) -> (List<(Int, Int)>, List<Int>) {
-  outcome = sit(terminals, 150, minutes: 1, allowance: 0)
+fn play_briefly(terminals: [Terminal]) -> (List<(Int, Int)>, List<Int>) {
+  outcome = play(terminals, 150, minutes: 1, allowance: 0)
   (outcome.outages, outcome.left.last_items(terminals.count(terminal => terminal.extra > 0)))
 }
 
 test "a student who has run out doesn't make one dead terminal the room" {
-  expect sit_briefly([walks_out, dead_with_extra(each(60, 65))]) == ([], [210])
-  expect sit_briefly([walks_out, dead_with_extra(59)]) == ([(59, 150)], [301])
+  expect play_briefly([walks_out, dead_with_extra(each(60, 65))]) == ([], [210])
+  expect play_briefly([walks_out, dead_with_extra(59)]) == ([(59, 150)], [301])
 }
 
 test "students who have run out don't make up the share" {
   room = List.filled(4, walks_out) + List.filled(2, dead_with_extra(65))
-  expect sit_briefly(room + List.filled(2, works_longer)) == ([], [210, 210, 210, 210])
+  expect play_briefly(room + List.filled(2, works_longer)) == ([], [210, 210, 210, 210])
 }
 
 test "students who have run out don't keep an outage going" {
   room = List.filled(4, walks_out) + [dead_with_extra(65, 85), dead_with_extra(65)]
-  expect sit_briefly(room) == ([(65, 86)], [230, 251])
+  expect play_briefly(room) == ([(65, 86)], [230, 251])
 }
 
 test "an outage can't start by saving the student that it needs" {
   room: List<Terminal> = [walks_out, dead_with_extra(55), dead_with_extra(65), works_longer]
-  expect sit_briefly(room) == ([], [210, 210, 210])
+  expect play_briefly(room) == ([], [210, 210, 210])
 }
 
 test "a student who had run out isn't part of an outage, even if it reaches back and saves them" {
   room: List<Terminal> = [walks_out, dead_with_extra(55, 100)] + List.filled(2, dead_with_extra(65))
-  expect sit_briefly(room) == ([(55, 101)], [255, 266, 266])
+  expect play_briefly(room) == ([(55, 101)], [255, 266, 266])
 }
 
 type Delay = Int where 0 <= it <= 30
@@ -197,7 +154,7 @@ test "the room is out whenever a death leaves its share dead, and for no other r
     Terminal { arrives, away: (arrives + works, back), submits: works_on.map(time => back + time) }
   })
 
-  (deaths, outages) = (fatal_deaths(terminals), sit(terminals).outages)
+  (deaths, outages) = (fatal_deaths(terminals), play(terminals).outages)
   for death in deaths { expect outages.any(((from, to)) => from <= death < to) }
   for (from, _) in outages { expect deaths.any(death => death - 15 <= from <= death) }
 }
@@ -212,7 +169,7 @@ test "students who ran out before the others' terminals died make no difference 
   gone = walk_outs.filter_map(left => left).map(left => Terminal { away: (left, 999) })
   over = 60 + allowance
   rest = stays.map(((works, gap)) => dead_with_extra(over + works, over + works + gap))
-  (alone, together) = (sit(rest, 220, 1, allowance), sit(rest + gone, 220, 1, allowance))
+  (alone, together) = (play(rest, 220, 1, allowance), play(rest + gone, 220, 1, allowance))
   expect together.outages == alone.outages
   expect together.clocks[..3] == alone.clocks
 }

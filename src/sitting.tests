@@ -1,5 +1,5 @@
-// Helpers that take four students through an exam on a plain State, and make up what befalls them.
-// The exam is short, so that deadlines, breaks, submissions and extra time run into outages.
+// Helpers that take students through an exam on a plain State, with no daemon, and make up what
+// befalls them.
 import random
 import ./exam { Exam }
 import ./exam_clock { Seconds }
@@ -31,25 +31,39 @@ pub type Event =
 
 pub data Sitting {
   policy: Policy,
+  students: List<Name>,
   state: State = State {},
-  sessions: Map<Who, Session> = Map(),
+  sessions: Map<Name, Session> = Map(),
   run: Int = 0,
   now: Int = 0,
   last_refusal: Text = "",
 }
 
-// Physics, the break and maths each last a minute.
-pub fn Sitting.new(policy: Policy) -> Sitting {
-  physics = Section { name: "physics", minutes: 1, questions: 1, break_minutes: 1 }
-  mock = Plan {
-    name: "mock",
-    sections: [physics, Section { name: "maths", minutes: 1, questions: 1 }],
-    students: ["asha", "bala", "chitra", "dev"],
+// An exam that has just started, to which nobody has signed in.
+fn start(policy: Policy, sections: List<Section>, students: List<Name>) -> Sitting {
+  var sitting = Sitting { policy, students }
+  for change in [Change.load(Plan { name: "mock", sections, students }), :start] {
+    expect sitting.order(change) == "done"
   }
 
-  var sitting = Sitting { policy }
-  for change in [Change.load(mock), :start] { expect sitting.order(change) == "done" }
   sitting
+}
+
+// Physics, the break and maths each last a minute, so that deadlines, breaks, submissions and extra
+// time run into outages.
+pub fn Sitting.new(policy: Policy) -> Sitting {
+  physics = Section { name: "physics", minutes: 1, questions: 1, break_minutes: 1 }
+  maths = Section { name: "maths", minutes: 1, questions: 1 }
+  start(policy, [physics, maths], Who.all.map(who => who.name))
+}
+
+pub fn Sitting.of_physics(policy: Policy, minutes: Int, students: List<Name>) -> Sitting {
+  start(policy, [Section { name: "physics", minutes, questions: 5 }], students)
+}
+
+// The center's usual silence limit and share.
+pub fn policy_with(allowance: Int, grace: Int) -> Policy {
+  Policy { silence: 15, allowance, room_percent: 75, grace }
 }
 
 // Returns what the terminal or the supervisor is told.
@@ -61,16 +75,11 @@ pub fn Sitting.play(edit self, event: Event) -> Text {
       @state.catch_up(@reading())
       ""
     }
-    :sign_in(who) => {
-      given = SignIn { student: who.name, code: @seat(who).code, terminal: "pc" }
-      (session, reply) = student.sign_in(edit @state, given, @reading()) else panic("denied")
-      @sessions[who] = session
-      reply.line().trim()
-    }
-    :check_in(who) => @ask(who, :check_in)
-    :answer(who, subject, choice) => @ask(who, :answer(subject.name, 1, choice))
-    :list_answers(who, subject) => @ask(who, :list_answers(subject.name))
-    :submit(who, subject) => @ask(who, :submit(subject.name))
+    :sign_in(who) => @sign_in(who.name)
+    :check_in(who) => @ask(who.name, :check_in)
+    :answer(who, subject, choice) => @ask(who.name, :answer(subject.name, 1, choice))
+    :list_answers(who, subject) => @ask(who.name, :list_answers(subject.name))
+    :submit(who, subject) => @ask(who.name, :submit(subject.name))
     :extra(who, subject, seconds) =>
       @order(:extra(Extra { student: who.name, section: subject.name, seconds, reason: "x" }))
     :enter(who, subject, choice) =>
@@ -88,8 +97,15 @@ fn Sitting.reading(self) -> Reading {
   Reading { run: @run, uptime: @now, date: Moment.from_seconds(@now) }
 }
 
-fn Sitting.ask(edit self, who: Who, request: Request) -> Text {
-  student.respond(edit @state, @sessions[who], request, @reading()).line().trim()
+fn Sitting.sign_in(edit self, name: Name) -> Text {
+  given = SignIn { student: name, code: @seat(name).code, terminal: "pc" }
+  (session, reply) = student.sign_in(edit @state, given, @reading()) else panic("denied")
+  @sessions[name] = session
+  reply.line().trim()
+}
+
+fn Sitting.ask(edit self, name: Name, request: Request) -> Text {
+  student.respond(edit @state, @sessions[name], request, @reading()).line().trim()
 }
 
 fn Sitting.order(edit self, change: Change) -> Text {
@@ -105,8 +121,49 @@ fn Sitting.order(edit self, change: Change) -> Text {
 
 pub fn Sitting.exam(self) -> Exam { @state.latest_exam() else panic("no exam") }
 
-pub fn Sitting.seat(self, who: Who) -> Seat {
-  @state.seats.get(("mock", who.name)) else panic("no seat")
+pub fn Sitting.seat(self, name: Name) -> Seat {
+  @state.seats.get(("mock", name)) else panic("no seat")
+}
+
+// When each of the room's outages began and ended.
+pub fn Sitting.outages(self) -> List<(Int, Int)> {
+  @exam().room.outages.map(outage => (Int(outage.from), Int(outage.to)))
+}
+
+// It checks in every second from arriving to submitting physics, except between the two times in
+// `away`. Its student has `extra` seconds more for physics.
+pub data Terminal {
+  arrives: Int = 0,
+  away: (Int, Int)? = none,
+  submits: Int? = none,
+  extra: Int = 0,
+}
+
+fn Terminal.is_heard(self, now: Int) -> Bool {
+  if @away is some((last_heard, back)) and last_heard < now < back { return false }
+  @arrives <= now <= (@submits else now)
+}
+
+// Plays a new exam up to this second, with a terminal for each student. Returns their last replies.
+pub fn Sitting.run_to(edit self, end: Int, terminals: [Terminal]) -> List<Text> {
+  for number, terminal in terminals {
+    (student, seconds) = (@students[number], terminal.extra)
+    expect @order(:extra(Extra { student, section: "physics", seconds, reason: "x" })) == "done"
+  }
+
+  var replies: List<Text> = List.filled(terminals.size, "")
+  for now in 0..=end {
+    _ = @play(:pass(now - @now))
+    for number, terminal in terminals {
+      if not terminal.is_heard(now) { continue }
+      replies[number] = @sign_in(@students[number])
+      if terminal.submits == now {
+        replies[number] = @ask(@students[number], :submit("physics"))
+      }
+    }
+  }
+
+  replies
 }
 
 pub data History { policy: Policy, events: List<Event> }

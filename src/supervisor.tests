@@ -17,7 +17,7 @@ test "at any moment, extra time is judged as if the student had just checked in"
     var unheard = copy sitting, heard = copy sitting
     _ = heard.play(:sign_in(who))
     for step in [order, :sign_in(who)] { expect unheard.play(step) == heard.play(step) }
-    expect unheard.seat(who).clock == heard.seat(who).clock
+    expect unheard.seat(who.name).clock == heard.seat(who.name).clock
   }
 }
 
@@ -30,7 +30,7 @@ test "entered answers make no difference to anyone's clock or connection, then o
   for event in history.events {
     _ = with_slips.play(event)
     if event is not :enter(_, _, _) { _ = without.play(event) }
-    for who in Who.all { expect with_slips.seat(who) == without.seat(who) }
+    for who in Who.all { expect with_slips.seat(who.name) == without.seat(who.name) }
   }
 }
 
@@ -39,7 +39,7 @@ test "the final ledger has the student in that section at the time of each entry
   var sitting = Sitting(history.policy)
   for event in history.events { _ = sitting.play(event) }
   for who in Who.all {
-    ledger = sitting.seat(who).clock.ledger
+    ledger = sitting.seat(who.name).clock.ledger
     for answer in sitting.state.entered_for(("mock", who.name)) {
       stage = 2 * answer.section  // There's a break between the two.
       opened = ledger.sum(entry => if entry.stage < stage or entry.use is :waiting {
@@ -67,7 +67,7 @@ test "a refusal says nothing of a student's time that their report doesn't" (
   for event in history.events {
     _ = sitting.play(event)
     if event is not :pass(_) { continue }
-    seat = sitting.seat(who)
+    seat = sitting.seat(who.name)
     (standing, used) = (seat.standing(Int(subject)), seat.clock.stages[2 * Int(subject)].used)
     for order in [Event.enter(who, subject, "A"), :extra(who, subject, seconds)] {
       var tried = copy sitting
