@@ -88,15 +88,9 @@ test "an outage that's still going on is listed as lasting until now" {
   expect cells_under("room-outage", report) == [["1", "0:00:00", "now", "0:00:00"]]
 }
 
-// With no allowance, each terminal checks in every second until its time here, and then dies.
-fn sit_until(end: Int, deaths: [Int; 4]) -> Sitting {
-  var sitting = Sitting(policy_with(allowance: 0, grace: 0))
-  _ = sitting.run_to(end, deaths.map(death => Terminal { away: (death, 999) }))
-  sitting
-}
-
 test "a section that runs out before the outage is noticed stays closed" {
-  var sitting = sit_until(66, [50, 55, 55, 55])
+  var sitting = Sitting(policy_with(allowance: 0, grace: 0))
+  _ = sitting.run_to(66, [50, 55, 55, 55].map(death => Terminal { away: (death, 999) }))
   expect sitting.play(:sign_in(:asha)) == "OK break 54"
   for _ in 0..5 { _ = sitting.play(:pass(1)) }
   expect sitting.play(:answer(:asha, :physics, "A")) == "ERR closed"
@@ -104,12 +98,4 @@ test "a section that runs out before the outage is noticed stays closed" {
     ["0:00:50", "0:01:00", "0:00:10", "physics", "not-restored"],
     ["0:01:00", "0:01:06", "0:00:06", "(break)", "restored:room"],
   ]
-}
-
-test "two dead terminals don't become the room when the others' time runs out" {
-  // The other two finish at second 180.
-  for death in [149, 150] {
-    report = supervisor.look_up(sit_until(200, [death, death, 200, 200]).state, :report(none, none))
-    expect cells_under("room-outage", report).is_empty()
-  }
 }

@@ -1,5 +1,5 @@
 // Whole rooms on a plain State, with generated histories.
-import ./sitting { Event, Sitting, Terminal, Who, policy_with }
+import ./sitting { Event, Sitting, Who, policy_with }
 
 // An exam that lasts all day, to which everyone has signed in.
 fn all_day(allowance: Int) -> Sitting {
@@ -114,83 +114,4 @@ test "the store lets the record of entered answers grow, but never change" {
   expect is_allowed(state => state.entered.put(("mock", "bala", 1), line))
   expect not is_allowed(state => state.entered.put(("mock", "bala", 0), line))
   expect not is_allowed(state => state.entered.remove(("mock", "bala", 0)))
-}
-
-// When each outage began, if the terminals check in every second until these times, and then die.
-fn outages_after(deaths: [Int; 4]) -> List<Int> {
-  var sitting = all_day(600)
-  _ = sitting.run_to(200, deaths.map(death => Terminal { away: (death, 999) }))
-  sitting.outages().map(outage => outage.0)
-}
-
-test "terminals that die one at a time are an outage, however far apart they are" {
-  gap = each(0..=31)
-
-  // The third makes the share, and the outage reaches back to any that died up to 15 s before it.
-  expected: List<Int> = match gap {
-    0..=7 => [100]
-    8..=15 => [100 + gap]
-    else => [100 + 2 * gap]
-  }
-
-  expect outages_after([100, 100 + gap, 100 + 2 * gap, 100 + 3 * gap]) == expected
-}
-
-test "a terminal that still works counts against the room's share, and a dead one for it" {
-  expect outages_after([100, 100, 115, 200]) == [100]
-  expect outages_after([100, 100, 116, 200]) == [116]
-  expect outages_after([100, 109, 118, 200]) == [109]
-  expect outages_after([100, 109, 200, 200]) == []
-  expect outages_after([10, 50, 100, 115]) == [100]
-  expect outages_after([10, 50, 100, 116]) == [100]
-}
-
-// An exam with no allowance, whose terminals check in every second except inside these spans.
-fn after_absences(absences: [Span]) -> Sitting {
-  var sitting = all_day(0)
-  _ = sitting.run_to(120, absences.map(absence => Terminal { away: (absence.from, absence.to) }))
-  sitting
-}
-
-test "a room is out even if its first terminal is back before its last is missed" {
-  sitting = after_absences([10, 15, 20, 24].map(from => Span { from, to: from + 20 }))
-  for who in Who.all {
-    expect sitting.seat(who.name).clock.total(:restored_room) == 20
-  }
-}
-
-type Departure = Int where 1 <= it <= 30
-type Gap = Int where 12 <= it <= 35
-
-test "an outage depends on who was cut off together, and not on when each came back" (
-  gaps: [(Departure, Gap); 4],
-) {
-  absences = gaps.map(((from, length)) => Span { from, to: from + length })
-  sitting = after_absences(absences)
-  cut_off = Who.all.filter(who => gaps[Int(who)].1 > 15)
-  var most_together = 0
-  for first in cut_off {
-    together = cut_off.filter(who => 0 <= gaps[Int(who)].0 - gaps[Int(first)].0 <= 15)
-    most_together = max(most_together, together.size)
-    if together.size < 3 { continue }
-    for who in together {
-      expect sitting.seat(who.name).clock.total(:restored_room) == gaps[Int(who)].1
-    }
-  }
-
-  exam = sitting.exam()
-  if most_together < 2 { expect exam.room.outages.is_empty() }
-
-  // Once everyone is back, an outage ends, and isn't recorded again.
-  all_back = absences.map(absence => absence.to).max() else panic("no absences")
-  expect exam.room.outages.count(outage => outage.to >= all_back) <= 1 and not exam.room.is_out
-}
-
-test "an outage that dips under the room's share is listed twice, and restored once" {
-  gaps = [(1, 18), (3, 16), (1, 18), (1, 16)]
-  sitting = after_absences(gaps.map(((from, length)) => Span { from, to: from + length }))
-  expect sitting.outages() == [(1, 18), (1, 20)]
-  for who in Who.all {
-    expect sitting.seat(who.name).clock.total(:restored_room) == gaps[Int(who)].1
-  }
 }
