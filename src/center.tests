@@ -46,6 +46,15 @@ pub fn with_running_exam(scene: fn()) {
   })
 }
 
+// Runs a scene in which exam e, of one hour for student a, has started, and a has signed in.
+pub fn with_one_student(scene: fn(edit Desk)) {
+  with_daemon(exam_file("e", ["a"], one_hour), () => {
+    for command in ["load exam.json", "start"] { _ = supervise(command) }
+    var desk = sit("a")
+    scene(edit desk)
+  })
+}
+
 // The daemon is back, and listening, a second after the power is.
 pub fn cut_power(time: Duration) {
   main_host().power_loss()

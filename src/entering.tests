@@ -1,7 +1,7 @@
 // Answers that the supervisor enters, against the real main on a simulated machine.
 import tasks
 import server/scenarios { main_host, read_file, run_command, wait, write_file }
-import ./center { cut_power, refusal_of, sit, supervise, with_exam }
+import ./center { cut_power, refusal_of, sit, supervise, with_exam, with_one_student }
 import ./hall { short_then_long, with_hall }
 import ./reports { restored_to, rows_under }
 
@@ -130,6 +130,26 @@ test "a choice that asks for help isn't lost unnoticed" {
     expect supervise("answers") == ""
     for command in ["enter -- a p 1 -h", "enter a p 2 -x"] { _ = supervise(command) }
     expect supervise("answers") == "a p 1 -h\na p 2 -x\n"
+  })
+}
+
+test "help is given wherever it's asked for, unless a slip has been begun" {
+  with_one_student(_ => {
+    for command in [
+      "enter --control supervisor.sock -h",
+      "--control supervisor.sock enter --help",
+      "-h enter",
+      "report enter -h",
+    ] {
+      expect supervise(command).starts_with("usage: timekeeper ")
+    }
+
+    for command in ["enter a -h", "-h enter a p 1 B", "enter -h a p 1 B"] {
+      (exit_code, why) = refusal_of(command)
+      expect exit_code == 2 and why.contains("put -- first")
+    }
+
+    expect supervise("answers") == ""
   })
 }
 

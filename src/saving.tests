@@ -1,8 +1,8 @@
 // What the supervisor sees while nothing can be saved, against the real main on a simulated
 // machine.
-import server/scenarios { main_host, wait }
+import server/scenarios { main_host, wait, write_file }
 import ./account { parse_hms }
-import ./center { cut_power, one_hour, sit, supervise }
+import ./center { cut_power, exam_file, one_hour, sit, supervise, with_daemon }
 import ./hall { Hall, with_hall }
 
 with scenarios
@@ -33,6 +33,26 @@ test "the report warns while writes fail, and only then" {
     hall.next_second = 85
     hall.run_to(90)
     for line in first_lines() { expect line.starts_with("mock: started ") }
+  })
+}
+
+test "only the running exam's report has the warning" {
+  with_daemon(exam_file("old", ["a"], one_hour), "--silence 3s", () => {
+    write_file("e.json", exam_file("e", ["a"], one_hour))
+    for command in ["load exam.json", "start", "end"] { _ = supervise(command) }
+    codes = supervise("load e.json")
+    _ = supervise("start")
+    var desk = sit("a")
+    _ = desk.ask("ANSWER p 1 A")
+    main_host().set_disk_fault(:full)
+    wait(10s)
+    for command in ["report", "report --exam e"] {
+      expect supervise(command).starts_with("warning: nothing has been saved since ")
+    }
+
+    expect supervise("report --exam old").starts_with("old: started ")
+    expect supervise("answers") == "a p 1 A\n"
+    expect supervise("codes") == codes
   })
 }
 

@@ -3,8 +3,10 @@ import sockets
 import unix
 import server/scenarios { main_host, read_file, run_command, wait, write_file }
 import ./center {
-  code_of, connect, cut_power, refusal_of, sit, supervise, with_exam, with_running_exam,
+  code_of, connect, cut_power, exam_file, one_hour, refusal_of, sit, supervise, with_daemon,
+  with_exam, with_running_exam,
 }
+import ./reports { rows_under }
 
 with scenarios
 
@@ -38,6 +40,18 @@ test "extra time can be corrected, but can't undo what has happened" {
     for time in ["25h", "1.5s"] {
       expect run_command("extra asha maths {time} --reason x").exit_code == 2
     }
+  })
+}
+
+test "a day of extra time can be taken back, and both approvals are listed" {
+  with_daemon(exam_file("e", ["a"], one_hour), () => {
+    _ = supervise("load exam.json")
+    expect supervise("extra a p 24h --reason slip") == "a has 86400 extra seconds in p\n"
+    expect supervise("extra a p 0s --reason undone") == "a has 0 extra seconds in p\n"
+    _ = supervise("start")
+    expect sit("a").last_reply == "OK section p 3600"
+    expect rows_under("approved", "report a")
+      == ["0:00:00 p 24:00:00 slip", "0:00:00 p 0:00:00 undone"]
   })
 }
 
@@ -84,6 +98,21 @@ test "the end closes every section, and an old terminal can't reach the next exa
     asha = connect()
     expect asha.ask("SIGNIN asha {old_code} pc") == "ERR denied"
     expect sit("asha").last_reply == "OK section physics 120"
+  })
+}
+
+test "an exam can be ended without being started" {
+  with_daemon(exam_file("e", ["a"], one_hour), () => {
+    _ = supervise("load exam.json")
+    var desk = sit("a")
+    expect desk.last_reply == "OK waiting"
+    wait(3s)
+    expect supervise("end") == "e has ended\n"
+    expect supervise("report").lines()[0].ends_with("ended after 0:00:00")
+    expect rows_under("student", "report") == ["a - finished -" + " 0:00:00".repeat(8)]
+    expect desk.ask("CHECKIN") == "OK finished"
+    expect desk.ask("ANSWER p 1 A") == "ERR closed"
+    expect refusal_of("start") == (1, "e is already ended")
   })
 }
 
@@ -184,5 +213,26 @@ test "an earlier exam's answers and account can be read, even on a full disk" {
     expect supervise("answers --exam mock") == "asha physics 1 A\nasha physics 2 B\n"
     expect supervise("report --exam mock") == account
     expect refusal_of("answers --exam other") == (1, "there is no exam named other")
+  })
+}
+
+test "students are listed by name, sections in the exam's order, and questions by number" {
+  sections = one_hour.replace(`"p"`, `"z"`) + ", " + one_hour.replace(`"p"`, `"m"`)
+  with_daemon(exam_file("e", ["b", "a2", "a10"], sections), () => {
+    by_name: List<Text> = ["a10", "a2", "b"]
+    expect supervise("load exam.json").lines().map(line => "{line.cut(' ').0}") == by_name
+    _ = supervise("start")
+    expect rows_under("student", "report").map(row => "{row.cut(' ').0}") == by_name
+    for student in ["b", "a2", "a10"] {
+      var desk = sit(student)
+      for request in ["ANSWER z 10 A", "ANSWER z 2 B", "SUBMIT z", "ANSWER m 1 C"] {
+        expect desk.ask(request).starts_with("OK ")
+      }
+
+      expect desk.ask("ANSWERS z") == "OK answers 2=B 10=A"
+    }
+
+    expect supervise("answers")
+      == by_name.map(name => "{name} z 2 B\n{name} z 10 A\n{name} m 1 C\n").join("")
   })
 }

@@ -1,5 +1,7 @@
 import server/scenarios { main_host, wait }
-import ./center { Desk, code_of, connect, cut_power, sit, supervise, with_exam, with_running_exam }
+import ./center {
+  Desk, code_of, connect, cut_power, sit, supervise, with_exam, with_one_student, with_running_exam,
+}
 
 with scenarios
 
@@ -114,6 +116,14 @@ test "a submitted section stays closed after a power cut, and a repeat closes no
   })
 }
 
+test "a closed section acknowledges the clearing that it already has, and no other" {
+  with_one_student(desk => {
+    for request in ["ANSWER p 1 A", "CLEAR p 1", "SUBMIT p"] { _ = desk.ask(request) }
+    expect desk.ask("CLEAR p 1") == "OK finished"
+    for late in ["CLEAR p 2", "ANSWER p 1 A"] { expect desk.ask(late) == "ERR closed" }
+  })
+}
+
 test "whatever fails, an acknowledged answer survives" {
   with_running_exam(() => {
     students: List<Text> = ["asha", "bala"]
@@ -201,5 +211,14 @@ test "a code ignores case, and only a malformed request ends the connection" {
     expect asha.ask("CHECKIN") == ""
     asha = sit("asha")
     expect asha.ask("ANSWERS physics") == "OK answers"
+  })
+}
+
+test "a request can have any spacing and leading zeros, but not small letters" {
+  with_one_student(desk => {
+    expect desk.ask("  ANSWER p\t007 b \r") == "OK section p 3600"
+    expect desk.ask("ANSWERS p") == "OK answers 7=b"
+    expect desk.ask("checkin") == "ERR bad_request"
+    expect desk.ask("CHECKIN") == ""
   })
 }
