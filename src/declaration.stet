@@ -1,8 +1,8 @@
 // An outage that the supervisor has declared, for some of the students or for all of them.
+import ./cover { Span, is_in_any }
 import ./exam_clock { Seconds }
 import ./plan { Name }
 import ./policy { Policy }
-import ./room { Span }
 
 pub data Declaration {
   from: Seconds,
@@ -31,24 +31,25 @@ pub spec fn any_covers(all: [Declaration], policy: Policy, student: Name, second
   any declaration in all { declaration.covers(policy, student, second) }
 }
 
-// `span` and `cover`, as claims name them, with no sum that could overflow.
+// `span` and `spans_for`, as claims name them, with no sum that could overflow.
 pub spec fn Declaration.exact_span(self, policy: Policy) -> Span {
   Span { from: @from, to: min((@to else Int.max_value()) + policy.grace, Int.max_value()) }
 }
 
-pub spec fn exact_cover(all: [Declaration], policy: Policy, student: Name) -> [Span] {
+pub spec fn exact_spans(all: [Declaration], policy: Policy, student: Name) -> [Span] {
+  claim result.size <= all.size
   claim every second in 0..Int.max_value() {
-    room.is_covered(result, second) == any_covers(all, policy, student, second)
+    is_in_any(result, second) == any_covers(all, policy, student, second)
   }
 
   last = all.last() else return []
-  earlier = exact_cover(all[..all.size - 1], policy, student)
+  earlier = exact_spans(all[..all.size - 1], policy, student)
   if last.applies_to(student) { earlier + [last.exact_span(policy)] } else { earlier }
 }
 
 // The times when this student's being cut off is put down to a declaration. They may overlap.
-pub fn cover(all: [Declaration], policy: Policy, student: Name) -> List<Span> {
-  claim result == exact_cover(all, policy, student)
+pub fn spans_for(all: [Declaration], policy: Policy, student: Name) -> List<Span> {
+  claim result == exact_spans(all, policy, student)
 
   var spans = List<Span>()
   for declaration in all {

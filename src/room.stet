@@ -1,6 +1,7 @@
 // Tells an outage of the whole room from students' own disconnections.
 import server/store
-import ./exam_clock { ExamClock, Presence, Seconds }
+import ./cover { Cover, Span, is_in_any }
+import ./exam_clock { ExamClock, Seconds }
 import ./policy { Policy }
 
 // `daemon_down` is for how much of it the daemon wasn't running, or couldn't save.
@@ -28,9 +29,6 @@ fn Sitter.had_run_out(self, second: Int) -> Bool { @ran_out is some(end) and end
 
 // Whether they're still part of the room, in an outage that goes by this check-in.
 fn Sitter.is_in_room(self, death: Seconds) -> Bool { @finished is none and not @had_run_out(death) }
-
-// The seconds from `from` up to but not including `to`.
-pub data Span { from: Seconds, to: Seconds }
 
 pub type Room {
   pub readonly outages: List<Outage> = [],
@@ -260,111 +258,35 @@ fn Room.cut_off_at(self, sitter: Sitter) -> Seconds? {
 // still going on is left aside, since it's the one in question.
 pub fn Room.ran_out(
   self,
-  policy: Policy,
   clock: ExamClock,
   last_heard: Seconds,
   now: Seconds,
-  declared: [Span],
+  take cover: Cover,
 ) -> Seconds? {
-  var cover = @cover(policy), start = clock.counted
+  var start = clock.counted
 
   // Their clock has stood still since it began.
-  if @is_out and cover.pop() is some(ongoing) { start = min(start, max(ongoing.from, last_heard)) }
+  if @is_out and cover.room.pop() is some(ongoing) {
+    start = min(start, max(ongoing.from, last_heard))
+  }
+
   var by_now = clock.moved_to(start)
-  count_absence(edit by_now, now, cover, declared)
+  cover.count_absence(edit by_now, now)
   if by_now.is_finished() { by_now.counted } else { none }
 }
 
-// The times when being cut off is put down to the room. They may overlap.
-pub fn Room.cover(self, policy: Policy) -> List<Span> {
-  claim every second: Int { is_covered(result, second) == @covers(policy, second) }
+// The seconds of each outage and its grace period, oldest first.
+pub fn Room.spans(self, policy: Policy) -> List<Span> {
+  claim result == @exact_spans(policy)
+  claim every second: Int { is_in_any(result, second) == @covers(policy, second) }
 
   @outages.map(outage => Span { from: outage.from, to: outage.to + policy.grace })
 }
 
-fn Span.has(self, second: Int) -> Bool { @from <= second < @to }
-
-pub spec fn is_covered(cover: [Span], second: Int) -> Bool {
-  any span in cover { span.from <= second < span.to }
-}
-
-pub spec fn absence_at(cover: [Span], declared: [Span], second: Int) -> Presence {
-  if is_covered(cover, second) { return :cut_off_with_room }
-  if is_covered(declared, second) { :cut_off_declared } else { :cut_off_alone }
-}
-
-// How many of the seconds before `end` are in at least one span.
-spec fn covered_before(cover: [Span], end: Int) -> Int {
-  if end <= 0 { return 0 }
-  covered_before(cover, end - 1) + if is_covered(cover, end - 1) { 1 } else { 0 }
-}
-
-proof fn uniform_stretch(cover: [Span], from: Int, to: Int, is_inside: Bool) {
-  require 0 <= from <= to
-  require every second in from..to { is_covered(cover, second) == is_inside }
-
-  claim covered_before(cover, to) - covered_before(cover, from)
-    == if is_inside { to - from } else { 0 }
-
-  if from < to { uniform_stretch(cover, from, to - 1, is_inside) }
-}
-
-// Counts the seconds before `until` for a student who was cut off in all of them. `cover` is the
-// room's, and comes before what has been declared for this student.
-pub fn count_absence(edit clock: ExamClock, until: Int, cover: [Span], declared: [Span]) {
-  claim old clock.counted <= clock.counted <= max(until, old clock.counted)
-  claim clock.counted >= until or clock.is_finished()
-
-  // However the outages overlap, each second that's in any of them is restored exactly once.
-  claim clock.room_seconds() - old clock.room_seconds()
-    == covered_before(cover, clock.counted) - covered_before(cover, old clock.counted)
-
-  claim every second in old clock.counted..clock.counted {
-    clock.booking(second).presence() == absence_at(cover, declared, second)
-  }
-
-  claim clock.continues(old clock) and clock.has_run_on(old clock)
-
-  // A student who was only away during outages has lost nothing.
-  claim if every second in old clock.counted..until {
-    is_covered(cover, second) or is_covered(declared, second)
-  } {
-    clock.stages == old clock.stages
-      and clock.current == old clock.current
-      and clock.allowance_left == old clock.allowance_left
-  }
-
-  while clock.counted < until and not clock.is_finished() {
-    // Each pass counts a stretch that is wholly inside the room's outages, or wholly outside them.
-    invariant clock.room_seconds() - old clock.room_seconds()
-      == covered_before(cover, clock.counted) - covered_before(cover, old clock.counted)
-
-    second = clock.counted
-    if cover.first_where(span => span.has(second)) is some(span) {
-      clock.count(min(until, span.to), :cut_off_with_room)
-      proof uniform_stretch(cover, second, clock.counted, true)
-    } else {
-      end = next_cover(cover, second, until)
-      if declared.first_where(span => span.has(second)) is some(span) {
-        clock.count(min(end, span.to), :cut_off_declared)
-      } else {
-        clock.count(next_cover(declared, second, end), :cut_off_alone)
-      }
-
-      proof uniform_stretch(cover, second, clock.counted, false)
-    }
-  }
-}
-
-// Returns when the first span after `second` begins, or `until` if that comes sooner.
-fn next_cover(cover: [Span], second: Int, until: Int) -> Int {
-  claim result <= until
-  claim every span in cover { span.from <= second or span.from >= result }
-
-  var next = until
-  for span in cover {
-    if span.from > second { next = min(next, span.from) }
-  }
-
-  next
+// `spans`, as claims name it, with no sum that could overflow.
+pub spec fn Room.exact_spans(self, policy: Policy) -> [Span] {
+  @outages.map(outage => Span {
+    from: outage.from,
+    to: min(outage.to + policy.grace, Int.max_value()),
+  })
 }

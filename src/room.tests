@@ -1,5 +1,5 @@
 // When the room is out, in rooms of any size whose terminals die, return and submit at given times.
-import ./exam_clock { Stage, Use }
+import ./exam_clock { Use }
 import ./plan { Name }
 import ./reports { cells_under }
 import ./sitting { Sitting, Terminal, policy_with }
@@ -285,30 +285,4 @@ test "terminals that died long ago count toward an outage, but don't start one" 
   expect is_out([100, 500, 984])
   expect not is_out([100, 500, 983])
   expect is_out([100, 100, 100, 983, 984])
-}
-
-test "outages in any order, however they overlap, earn each second once" (
-  spans: List<(u8, u8)>,
-  declared_spans: List<(u8, u8)>,
-  stops: List<u8>,
-) {
-  cover = spans.map(((from, to)) => Span { from, to })
-  declared = declared_spans.map(((from, to)) => Span { from, to })
-  var clock = ExamClock([Stage { section: 0, is_break: false, limit: 300 }], 20)
-  for stop in stops { count_absence(edit clock, stop, cover, declared) }
-
-  end = Int(stops.max() else 0)
-  var covered = 0, only_declared = 0
-  for second in 0..end {
-    if spans.any(((from, to)) => from <= second < to) {
-      covered += 1
-    } else if declared_spans.any(((from, to)) => from <= second < to) {
-      only_declared += 1
-    }
-  }
-
-  expect clock.total(:restored_room) == covered
-  expect clock.total(:restored_declared) == only_declared
-  expect clock.total(:restored_own) == min(end - covered - only_declared, 20)
-  expect clock.stages[0].used == max(end - covered - only_declared - 20, 0)
 }

@@ -1,8 +1,9 @@
 // One student's place in an exam: who may sit at it, and their clock.
 import server/store
+import ./cover { Cover, Span }
 import ./exam_clock { ExamClock, ExtraRefusal, Limit, Presence, Seconds, Standing }
 import ./plan { Name }
-import ./room { Sitter, Span }
+import ./room { Sitter }
 
 pub type Link = not_arrived | connected | cut_off
 
@@ -44,10 +45,10 @@ pub fn Seat.sign_in(edit self, terminal: Name) {
 }
 
 // Notes that the student's terminal was heard from, which starts their clock if it hasn't started.
-pub fn Seat.check_in(edit self, now: Seconds, cover: [Span], declared: [Span]) {
-  claim @has_counted(old self, now, cover, declared) and @clock.has_run_on(old @clock)
+pub fn Seat.check_in(edit self, now: Seconds, cover: Cover) {
+  claim @has_counted(old self, now, cover) and @clock.has_run_on(old @clock)
 
-  @count(now, cover, declared)
+  @count(now, cover)
   if @link is :cut_off { @past_absence = Span { from: @last_heard, to: now } }
   @link = :connected
   @last_heard = now
@@ -78,22 +79,16 @@ pub fn Seat.sitter(self, is_cut_off: Bool, ran_out: Seconds?) -> Sitter {
 
 // Notes that the student has been cut off since they were last heard from, and counts the seconds
 // of that before `decided`.
-pub fn Seat.cut_off(edit self, decided: Int, cover: [Span], declared: [Span]) {
-  claim @was_cut_off(old self, decided, cover, declared)
+pub fn Seat.cut_off(edit self, decided: Int, cover: Cover) {
+  claim @was_cut_off(old self, decided, cover)
 
   @link = :cut_off
-  @count(decided, cover, declared)
+  @count(decided, cover)
 }
 
-pub spec fn Seat.was_cut_off(
-  self,
-  was: Seat,
-  decided: Int,
-  cover: [Span],
-  declared: [Span],
-) -> Bool {
+pub spec fn Seat.was_cut_off(self, was: Seat, decided: Int, cover: Cover) -> Bool {
   self == Seat { ..was, link: :cut_off, clock: @clock }
-    and @has_counted(Seat { ..was, link: :cut_off }, decided, cover, declared)
+    and @has_counted(Seat { ..was, link: :cut_off }, decided, cover)
     and @clock.has_run_on(was.clock)
 }
 
@@ -111,7 +106,7 @@ pub spec fn Seat.is_restored(self, was: Seat, span: Span) -> Bool {
 
 // Whether this is the clock of `was` counted on to `until`, with each new second booked by its
 // link.
-pub spec fn Seat.has_counted(self, was: Seat, until: Int, cover: [Span], declared: [Span]) -> Bool {
+pub spec fn Seat.has_counted(self, was: Seat, until: Int, cover: Cover) -> Bool {
   @clock.continues(was.clock)
     and @clock.counted <= max(until, was.clock.counted)
     and (@clock.counted >= until or @clock.is_finished())
@@ -119,18 +114,18 @@ pub spec fn Seat.has_counted(self, was: Seat, until: Int, cover: [Span], declare
       @clock.booking(second).presence() == match was.link {
         :not_arrived => Presence.not_arrived
         :connected => :connected
-        :cut_off => room.absence_at(cover, declared, second)
+        :cut_off => cover.absence_at(second)
       }
     }
 }
 
-fn Seat.count(edit self, until: Int, cover: [Span], declared: [Span]) {
-  claim @has_counted(old self, until, cover, declared) and @clock.has_run_on(old @clock)
+fn Seat.count(edit self, until: Int, cover: Cover) {
+  claim @has_counted(old self, until, cover) and @clock.has_run_on(old @clock)
 
   match @link {
     :not_arrived => @clock.count(until, :not_arrived)
     :connected => @clock.count(until, :connected)
-    :cut_off => room.count_absence(edit @clock, until, cover, declared)
+    :cut_off => cover.count_absence(edit @clock, until)
   }
 }
 
@@ -145,23 +140,26 @@ pub fn Seat.standing(self, section: Size) -> Standing {
   }
 }
 
-// Whether a check-in would find this section closed. Only a copy is counted, since the last few
-// seconds may yet be restored.
-pub fn Seat.closes_by(self, section: Size, now: Seconds, cover: [Span], declared: [Span]) -> Bool {
+// The seat as a check-in now would find it. It's only a copy, since the last few seconds may yet be
+// restored.
+fn Seat.counted_to(self, now: Seconds, cover: Cover) -> Seat {
   var by_now = copy self
-  by_now.count(now, cover, declared)
-  by_now.standing(section) is :closed
+  by_now.count(now, cover)
+  by_now
+}
+
+// Whether a check-in now would find this section closed.
+pub fn Seat.closes_by(self, section: Size, now: Seconds, cover: Cover) -> Bool {
+  @counted_to(now, cover).standing(section) is :closed
 }
 
 pub fn Seat.submit(edit self, section: Size) { @clock.submit(section) }
 
-pub fn Seat.approve(edit self, take approval: Approval, cover: [Span], declared: [Span]) {
-  // It's judged by the clock that a check-in would find now. Only a copy is counted, since the last
-  // few seconds may yet be restored.
-  var by_now = copy self
-  by_now.count(approval.at, cover, declared)
+// Extra time is judged as if the student had just checked in.
+pub fn Seat.approve(edit self, take approval: Approval, cover: Cover) {
+  var by_now = @counted_to(approval.at, cover)
   by_now.clock.set_extra(approval.section, approval.extra) catch refusal {
-    // The reason only stands if it holds without those seconds too.
+    // The reason only stands if it holds without the undecided seconds too.
     var decided = copy @clock
     decided.set_extra(approval.section, approval.extra) catch same {
       if same == refusal { fail refusal }
@@ -174,15 +172,13 @@ pub fn Seat.approve(edit self, take approval: Approval, cover: [Span], declared:
   @approvals.push(approval)
 }
 
-pub fn Seat.end(edit self, now: Seconds, cover: [Span], declared: [Span]) {
-  claim @has_ended(old self, now, cover, declared)
+pub fn Seat.end(edit self, now: Seconds, cover: Cover) {
+  claim @has_ended(old self, now, cover)
 
-  @count(now, cover, declared)
+  @count(now, cover)
   @clock.close_all()
 }
 
-pub spec fn Seat.has_ended(self, was: Seat, now: Int, cover: [Span], declared: [Span]) -> Bool {
-  self == Seat { ..was, clock: @clock }
-    and @has_counted(was, now, cover, declared)
-    and @clock.is_finished()
+pub spec fn Seat.has_ended(self, was: Seat, now: Int, cover: Cover) -> Bool {
+  self == Seat { ..was, clock: @clock } and @has_counted(was, now, cover) and @clock.is_finished()
 }

@@ -1,13 +1,14 @@
 // The saved data, and the rules that every change to it has to follow.
 import server/saved_state
 import server/store
-import ./declaration { Declaration }
+import ./cover { Cover, Span, is_in_any }
+import ./declaration { Declaration, any_covers }
 import ./exam { Exam }
 import ./exam_clock { Presence, Seconds }
 import ./plan { Name, Question }
 import ./policy { Policy }
 import ./protocol { Choice }
-import ./room { Sitter, Span }
+import ./room { Sitter }
 import ./seat { Seat }
 import ./timeline { Reading }
 import ./validity { fits, is_valid }
@@ -93,15 +94,29 @@ pub spec fn State.is_declared(self, key: SeatKey, policy: Policy, second: Int) -
   declaration.any_covers(@declarations_in(key.0), policy, key.1, second)
 }
 
-pub spec fn exact_cover(declarations: Declarations, key: SeatKey, policy: Policy) -> [Span] {
-  declaration.exact_cover(declarations.row(key.0) else [], policy, key.1)
+// `cover_for`, as claims name it, with no sum that could overflow.
+pub spec fn exact_cover(declarations: Declarations, exam: Exam, student: Name) -> Cover {
+  opaque
+
+  // It covers just what the report lists.
+  spec all = declarations.row(exam.name) else []
+  claim every second in 0..Int.max_value() {
+    is_in_any(result.room, second) == exam.room.covers(exam.policy, second)
+      and is_in_any(result.declared, second) == any_covers(all, exam.policy, student, second)
+  }
+
+  Cover {
+    room: exam.room.exact_spans(exam.policy),
+    declared: declaration.exact_spans(declarations.row(exam.name) else [], exam.policy, student),
+  }
 }
 
-pub fn declared_cover(declarations: Declarations, key: SeatKey, policy: Policy) -> List<Span> {
-  claim result == exact_cover(declarations, key, policy)
+pub fn cover_for(declarations: Declarations, exam: Exam, student: Name) -> Cover {
+  claim result == exact_cover(declarations, exam, student)
 
   // Every request comes here, so it reads the declarations without copying them.
-  declarations.read(key.0, all => declaration.cover(all, policy, key.1)) else []
+  declared = declarations.read(exam.name, all => declaration.spans_for(all, exam.policy, student))
+  Cover { room: exam.room.spans(exam.policy), declared: declared else [] }
 }
 
 // One student's answers to one section, in the order of its questions.
@@ -154,8 +169,7 @@ pub fn State.catch_up(edit self, reading: Reading) {
   (sitters, cut_off) = call_roll(@seats, @declarations, exam, was_down)
   began = exam.room.observe(exam.policy, Span { from: previous, to: now }, was_down, sitters)
   if began is some(from) { rebook(edit @seats, exam.name, from) }
-  (decided, cover) = (now - exam.policy.lookback(), exam.room.cover(exam.policy))
-  count_absences(edit @seats, cut_off, decided, cover, @declarations, exam.policy)
+  count_absences(edit @seats, cut_off, now - exam.policy.lookback(), @declarations, exam)
   @exams.put(exam.name, exam)
 }
 
@@ -234,8 +248,8 @@ fn is_silent(seat: Seat, exam: Exam) -> Bool {
 }
 
 fn ran_out(seat: Seat, key: SeatKey, declarations: Declarations, exam: Exam) -> Seconds? {
-  declared = declared_cover(declarations, key, exam.policy)
-  exam.room.ran_out(exam.policy, seat.clock, seat.last_heard, exam.timeline.now, declared)
+  cover = cover_for(declarations, exam, key.1)
+  exam.room.ran_out(seat.clock, seat.last_heard, exam.timeline.now, cover)
 }
 
 // Returns those who have arrived, and the keys of those among them who are cut off.
@@ -334,14 +348,13 @@ fn count_absences(
   edit seats: Seats,
   keys: [SeatKey],
   decided: Int,
-  cover: [Span],
   declarations: Declarations,
-  policy: Policy,
+  exam: Exam,
 ) {
   claim every key: SeatKey {
     if keys.has(key) and (old seats).row(key) is some(was) {
       seats.row(key) is some(seat)
-        and seat.was_cut_off(was, decided, cover, exact_cover(declarations, key, policy))
+        and seat.was_cut_off(was, decided, exact_cover(declarations, exam, key.1))
     } else {
       seats.row(key) == (old seats).row(key)
     }
@@ -351,14 +364,14 @@ fn count_absences(
     invariant every other: SeatKey {
       if keys[..done].has(other) and (old seats).row(other) is some(was) {
         seats.row(other) is some(seat)
-          and seat.was_cut_off(was, decided, cover, exact_cover(declarations, other, policy))
+          and seat.was_cut_off(was, decided, exact_cover(declarations, exam, other.1))
       } else {
         seats.row(other) == (old seats).row(other)
       }
     }
 
-    declared = declared_cover(declarations, key, policy)
-    _ = seats.update(key, seat => seat.cut_off(decided, cover, declared))
+    cover = cover_for(declarations, exam, key.1)
+    _ = seats.update(key, seat => seat.cut_off(decided, cover))
   }
 }
 

@@ -4,7 +4,7 @@ import ./exam { Exam }
 import ./plan { Name, Question }
 import ./protocol { Choice, Reply, Request, SignIn }
 import ./seat { Seat }
-import ./state { AnswerKey, SeatKey, State, answers_in, declared_cover }
+import ./state { AnswerKey, SeatKey, State, answers_in, cover_for }
 import ./timeline { Reading }
 import ./validity { is_valid }
 
@@ -97,8 +97,7 @@ pub fn respond(edit state: State, session: Session, request: Request, reading: R
   exam = state.exams.get(session.key.0) else panic("exams are never removed")
   var seat = state.seats.get(session.key) else panic("seats are never removed")
   if exam.phase is :running {
-    declared = declared_cover(state.declarations, session.key, exam.policy)
-    seat.check_in(exam.timeline.now, exam.room.cover(exam.policy), declared)
+    seat.check_in(exam.timeline.now, cover_for(state.declarations, exam, session.key.1))
   }
 
   reply: Reply = match request {

@@ -9,7 +9,7 @@ import ./plan { Name, Plan, Question }
 import ./policy { Policy }
 import ./protocol { Choice }
 import ./seat { Approval, Seat, new_code }
-import ./state { AnswerKey, Entered, EnteredKey, SeatKey, State, declared_cover, exact_cover }
+import ./state { AnswerKey, Entered, EnteredKey, SeatKey, State, cover_for, exact_cover }
 import ./timeline { Reading, Timeline }
 import ./validity { fits, is_valid }
 
@@ -214,8 +214,7 @@ fn approve(edit state: State, extra: Extra) -> Text {
   key: SeatKey = (exam.name, extra.student)
   var seat = state.seats.get(key) else fail no_such_student(exam, extra.student)
   approval = Approval { at: exam.timeline.now, section, extra: extra.seconds, reason: extra.reason }
-  declared = declared_cover(state.declarations, key, exam.policy)
-  seat.approve(approval, exam.room.cover(exam.policy), declared) catch refusal {
+  seat.approve(approval, cover_for(state.declarations, exam, extra.student)) catch refusal {
     fail match refusal {
       :section_closed => has_closed(extra.student, extra.section)
       :already_used => Refused { why: "{extra.student} has already used that much time" }
@@ -242,8 +241,7 @@ fn enter(edit state: State, slip: Slip) -> Text {
       and not sitter.closes_by(
         found,
         latest.timeline.now,
-        latest.room.cover(latest.policy),
-        declared_cover(old state.declarations, (latest.name, slip.student), latest.policy),
+        cover_for(old state.declarations, latest, slip.student),
       ))
 
   exam = running_exam(state)
@@ -263,8 +261,7 @@ fn enter(edit state: State, slip: Slip) -> Text {
 
   // A silent student's clock is behind, so it can show a section as open after its deadline.
   // Those seconds may yet be restored.
-  declared = declared_cover(state.declarations, key, exam.policy)
-  if seat.closes_by(section, exam.timeline.now, exam.room.cover(exam.policy), declared) {
+  if seat.closes_by(section, exam.timeline.now, cover_for(state.declarations, exam, slip.student)) {
     fail undecided(slip.student, slip.section)
   }
 
@@ -391,25 +388,19 @@ fn end(edit state: State) -> Text {
 
   exam = latest_exam(state)
   if exam.phase is :ended { fail Refused { why: "{exam.name} has already ended" } }
-  cover = exam.room.cover(exam.policy)
   keys = state.seats.all().under(exam.name).keys()
   for done, key in keys {
     invariant every other: SeatKey {
       if keys[..done].has(other) and (old state).seats.row(other) is some(was) {
         state.seats.row(other) is some(seat)
-          and seat.has_ended(
-            was,
-            exam.timeline.now,
-            cover,
-            exact_cover(state.declarations, other, exam.policy),
-          )
+          and seat.has_ended(was, exam.timeline.now, exact_cover(state.declarations, exam, other.1))
       } else {
         state.seats.row(other) == (old state).seats.row(other)
       }
     }
 
-    declared = declared_cover(state.declarations, key, exam.policy)
-    _ = state.seats.update(key, seat => seat.end(exam.timeline.now, cover, declared))
+    cover = cover_for(state.declarations, exam, key.1)
+    _ = state.seats.update(key, seat => seat.end(exam.timeline.now, cover))
   }
 
   state.exams.put(exam.name, Exam { ..exam, phase: :ended })
