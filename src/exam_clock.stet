@@ -195,8 +195,11 @@ pub spec fn ExamClock.has_run_on(self, was: ExamClock) -> Bool {
 
 pub fn ExamClock.is_finished(self) -> Bool { @current == @stages.size }
 
-// A clock with the time and allowance that this one has left, but at this second and with no past.
-pub fn ExamClock.moved_to(self, second: Seconds) -> ExamClock {
+// A scratch clock that has the time and allowance that this one has left, and starts at `second`.
+// It's for asking when that time would run out, and is never saved. No clock can be set back, so
+// it's a new one, and since a ledger has to explain every second, the earlier ones are booked as
+// waiting, which costs nothing.
+pub fn ExamClock.remainder_from(self, second: Seconds) -> ExamClock {
   ExamClock {
     stages: @stages,
     current: @current,

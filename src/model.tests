@@ -46,7 +46,7 @@ data Venue {
   now: Int = 0,
   outages: List<(Int, Int)> = [],
   is_out: Bool = false,
-  fatal_death: Int = 0,  // The last check-in that the latest outage goes by.
+  judged_at: Int = 0,  // The second that the latest outage goes by.
   declared: List<Declared> = [],
   has_ended: Bool = false,
 }
@@ -177,11 +177,11 @@ fn Model.pass(edit self, seconds: Int, is_restart: Bool) {
 
   @venue.now = now
   fatal = deaths.filter(death => was_down or @is_fatal(death, lately, last_out))
-  if ongoing is none { @venue.fatal_death = fatal.min() else previous }
+  if ongoing is none { @venue.judged_at = fatal.min() else previous }
   var in_use = 0, silent = List<Int>()
   for student in @students {
     heard = student.heard else continue
-    if student.stage == finished or student.had_run_out(@venue.fatal_death, @venue) { continue }
+    if student.stage == finished or student.had_run_out(@venue.judged_at, @venue) { continue }
     in_use += 1
     if student.is_away {
       silent.push(heard)

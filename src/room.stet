@@ -7,12 +7,13 @@ import ./policy { Policy }
 // `daemon_down` is for how much of it the daemon wasn't running, or couldn't save.
 pub data Outage { from: Seconds, to: Seconds, daemon_down: Seconds = 0 }
 
-// A student who has arrived. One whose clock has finished is never cut off. The clock of one who is
-// cut off lags, so `ran_out` says when their last section did, if it has.
+// A student who has arrived, as the room's rule sees them.
 pub data Sitter {
   arrived: Seconds = 0,
+
+  // When their last section closed. If they're cut off their clock lags, and this is when it ran
+  // out in the seconds that it has yet to count. Nobody whose clock has finished is cut off.
   finished: Seconds? = none,
-  ran_out: Seconds? = none,
   last_heard: Seconds,
   is_cut_off: Bool,
   was_cut_off: Bool,  // Whether that was already known.
@@ -21,25 +22,30 @@ pub data Sitter {
 
 fn Sitter.is_newly_cut_off(self) -> Bool { @is_cut_off and not @was_cut_off }
 
+fn Sitter.had_finished(self, second: Int) -> Bool { @finished is some(end) and end <= second }
+
+// Ask this to tell whether an outage starts, which goes by the room as it was when a terminal died.
 fn Sitter.was_sitting(self, second: Int) -> Bool {
-  @arrived <= second and not (@finished is some(end) and end <= second) and not @had_run_out(second)
+  @arrived <= second and not @had_finished(second)
 }
 
-fn Sitter.had_run_out(self, second: Int) -> Bool { @ran_out is some(end) and end <= second }
-
-// Whether they're still part of the room, in an outage that goes by this check-in.
-fn Sitter.is_in_room(self, death: Seconds) -> Bool { @finished is none and not @had_run_out(death) }
+// Ask this about an outage that has started, which goes by the room as it is now. One who is cut
+// off stays in it if they had time left when it was judged, since the outage stops their clock.
+fn Sitter.is_still_sitting(self, judged_at: Seconds) -> Bool {
+  if @is_cut_off { not @had_finished(judged_at) } else { @finished is none }
+}
 
 pub type Room {
   pub readonly outages: List<Outage> = [],
   pub readonly is_out: Bool = false,  // Whether the last outage is still going on.
 
-  // The last check-in of the terminal that started it. Whoever had run out by then is no part of
-  // it.
-  pub readonly fatal_death: Seconds = 0,
+  // The second that the last outage goes by. Whoever had run out by then is no part of it. It's the
+  // last check-in of the terminal whose dying started it. If the daemon was down, it's the earliest
+  // among the terminals that were still connected, or with none, the daemon's own last save.
+  pub readonly judged_at: Seconds = 0,
 }
 
-pub Room is store.Row
+pub Room is store.Row { judged_at as "fatal_death" }
 
 pub fn Room.new() -> Room { Room {} }
 
@@ -120,7 +126,7 @@ pub fn Room.observe(
     if not old @is_out
         and sitter.is_newly_cut_off()
         and is_share(policy, (old self).away_at(sitters, death), sitting_at(sitters, death)) {
-      result is not none and @fatal_death <= death
+      result is not none and @judged_at <= death
     }
   }
 
@@ -129,7 +135,9 @@ pub fn Room.observe(
   claim if result is some(from) {
     from >= lately
       and every sitter in sitters {
-        if sitter.is_cut_off and sitter.is_in_room(@fatal_death) and sitter.last_heard >= lately {
+        if sitter.is_cut_off
+            and sitter.is_still_sitting(@judged_at)
+            and sitter.last_heard >= lately {
           from <= sitter.last_heard
         }
       }
@@ -158,23 +166,23 @@ pub fn Room.observe(
 
   // Nobody who had finished or run out by the dead terminal's last check-in makes up the share.
   claim if not was_down and result is not none {
-    is_share(policy, ever_away(sitters, @fatal_death), sitting_at(sitters, @fatal_death))
+    is_share(policy, ever_away(sitters, @judged_at), sitting_at(sitters, @judged_at))
       and any sitter in sitters {
-        sitter.is_newly_cut_off() and sitter.last_heard == @fatal_death
+        sitter.is_newly_cut_off() and sitter.last_heard == @judged_at
       }
   }
 
   // An outage lasts while the room's share is cut off, however long ago each terminal died.
-  spec in_use = sitters.count(sitter => sitter.is_in_room(old @fatal_death))
-  spec dead = sitters.count(sitter => sitter.is_in_room(old @fatal_death) and sitter.is_cut_off)
+  spec in_use = sitters.count(sitter => sitter.is_still_sitting(old @judged_at))
+  spec dead = sitters.count(sitter => sitter.is_still_sitting(old @judged_at) and sitter.is_cut_off)
   claim if old @is_out {
-    @is_out == (was_down or is_share(policy, dead, in_use)) and @fatal_death == old @fatal_death
+    @is_out == (was_down or is_share(policy, dead, in_use)) and @judged_at == old @judged_at
   }
 
   daemon_down = if was_down { passed.to - passed.from } else { 0 }
   if @is_out {
-    silent = sitters.count(sitter => sitter.is_in_room(@fatal_death) and sitter.is_cut_off)
-    sitting = sitters.count(sitter => sitter.is_in_room(@fatal_death))
+    silent = sitters.count(sitter => sitter.is_still_sitting(@judged_at) and sitter.is_cut_off)
+    sitting = sitters.count(sitter => sitter.is_still_sitting(@judged_at))
     @is_out = was_down or policy.is_whole_room(silent, sitting)
     edit outage = @outages[@outages.size - 1]
     outage.to = passed.to
@@ -187,8 +195,8 @@ pub fn Room.observe(
   @is_out = was_down or fatal_death is not none
   if not @is_out { return none }
 
-  @fatal_death = fatal_death else passed.from
-  sitting = sitters.filter(sitter => sitter.is_in_room(@fatal_death))
+  @judged_at = fatal_death else passed.from
+  sitting = sitters.filter(sitter => sitter.is_still_sitting(@judged_at))
   cut_offs = sitting.filter_map(sitter => @cut_off_at(sitter))
   from = cut_offs.filter(last_heard => last_heard >= since).min() else passed.from
   @outages.push(Outage { from, to: passed.to, daemon_down })
@@ -265,12 +273,13 @@ pub fn Room.ran_out(
 ) -> Seconds? {
   var start = clock.counted
 
-  // Their clock has stood still since it began.
+  // That outage has stopped their clock since they fell into it. So the time that they have left is
+  // what they had then, and it's counted down from there.
   if @is_out and cover.room.pop() is some(ongoing) {
     start = min(start, max(ongoing.from, last_heard))
   }
 
-  var by_now = clock.moved_to(start)
+  var by_now = clock.remainder_from(start)
   cover.count_absence(edit by_now, now)
   if by_now.is_finished() { by_now.counted } else { none }
 }

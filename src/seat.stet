@@ -64,12 +64,12 @@ pub spec fn Seat.has_only_aged(self, was: Seat) -> Bool {
 
 pub fn Seat.is_sitting(self) -> Bool { @link is not :not_arrived and not @clock.is_finished() }
 
+// `ran_out` is for a student who is cut off, whose clock may not show it yet.
 pub fn Seat.sitter(self, is_cut_off: Bool, ran_out: Seconds?) -> Sitter {
   first = @clock.ledger.first()
   Sitter {
     arrived: if first is some(entry) and entry.use is :waiting { entry.seconds } else { 0 },
-    finished: if @clock.is_finished() { @clock.counted } else { none },
-    ran_out,
+    finished: if @clock.is_finished() { @clock.counted } else { ran_out },
     last_heard: @last_heard,
     is_cut_off,
     was_cut_off: @link is :cut_off,

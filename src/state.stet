@@ -272,7 +272,7 @@ fn call_roll(
       key.0 == exam.name
         and seats.row(key) is some(seat)
         and sitter
-          == seat.sitter(seat.is_sitting() and (was_down or is_silent(seat, exam)), sitter.ran_out)
+          == seat.sitter(seat.is_sitting() and (was_down or is_silent(seat, exam)), sitter.finished)
     }
   }
 
@@ -293,7 +293,7 @@ fn call_roll(
           and seats.row(key) is some(seat)
           and sitter == seat.sitter(
             seat.is_sitting() and (was_down or is_silent(seat, exam)),
-            sitter.ran_out,
+            sitter.finished,
           )
       }
     }
