@@ -1,4 +1,7 @@
-// Tells an outage of the whole room from students' own disconnections.
+// Tells an outage of the whole room from students' own disconnections. The rules that its claims
+// name are in room_spec.stet.
+part room_spec
+
 import server/store
 import ./cover { Cover, Span, is_in_any }
 import ./exam_clock { ExamClock, Seconds }
@@ -49,52 +52,6 @@ pub Room is store.Row { judged_at as "fatal_death" }
 
 pub fn Room.new() -> Room { Room {} }
 
-// Whether this second is in an outage that the report lists, or in the grace period after one.
-pub spec fn Room.covers(self, policy: Policy, second: Int) -> Bool {
-  any outage in @outages { outage.from <= second < outage.to + policy.grace }
-}
-
-// An outage that's still going on has been recorded up to this time.
-pub spec fn Room.is_recorded_to(self, now: Int) -> Bool {
-  if @is_out {
-    @outages.last() is some(outage) and outage.from <= outage.to and outage.to == now
-  }
-}
-
-spec fn is_share(policy: Policy, cut_off: Int, sitting: Int) -> Bool {
-  cut_off >= 2 and 100 * cut_off >= policy.room_percent * sitting
-}
-
-spec fn sitting_at(sitters: [Sitter], second: Seconds) -> Int {
-  sitters.count(sitter => sitter.was_sitting(second))
-}
-
-// How many of those are cut off, or were at that second and came back after the room was last out.
-spec fn Room.away_at(self, sitters: [Sitter], second: Seconds) -> Int {
-  last_out = @outages.last()?.to else 0
-  sitters.count(sitter => {
-    sitter.was_sitting(second)
-      and (sitter.is_cut_off
-        or (sitter.past_absence is some(absence)
-          and absence.from <= second < absence.to
-          and absence.to > last_out))
-  })
-}
-
-spec fn away_since(sitters: [Sitter], second: Int) -> Int {
-  sitters.count(sitter => {
-    sitter.is_cut_off
-      or (sitter.past_absence is some(absence) and max(absence.from, absence.to) >= second)
-  })
-}
-
-// How many of those who were sitting at that second have ever been cut off.
-spec fn ever_away(sitters: [Sitter], second: Seconds) -> Int {
-  sitters.count(sitter => {
-    sitter.was_sitting(second) and (sitter.is_cut_off or sitter.past_absence is not none)
-  })
-}
-
 // Records whether the room was out during the time since the daemon last looked. If that's
 // a new outage, returns when it began, which may be before that time.
 pub fn Room.observe(
@@ -104,107 +61,60 @@ pub fn Room.observe(
   was_down: Bool,
   sitters: [Sitter],
 ) -> Seconds? {
-  // No outage is taken back, and only a new one reaches into the past.
-  claim if old @is_recorded_to(passed.from)
-      and passed.from <= passed.to
-      and every sitter in sitters {
-        sitter.last_heard <= passed.from and (sitter.past_absence?.from else 0) <= passed.from
-      } {
-    @is_recorded_to(passed.to)
-      and every second in 0..passed.from {
-        @covers(policy, second)
-          == ((old self).covers(policy, second) or (result is some(from) and second >= from))
-      }
-      and if was_down {
-        every second in passed.from..passed.to { @covers(policy, second) }
-      }
-  }
+  claim @keeps_the_record(old self, policy, passed, was_down, sitters, result)
+  claim if old @is_out { @lasts_with_the_share(old self, policy, was_down, sitters) }
+  claim if not old @is_out { @misses_no_outage(old self, policy, sitters, result) }
+  claim if result is some(from) { @reaches_back_to(from, policy, passed, sitters) }
+  claim if not was_down { @needs_recent_deaths(policy, passed, sitters, result) }
+  claim if not was_down and result is not none { @leaves_out_the_finished(policy, sitters) }
 
-  // If a terminal's dying left the room's share cut off, an outage starts.
-  claim every sitter in sitters {
-    death = sitter.last_heard
-    if not old @is_out
-        and sitter.is_newly_cut_off()
-        and is_share(policy, (old self).away_at(sitters, death), sitting_at(sitters, death)) {
-      result is not none and @judged_at <= death
-    }
-  }
+  if not @is_out { return @start_outage(policy, passed, was_down, sitters) }
+  @continue_outage(policy, passed, was_down, sitters)
+  none
+}
 
-  // It reaches back to the earliest last check-in that's within two silence limits.
-  spec lately = passed.from - 2 * policy.silence
-  claim if result is some(from) {
-    from >= lately
-      and every sitter in sitters {
-        if sitter.is_cut_off
-            and sitter.is_still_sitting(@judged_at)
-            and sitter.last_heard >= lately {
-          from <= sitter.last_heard
-        }
-      }
-      and (from == passed.from or any sitter in sitters {
-        if sitter.is_cut_off {
-          sitter.last_heard == from
-        } else {
-          sitter.past_absence?.from == from
-        }
-      })
-  }
-
-  // One terminal is never the room, and those who finish after a terminal dies don't make it one.
-  spec is_prompt = every sitter in sitters {
-    if sitter.is_newly_cut_off() { sitter.last_heard >= lately }
-  }
-
-  spec lately_cut_off = away_since(sitters, lately)
-  claim if not was_down and is_prompt and lately_cut_off < 2 { not @is_out and result is none }
-  claim if not was_down and is_prompt and result is not none {
-    any sitter in sitters {
-      sitter.is_newly_cut_off()
-        and is_share(policy, lately_cut_off, sitting_at(sitters, sitter.last_heard))
-    }
-  }
-
-  // Nobody who had finished or run out by the dead terminal's last check-in makes up the share.
-  claim if not was_down and result is not none {
-    is_share(policy, ever_away(sitters, @judged_at), sitting_at(sitters, @judged_at))
-      and any sitter in sitters {
-        sitter.is_newly_cut_off() and sitter.last_heard == @judged_at
-      }
-  }
-
-  // An outage lasts while the room's share is cut off, however long ago each terminal died.
-  spec in_use = sitters.count(sitter => sitter.is_still_sitting(old @judged_at))
-  spec dead = sitters.count(sitter => sitter.is_still_sitting(old @judged_at) and sitter.is_cut_off)
-  claim if old @is_out {
-    @is_out == (was_down or is_share(policy, dead, in_use)) and @judged_at == old @judged_at
-  }
-
-  daemon_down = if was_down { passed.to - passed.from } else { 0 }
-  if @is_out {
-    silent = sitters.count(sitter => sitter.is_still_sitting(@judged_at) and sitter.is_cut_off)
-    sitting = sitters.count(sitter => sitter.is_still_sitting(@judged_at))
-    @is_out = was_down or policy.is_whole_room(silent, sitting)
-    edit outage = @outages[@outages.size - 1]
-    outage.to = passed.to
-    outage.daemon_down += daemon_down
-    return none
-  }
-
+// Starts an outage if the daemon was down, or a terminal's dying left the room's share cut off.
+// Returns when it began.
+fn Room.start_outage(
+  edit self,
+  policy: Policy,
+  passed: Span,
+  was_down: Bool,
+  sitters: [Sitter],
+) -> Seconds? {
   since = passed.from - policy.lookback()
   fatal_death = @find_fatal_death(policy, sitters, was_down, since)
-  @is_out = was_down or fatal_death is not none
-  if not @is_out { return none }
+  if not was_down and fatal_death is none { return none }
 
+  @is_out = true
   @judged_at = fatal_death else passed.from
   sitting = sitters.filter(sitter => sitter.is_still_sitting(@judged_at))
   cut_offs = sitting.filter_map(sitter => @cut_off_at(sitter))
   from = cut_offs.filter(last_heard => last_heard >= since).min() else passed.from
+  daemon_down = if was_down { passed.to - passed.from } else { 0 }
   @outages.push(Outage { from, to: passed.to, daemon_down })
   from
 }
 
+// Extends the last outage to the present, and ends it there unless the room is still out.
+fn Room.continue_outage(
+  edit self,
+  policy: Policy,
+  passed: Span,
+  was_down: Bool,
+  sitters: [Sitter],
+) {
+  silent = sitters.count(sitter => sitter.is_still_sitting(@judged_at) and sitter.is_cut_off)
+  sitting = sitters.count(sitter => sitter.is_still_sitting(@judged_at))
+  @is_out = was_down or policy.is_whole_room(silent, sitting)
+  edit outage = @outages[@outages.size - 1]
+  outage.to = passed.to
+  if was_down { outage.daemon_down += passed.to - passed.from }
+}
+
 // It takes a newly dead terminal to start an outage. Otherwise two students who had walked out
 // would become one as soon as everyone else had finished. Returns the earliest one's last check-in.
+// If the daemon was down, any of them will do.
 fn Room.find_fatal_death(
   self,
   policy: Policy,
@@ -290,12 +200,4 @@ pub fn Room.spans(self, policy: Policy) -> List<Span> {
   claim every second: Int { is_in_any(result, second) == @covers(policy, second) }
 
   @outages.map(outage => Span { from: outage.from, to: outage.to + policy.grace })
-}
-
-// `spans`, as claims name it, with no sum that could overflow.
-pub spec fn Room.exact_spans(self, policy: Policy) -> [Span] {
-  @outages.map(outage => Span {
-    from: outage.from,
-    to: min(outage.to + policy.grace, Int.max_value()),
-  })
 }
