@@ -3,6 +3,7 @@ import tasks
 import server/rules
 import ./exam { Exam }
 import ./state { database }
+import ./timekeeping { catch_up }
 import ./timeline { Reading }
 
 // A moment at which the daemon was awake, and so should have saved.
@@ -42,7 +43,7 @@ fn save_each_second(run: Int) {
   while tasks.sleep(1s) is :woke {
     if running_exam() is none { continue }
     reading = timeline.read_clocks(run)
-    database.change(rules.no_caller(), (state, _) => state.catch_up(reading)) catch e {
+    database.change(rules.no_caller(), (state, _) => catch_up(edit state, reading)) catch e {
       if not tasks.is_canceled() { Log.line("can't save the time: {e}") }
     }
   }

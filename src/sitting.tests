@@ -10,6 +10,7 @@ import ./seat { Seat }
 import ./state { State }
 import ./student { Session }
 import ./supervisor { Change, Declare, Extra, Slip, SlipChoice }
+import ./timekeeping { catch_up }
 import ./timeline { Reading }
 
 pub type Who = asha | bala | chitra | dev
@@ -61,6 +62,14 @@ pub fn Sitting.of_physics(policy: Policy, minutes: Int, students: List<Name>) ->
   start(policy, [Section { name: "physics", minutes, questions: 5 }], students)
 }
 
+// Physics lasts all day, and everyone has signed in.
+pub fn Sitting.all_day(allowance: Int) -> Sitting {
+  students: List<Name> = Who.all.map(who => who.name)
+  var sitting = Sitting.of_physics(policy_with(allowance, grace: 180), 1_440, students)
+  for name in students { _ = sitting.sign_in(name) }
+  sitting
+}
+
 // The center's usual silence limit and share.
 pub fn policy_with(allowance: Int, grace: Int) -> Policy {
   Policy { silence: 15, allowance, room_percent: 75, grace }
@@ -72,7 +81,7 @@ pub fn Sitting.play(edit self, event: Event) -> Text {
     :pass(seconds) | :restart(seconds) => {
       if event is :restart(_) { @run += 1 }
       @now += seconds
-      @state.catch_up(@reading())
+      catch_up(edit @state, @reading())
       ""
     }
     :sign_in(who) => @sign_in(who.name)

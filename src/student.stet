@@ -5,6 +5,7 @@ import ./plan { Name, Question }
 import ./protocol { Choice, Reply, Request, SignIn }
 import ./seat { Seat }
 import ./state { AnswerKey, SeatKey, State, answers_in, cover_for }
+import ./timekeeping { catch_up, has_booked, has_kept_time, has_only_aged }
 import ./timeline { Reading }
 import ./validity { is_valid }
 
@@ -93,7 +94,7 @@ pub fn respond(edit state: State, session: Session, request: Request, reading: R
   }
 
   if session.is_replaced(state) { return :refused(:replaced) }
-  state.catch_up(reading)
+  catch_up(edit state, reading)
   exam = state.exams.get(session.key.0) else panic("exams are never removed")
   var seat = state.seats.get(session.key) else panic("seats are never removed")
   if exam.phase is :running {
@@ -114,7 +115,7 @@ pub fn respond(edit state: State, session: Session, request: Request, reading: R
 
 // Whether everyone else keeps their answers, code and session, and their clocks have only run on.
 spec fn leaves_others_alone(state: State, was: State, own: SeatKey) -> Bool {
-  every key: SeatKey { key == own or state.has_only_aged(was, key) } and every key: AnswerKey {
+  every key: SeatKey { key == own or has_only_aged(state, was, key) } and every key: AnswerKey {
     (key.0, key.1) == own or state.answers.row(key) == was.answers.row(key)
   }
 }
@@ -123,8 +124,8 @@ spec fn leaves_others_alone(state: State, was: State, own: SeatKey) -> Bool {
 // clock has counted was booked by the policy.
 spec fn has_counted_to_now(state: State, was: State, key: SeatKey, reading: Reading) -> Bool {
   (some(exam), some(seat)) = (was.exams.row(key.0), state.seats.row(key)) else return false
-  state.has_kept_time(was, key.0, reading)
-    and every anyone: SeatKey { state.has_booked(was, anyone, reading) }
+  has_kept_time(state, was, key.0, reading)
+    and every anyone: SeatKey { has_booked(state, was, anyone, reading) }
     and if exam.phase is :running {
       now = exam.timeline.time_of(reading)
       seat.link is :connected

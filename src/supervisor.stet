@@ -10,6 +10,7 @@ import ./policy { Policy }
 import ./protocol { Choice }
 import ./seat { Approval, Seat, new_code }
 import ./state { AnswerKey, Entered, EnteredKey, SeatKey, State, cover_for, exact_cover }
+import ./timekeeping { catch_up, has_only_aged }
 import ./timeline { Reading, Timeline }
 import ./validity { fits, is_valid }
 
@@ -52,7 +53,7 @@ pub fn carry_out(edit state: State, change: Change, policy: Policy, reading: Rea
   claim if succeeds and change is :enter(slip) {
     has_entered(state, old state, slip)
       and keeps_exams(state, old state, may_restore: false)
-      and every key: SeatKey { state.has_only_aged(old state, key) }
+      and every key: SeatKey { has_only_aged(state, old state, key) }
   }
 
   // An order is carried out at the time that was read for it.
@@ -63,7 +64,7 @@ pub fn carry_out(edit state: State, change: Change, policy: Policy, reading: Rea
     state.exams.row(was.name)?.timeline.now == was.timeline.time_of(reading)
   }
 
-  state.catch_up(reading)
+  catch_up(edit state, reading)
   prove is_fair_order(state, old state, may_restore: false)
   match change {
     :load(plan) => load(edit state, plan, policy, reading)
@@ -314,7 +315,7 @@ fn declare(edit state: State, order: Declare) -> Text {
       and listed.last() is some(added)
       and (added.from, added.to) == (order.from else latest.timeline.now, order.to)
       and identical(added.students, order.students)
-      and every key: SeatKey { state.has_restored(old state, key, latest, added) }
+      and every key: SeatKey { has_restored(state, old state, key, latest, added) }
   }
 
   exam = running_exam(state)
@@ -335,12 +336,47 @@ fn declare(edit state: State, order: Declare) -> Text {
     reason: order.reason,
   }
 
-  state.restore_declared(exam, outage)
+  restore_declared(edit state, exam, outage)
   var all = state.declarations_in(exam.name)
   all.push(outage)
   number = all.size
   state.declarations.put(exam.name, all)
   "declared outage {number}\n{too_late(state, exam, outage)}"
+}
+
+// Gives a new declaration's students back the seconds of it that have already been counted.
+fn restore_declared(edit state: State, exam: Exam, outage: Declaration) {
+  claim every key: SeatKey { has_restored(state, old state, key, exam, outage) }
+
+  span = outage.span(exam.policy)
+  keys = state.seats.all().under(exam.name).keys()
+  for done, key in keys {
+    invariant every other: SeatKey {
+      if keys[..done].has(other) {
+        has_restored(state, old state, other, exam, outage)
+      } else {
+        state.seats.row(other) == (old state.seats).row(other)
+      }
+    }
+
+    if outage.applies_to(key.1) {
+      _ = state.seats.update(key, seat => seat.restore_declared(span))
+    }
+  }
+}
+
+spec fn has_restored(
+  state: State,
+  was: State,
+  key: SeatKey,
+  exam: Exam,
+  outage: Declaration,
+) -> Bool {
+  if key.0 == exam.name and outage.applies_to(key.1) and was.seats.row(key) is some(earlier) {
+    state.seats.row(key) is some(seat) and seat.is_restored(earlier, outage.exact_span(exam.policy))
+  } else {
+    state.seats.row(key) == was.seats.row(key)
+  }
 }
 
 fn too_late(state: State, exam: Exam, outage: Declaration) -> Text {
