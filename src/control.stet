@@ -13,8 +13,9 @@ import server/saved_state
 import ./policy { Policy }
 import ./pulse
 import ./queueing { Served }
+import ./refused { Refused }
 import ./state { database }
-import ./supervisor { Change, Order, Refused }
+import ./supervisor { Change, Order }
 import ./timeline { Reading }
 
 const max_order_bytes = 1 << 20  // The largest plan takes about 140 KB.
@@ -64,7 +65,7 @@ fn respond(socket: net.ConnId, line: [u8], policy: Policy, reading: Reading) -> 
     }
     // A query saves nothing, so it works even when the disk is full.
     :query(query) => :done(supervisor.look_up(database.state(), query, pulse.is_failing()) catch e {
-      return :failed(e.why)
+      return :failed(e.why())
     })
   }
 }
@@ -75,7 +76,7 @@ fn save(change: Change, policy: Policy, reading: Reading) -> Outcome {
     (state, _) => supervisor.carry_out(edit state, change, policy, reading),
   ) catch e {
     return match e {
-      Refused(refused) => :failed(refused.why)
+      Refused(refused) => :failed(refused.why())
       error.Error(failure) if failure.had_no_effect() => :failed("nothing was saved: {failure}")
       error.Error(failure) => :failed("it may or may not have been saved: {failure}")
     }

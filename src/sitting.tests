@@ -120,7 +120,7 @@ fn Sitting.ask(edit self, name: Name, request: Request) -> Text {
 fn Sitting.order(edit self, change: Change) -> Text {
   var draft = copy @state
   shown = supervisor.carry_out(edit draft, change, @policy, @reading()) catch e {
-    @last_refusal = e.why
+    @last_refusal = e.why()
     return "refused"
   }
 

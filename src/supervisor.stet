@@ -8,6 +8,7 @@ import ./exam_clock { Limit, Seconds }
 import ./plan { Name, Plan, Question }
 import ./policy { Policy }
 import ./protocol { Choice }
+import ./refused { Refused }
 import ./seat { Approval, Seat, new_code }
 import ./state { AnswerKey, Entered, EnteredKey, SeatKey, State, cover_for, exact_cover }
 import ./timekeeping { catch_up, has_only_aged }
@@ -39,8 +40,6 @@ pub type Query = codes | report(exam: Name?, student: Name?) | answers(exam: Nam
 
 pub type Order = change(Change) | query(Query)
 pub Order is Json
-
-pub data Refused { why: Text }
 
 // Returns what the supervisor is shown. The caller has to discard the edits of a refused change.
 pub fn carry_out(edit state: State, change: Change, policy: Policy, reading: Reading) -> Text
@@ -125,44 +124,24 @@ pub fn look_up(state: State, query: Query, cannot_save: Bool = false) -> Text fa
 
 fn find_exam(state: State, name: Name?) -> Exam {
   given = name else return latest_exam(state)
-  state.exams.get(given) else fail Refused { why: "there is no exam named {given}" }
+  state.exams.get(given) else fail Refused.no_such_exam(given)
 }
 
-fn no_such_student(exam: Exam, student: Name) -> Refused {
-  Refused { why: "{exam.name} has no student named {student}" }
-}
-
-fn no_such_section(exam: Exam, section: Name) -> Refused {
-  Refused { why: "{exam.name} has no section named {section}" }
-}
-
-fn has_closed(student: Name, section: Name) -> Refused {
-  Refused { why: "{section} has already closed for {student}" }
-}
-
-fn undecided(student: Name, section: Name) -> Refused {
-  Refused { why: "{student}'s time in {section} isn't decided yet, so try again shortly" }
-}
-
-fn latest_exam(state: State) -> Exam {
-  state.latest_exam() else fail Refused { why: "no exam has been loaded" }
-}
+fn latest_exam(state: State) -> Exam { state.latest_exam() else fail Refused.no_exam }
 
 fn running_exam(state: State) -> Exam {
   exam = latest_exam(state)
-  if exam.phase is not :running { fail Refused { why: "{exam.name} isn't running" } }
+  if exam.phase is not :running { fail Refused.not_running(exam.name) }
   exam
 }
 
 fn load(edit state: State, plan: Plan, policy: Policy, reading: Reading) -> Text {
   claim if succeeds { is_fair_order(state, old state, may_restore: false) }
 
-  if state.exams.has(plan.name) {
-    fail Refused { why: "there is already an exam named {plan.name}" }
-  }
+  if state.exams.has(plan.name) { fail Refused.name_taken(plan.name) }
 
   if state.latest_exam() is some(latest) and latest.phase is not :ended {
-    fail Refused { why: "{latest.name} has to be ended first" }
+    fail Refused.not_ended(latest.name)
   }
 
   exam = Exam { name: plan.name, sections: plan.sections, policy, timeline: Timeline(reading) }
@@ -193,9 +172,7 @@ fn start(edit state: State, reading: Reading) -> Text {
   claim if succeeds { is_fair_order(state, old state, may_restore: false) }
 
   exam = latest_exam(state)
-  if exam.phase is not :loaded {
-    fail Refused { why: "{exam.name} is already {exam.phase.name}" }
-  }
+  if exam.phase is not :loaded { fail Refused.too_late_to_start(exam.name, exam.phase) }
 
   state.exams.put(exam.name, Exam { ..exam, phase: :running, timeline: Timeline(reading) })
   "{exam.name} has started\n"
@@ -211,15 +188,16 @@ fn approve(edit state: State, extra: Extra) -> Text {
   }
 
   exam = latest_exam(state)
-  section = exam.find_section(extra.section) else fail no_such_section(exam, extra.section)
+  section =
+    exam.find_section(extra.section) else fail Refused.no_such_section(exam.name, extra.section)
   key: SeatKey = (exam.name, extra.student)
-  var seat = state.seats.get(key) else fail no_such_student(exam, extra.student)
+  var seat = state.seats.get(key) else fail Refused.no_such_student(exam.name, extra.student)
   approval = Approval { at: exam.timeline.now, section, extra: extra.seconds, reason: extra.reason }
   seat.approve(approval, cover_for(state.declarations, exam, extra.student)) catch refusal {
     fail match refusal {
-      :section_closed => has_closed(extra.student, extra.section)
-      :already_used => Refused { why: "{extra.student} has already used that much time" }
-      :undecided => undecided(extra.student, extra.section)
+      :section_closed => Refused.section_closed(extra.student, extra.section)
+      :already_used => Refused.time_used(extra.student)
+      :undecided => Refused.undecided(extra.student, extra.section)
     }
   }
 
@@ -247,23 +225,24 @@ fn enter(edit state: State, slip: Slip) -> Text {
 
   exam = running_exam(state)
   key: SeatKey = (exam.name, slip.student)
-  seat = state.seats.get(key) else fail no_such_student(exam, slip.student)
-  section = exam.find_section(slip.section) else fail no_such_section(exam, slip.section)
+  seat = state.seats.get(key) else fail Refused.no_such_student(exam.name, slip.student)
+  section =
+    exam.find_section(slip.section) else fail Refused.no_such_section(exam.name, slip.section)
   if slip.question > exam.sections[section].questions {
-    fail Refused { why: "{slip.section} has no question {slip.question}" }
+    fail Refused.no_such_question(slip.section, slip.question)
   }
 
-  if seat.link is :not_arrived { fail Refused { why: "{slip.student} hasn't arrived" } }
+  if seat.link is :not_arrived { fail Refused.not_arrived(slip.student) }
   match seat.standing(section) {
-    :not_open_yet => fail Refused { why: "{slip.student} hasn't reached {slip.section}" }
-    :closed => fail has_closed(slip.student, slip.section)
+    :not_open_yet => fail Refused.not_reached(slip.student, slip.section)
+    :closed => fail Refused.section_closed(slip.student, slip.section)
     :open => {}
   }
 
   // A silent student's clock is behind, so it can show a section as open after its deadline.
   // Those seconds may yet be restored.
   if seat.closes_by(section, exam.timeline.now, cover_for(state.declarations, exam, slip.student)) {
-    fail undecided(slip.student, slip.section)
+    fail Refused.undecided(slip.student, slip.section)
   }
 
   state.answers.put((exam.name, slip.student, section, slip.question), slip.choice)
@@ -320,13 +299,15 @@ fn declare(edit state: State, order: Declare) -> Text {
 
   exam = running_exam(state)
   for student in order.students {
-    if not state.seats.has((exam.name, student)) { fail no_such_student(exam, student) }
+    if not state.seats.has((exam.name, student)) {
+      fail Refused.no_such_student(exam.name, student)
+    }
   }
 
   now = exam.timeline.now
   from = order.from else now
-  if max(from, order.to else now) > now { fail Refused { why: "that time is in the future" } }
-  if order.to is some(to) and to <= from { fail Refused { why: "--to has to be after the start" } }
+  if max(from, order.to else now) > now { fail Refused.in_the_future }
+  if order.to is some(to) and to <= from { fail Refused.ends_too_soon }
 
   outage = Declaration {
     from,
@@ -404,12 +385,10 @@ fn lift(edit state: State, number: Int) -> Text {
 
   exam = running_exam(state)
   var all = state.declarations_in(exam.name)
-  if number < 1 or number > all.size {
-    fail Refused { why: "{exam.name} has no declared outage {number}" }
-  }
+  if number < 1 or number > all.size { fail Refused.no_such_declaration(exam.name, number) }
 
   edit outage = all[number - 1]
-  if outage.to is not none { fail Refused { why: "outage {number} has already ended" } }
+  if outage.to is not none { fail Refused.declaration_ended(number) }
   outage.to = exam.timeline.now
   state.declarations.put(exam.name, all)
   "lifted outage {number}\n"
@@ -423,7 +402,7 @@ fn end(edit state: State) -> Text {
   }
 
   exam = latest_exam(state)
-  if exam.phase is :ended { fail Refused { why: "{exam.name} has already ended" } }
+  if exam.phase is :ended { fail Refused.already_ended(exam.name) }
   keys = state.seats.all().under(exam.name).keys()
   for done, key in keys {
     invariant every other: SeatKey {
@@ -446,7 +425,7 @@ fn end(edit state: State) -> Text {
 fn report(state: State, exam: Exam, student: Name?) -> Text {
   declarations = state.declarations_in(exam.name)
   if student is some(name) {
-    seat = state.seats.get((exam.name, name)) else fail no_such_student(exam, name)
+    seat = state.seats.get((exam.name, name)) else fail Refused.no_such_student(exam.name, name)
     return account.of_student(exam, name, seat, state.entered_for((exam.name, name)), declarations)
   }
 
