@@ -1,7 +1,7 @@
 // Sets each student's ledger beside the room's outages, as the supervisor finally reads them.
+import ./queries
 import ./reports { cells_under }
 import ./sitting { History, Sitting, Terminal, Who, policy_with }
-import ./supervisor
 
 fn seconds_in(text: Str) -> Int {
   var seconds = 0
@@ -24,11 +24,11 @@ fn compare_ledgers(seed: u32) {
     if sitting.exam().room.outages.size > reached.size { reached.push(stages_before) }
   }
 
-  report = supervisor.look_up(sitting.state, :report(none, none))
+  report = queries.look_up(sitting.state, :report(none, none))
   listed = cells_under("room-outage", report)
     .map(row => (seconds_in(row[1]), seconds_in(row[2]) + history.policy.grace))
   for who in Who.all {
-    own_report = supervisor.look_up(sitting.state, :report(none, who.name))
+    own_report = queries.look_up(sitting.state, :report(none, who.name))
     for row in cells_under("from", own_report) {
       stage = ["physics", "(break)", "maths"].find(row[3]) else panic("no such stage")
       for second in seconds_in(row[0])..seconds_in(row[1]) {
@@ -51,7 +51,7 @@ test "each ledger agrees with the outages that the report finally lists" (seed: 
 test "that holds for a student who is back before the outage is noticed" { compare_ledgers(5) }
 
 fn compare_totals(sitting: Sitting, who: Who) {
-  ledger = cells_under("from", supervisor.look_up(sitting.state, :report(none, who.name)))
+  ledger = cells_under("from", queries.look_up(sitting.state, :report(none, who.name)))
   var end = 0
   for position, row in ledger {
     expect seconds_in(row[0]) == end
@@ -65,7 +65,7 @@ fn compare_totals(sitting: Sitting, who: Who) {
     "waiting", "worked", "break", "restored:room", "restored:declared", "restored:own",
     "not-restored", "undecided",
   ].map(use => ledger.sum(row => if row[4] == use { seconds_in(row[2]) } else { 0 }))
-  report = supervisor.look_up(sitting.state, :report(none, none))
+  report = queries.look_up(sitting.state, :report(none, none))
   expect cells_under("student", report)[Int(who)][4..].map(seconds_in) == totals
 }
 
@@ -84,7 +84,7 @@ test "an outage that's still going on is listed as lasting until now" {
   var sitting = Sitting(policy_with(allowance: 0, grace: 0))
   for who in Who.all { _ = sitting.play(:sign_in(who)) }
   for _ in 0..16 { _ = sitting.play(:pass(1)) }
-  report = supervisor.look_up(sitting.state, :report(none, none))
+  report = queries.look_up(sitting.state, :report(none, none))
   expect cells_under("room-outage", report) == [["1", "0:00:00", "now", "0:00:00"]]
 }
 
@@ -94,7 +94,7 @@ test "a section that runs out before the outage is noticed stays closed" {
   expect sitting.play(:sign_in(:asha)) == "OK break 54"
   for _ in 0..5 { _ = sitting.play(:pass(1)) }
   expect sitting.play(:answer(:asha, :physics, "A")) == "ERR closed"
-  expect cells_under("from", supervisor.look_up(sitting.state, :report(none, "asha")))[1..3] == [
+  expect cells_under("from", queries.look_up(sitting.state, :report(none, "asha")))[1..3] == [
     ["0:00:50", "0:01:00", "0:00:10", "physics", "not-restored"],
     ["0:01:00", "0:01:06", "0:00:06", "(break)", "restored:room"],
   ]

@@ -10,12 +10,15 @@ import unix
 import server/listener
 import server/rules
 import server/saved_state
+import ./account
+import ./orders { Change, Order, Query }
 import ./policy { Policy }
 import ./pulse
+import ./queries
 import ./queueing { Served }
 import ./refused { Refused }
 import ./state { database }
-import ./supervisor { Change, Order }
+import ./supervisor
 import ./timeline { Reading }
 
 const max_order_bytes = 1 << 20  // The largest plan takes about 140 KB.
@@ -63,11 +66,22 @@ fn respond(socket: net.ConnId, line: [u8], policy: Policy, reading: Reading) -> 
       if change is :enter(slip) { queueing.wait_turn(socket, slip.student, :entry) }
       save(change, policy, reading)
     }
-    // A query saves nothing, so it works even when the disk is full.
-    :query(query) => :done(supervisor.look_up(database.state(), query, pulse.is_failing()) catch e {
-      return :failed(e.why())
-    })
+    :query(query) => look_up(query)
   }
+}
+
+// A query saves nothing, so it works even when the disk is full.
+fn look_up(query: Query) -> Outcome {
+  warning = warning_for(query)
+  shown = queries.look_up(database.state(), query) catch e { return :failed(e.why()) }
+  :done(if warning is some(line) { line + shown } else { shown })
+}
+
+// While nothing can be saved, the running exam's report is out of date, and has to say so.
+fn warning_for(query: Query) -> Text? {
+  :report(name, _) = query else return none
+  exam = try pulse.unsaved_exam()
+  if name is none or name == exam.name { account.warning(exam) } else { none }
 }
 
 fn save(change: Change, policy: Policy, reading: Reading) -> Outcome {

@@ -7,10 +7,10 @@ import ./account
 import ./control
 import ./daemon
 import ./exam_clock { Seconds }
+import ./orders { Declare, Extra, Order, Reason, Slip, SlipChoice }
 import ./plan { Name, Plan, Question }
 import ./policy { Percent, Policy }
 import ./privacy
-import ./supervisor { Declare, Extra, Order, Reason, Slip, SlipChoice }
 
 // Keeps each student's exam clock through dead terminals and power cuts.
 data Options {

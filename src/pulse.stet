@@ -29,9 +29,10 @@ fn Beats.is_overdue(self, exam: Exam, now: MonotonicTime) -> Bool {
   })
 }
 
-// Whether an exam is running, and saving has failed or hung for about its silence limit.
-pub fn is_failing() -> Bool {
-  running_exam() is some(exam) and Pulse.is_overdue(exam, Clock.monotonic())
+// The running exam, if saving has failed or hung for about its silence limit.
+pub fn unsaved_exam() -> Exam? {
+  exam = try running_exam()
+  if Pulse.is_overdue(exam, Clock.monotonic()) { exam } else { none }
 }
 
 // This runs even if no terminal is heard from. A save can hang, so the beats have their own task.

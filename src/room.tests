@@ -1,9 +1,9 @@
 // When the room is out, in rooms of any size whose terminals die, return and submit at given times.
 import ./exam_clock { Use }
 import ./plan { Name }
+import ./queries
 import ./reports { cells_under }
 import ./sitting { Sitting, Terminal, policy_with }
-import ./supervisor
 
 const working = Terminal {}
 
@@ -91,7 +91,7 @@ test "two dead terminals don't become the room when the others' time runs out" {
   death = each(149, 150)
   var sitting = Sitting(policy_with(allowance: 0, grace: 0))
   _ = sitting.run_to(200, [dead(death, 999), dead(death, 999), working, working])
-  report = supervisor.look_up(sitting.state, :report(none, none))
+  report = queries.look_up(sitting.state, :report(none, none))
   expect cells_under("room-outage", report).is_empty()
 }
 

@@ -3,13 +3,14 @@
 import random
 import ./exam { Exam }
 import ./exam_clock { Seconds }
+import ./orders { Change, Declare, Extra, Slip, SlipChoice }
 import ./plan { Name, Plan, Section }
 import ./policy { Policy }
 import ./protocol { Choice, Request, SignIn }
 import ./seat { Seat }
 import ./state { State }
 import ./student { Session }
-import ./supervisor { Change, Declare, Extra, Slip, SlipChoice }
+import ./supervisor
 import ./timekeeping { catch_up }
 import ./timeline { Reading }
 

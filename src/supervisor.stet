@@ -1,45 +1,17 @@
-// What the supervisor can ask of the daemon. Nothing here waits or reads the time.
-import json { Json }
-import unicode
+// The supervisor's orders that change the saved data. Nothing here waits or reads the time.
 import ./account
 import ./declaration { Declaration }
 import ./exam { Exam }
-import ./exam_clock { Limit, Seconds }
-import ./plan { Name, Plan, Question }
+import ./orders { Change, Declare, Extra, Slip, latest_exam, running_exam }
+import ./plan { Name, Plan }
 import ./policy { Policy }
-import ./protocol { Choice }
+import ./queries
 import ./refused { Refused }
 import ./seat { Approval, Seat, new_code }
 import ./state { AnswerKey, Entered, EnteredKey, SeatKey, State, cover_for, exact_cover }
 import ./timekeeping { catch_up, has_only_aged }
 import ./timeline { Reading, Timeline }
 import ./validity { fits, is_valid }
-
-pub data Extra { student: Name, section: Name, seconds: Limit, reason: Reason }
-
-pub type Reason = Text where not unicode.trim(it).is_empty(), "can't be blank"
-
-// By default it's for everyone, starts now and stays open.
-pub data Declare { students: Set<Name>, from: Seconds?, to: Seconds?, reason: Reason }
-
-// An answer that a student handed in on paper.
-pub data Slip { student: Name, section: Name, question: Question, choice: SlipChoice }
-pub type SlipChoice = Choice where it != ""
-
-pub type Change =
-  | load(Plan)
-  | start
-  | extra(Extra)
-  | enter(Slip)
-  | declare(Declare)
-  | lift(number: Int)
-  | end
-
-// A query that names no exam is about the latest one.
-pub type Query = codes | report(exam: Name?, student: Name?) | answers(exam: Name?)
-
-pub type Order = change(Change) | query(Query)
-pub Order is Json
 
 // Returns what the supervisor is shown. The caller has to discard the edits of a refused change.
 pub fn carry_out(edit state: State, change: Change, policy: Policy, reading: Reading) -> Text
@@ -110,31 +82,6 @@ spec fn keeps_declarations(all: [Declaration], was: [Declaration]) -> Bool {
   }
 }
 
-pub fn look_up(state: State, query: Query, cannot_save: Bool = false) -> Text fails Refused {
-  match query {
-    :codes => codes(state)
-    :report(name, student) => {
-      exam = find_exam(state, name)
-      shown = report(state, exam, student)
-      if cannot_save and exam.phase is :running { account.warning(exam) + shown } else { shown }
-    }
-    :answers(exam) => answers(state, find_exam(state, exam))
-  }
-}
-
-fn find_exam(state: State, name: Name?) -> Exam {
-  given = name else return latest_exam(state)
-  state.exams.get(given) else fail Refused.no_such_exam(given)
-}
-
-fn latest_exam(state: State) -> Exam { state.latest_exam() else fail Refused.no_exam }
-
-fn running_exam(state: State) -> Exam {
-  exam = latest_exam(state)
-  if exam.phase is not :running { fail Refused.not_running(exam.name) }
-  exam
-}
-
 fn load(edit state: State, plan: Plan, policy: Policy, reading: Reading) -> Text {
   claim if succeeds { is_fair_order(state, old state, may_restore: false) }
 
@@ -156,16 +103,7 @@ fn load(edit state: State, plan: Plan, policy: Policy, reading: Reading) -> Text
 
   state.exams.insert(plan.name, exam)
   state.latest = plan.name
-  codes(state)
-}
-
-fn codes(state: State) -> Text {
-  var lines = ""
-  for row in state.seats.all().under(latest_exam(state).name) {
-    lines.add("{row.key().1} {row.value().code}\n")
-  }
-
-  lines
+  queries.codes(state)
 }
 
 fn start(edit state: State, reading: Reading) -> Text {
@@ -420,29 +358,4 @@ fn end(edit state: State) -> Text {
 
   state.exams.put(exam.name, Exam { ..exam, phase: :ended })
   "{exam.name} has ended\n"
-}
-
-fn report(state: State, exam: Exam, student: Name?) -> Text {
-  declarations = state.declarations_in(exam.name)
-  if student is some(name) {
-    seat = state.seats.get((exam.name, name)) else fail Refused.no_such_student(exam.name, name)
-    return account.of_student(exam, name, seat, state.entered_for((exam.name, name)), declarations)
-  }
-
-  var seats = List<(Name, Seat)>()
-  for row in state.seats.all().under(exam.name) { seats.push((row.key().1, row.value())) }
-  account.of_room(exam, seats, declarations)
-}
-
-fn answers(state: State, exam: Exam) -> Text {
-  var lines = ""
-  for row in state.answers.all().under(exam.name) {
-    (_, student, section, question) = row.key()
-    choice = row.value()
-    if choice != "" {
-      lines.add("{student} {exam.sections[section].name} {question} {choice}\n")
-    }
-  }
-
-  lines
 }
