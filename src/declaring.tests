@@ -7,14 +7,14 @@ import ./reports { restored_to, rows_under }
 
 with scenarios
 
-fn declare(arguments: Str) -> Text { supervise("declare {arguments} --reason 'phase failed'") }
+fn run_declare(arguments: Str) -> Text { supervise("declare {arguments} --reason 'phase failed'") }
 
 fn listed_by(command: Str) -> List<Text> { rows_under("declared-outage", command) }
 
 test "an open declaration covers everyone until it's lifted, and then for the grace period" {
   with_hall(one_hour, [("a", 10, 200), ("b", 10, 250)], hall => {
     hall.run_to(100)
-    expect declare("--from 0:00:10") == "declared outage 1\n"
+    expect run_declare("--from 0:00:10") == "declared outage 1\n"
     hall.run_to(190)
     expect supervise("lift 1") == "lifted outage 1\n"
     hall.run_to(300)
@@ -33,7 +33,7 @@ test "an open declaration covers everyone until it's lifted, and then for the gr
 test "a declaration is only for the students that it names" {
   with_hall(one_hour, [("a", 10, 200), ("b", 10, 200)], hall => {
     hall.run_to(220)
-    _ = declare("a c --from 0:00:00 --to 0:03:20")
+    _ = run_declare("a c --from 0:00:00 --to 0:03:20")
     hall.run_to(300)
     expect hall.left() == [3_490, 3_330, 3_300, 3_300]
     for student in ["a", "c"] {
@@ -44,7 +44,7 @@ test "a declaration is only for the students that it names" {
       expect not supervise("report {student}").contains("declared")
     }
 
-    _ = declare("d b")
+    _ = run_declare("d b")
     expect listed_by("report b") == ["2 0:05:00 now 0:05:00 d,b phase failed"]
   })
 }
@@ -53,10 +53,10 @@ test "allowance that comes back pays for a later absence, as if it had never bee
   with_hall(one_hour, [("a", 10, 60), ("a", 150, 200)], hall => {
     if each(true, false) {
       hall.run_to(220)
-      _ = declare("a --from 0:00:10 --to 0:01:00")
+      _ = run_declare("a --from 0:00:10 --to 0:01:00")
     } else {
       hall.run_to(10)
-      _ = declare("a")
+      _ = run_declare("a")
       hall.run_to(60)
       _ = supervise("lift 1")
     }
@@ -74,8 +74,8 @@ test "allowance that comes back pays for a later absence, as if it had never bee
 test "declarations that overlap each other and the room's outage restore each second once" {
   with_hall(one_hour, [("a", 10, 200), ("b", 100, 140), ("c", 100, 140)], hall => {
     hall.run_to(220)
-    expect declare("a --from 0:00:10 --to 0:02:00") == "declared outage 1\n"
-    expect declare("a --from 0:00:50 --to 0:03:20") == "declared outage 2\n"
+    expect run_declare("a --from 0:00:10 --to 0:02:00") == "declared outage 1\n"
+    expect run_declare("a --from 0:00:50 --to 0:03:20") == "declared outage 2\n"
     hall.run_to(300)
     expect hall.left() == [3_490, 3_340, 3_340, 3_300]
     expect restored_to("a") == "0:01:01 0:02:09 0:00:00 0:00:00"
@@ -86,7 +86,7 @@ test "declarations that overlap each other and the room's outage restore each se
 test "a section that has closed stays closed, and the supervisor is told what it cost" {
   with_hall(short_then_long(0), [("a", 10, 200)], hall => {
     hall.run_to(220)
-    expect declare("--from 0:00:10 --to 0:03:20") == "declared outage 1\na 0:00:50 too late\n"
+    expect run_declare("--from 0:00:10 --to 0:03:20") == "declared outage 1\na 0:00:50 too late\n"
     expect hall.desks["a"].ask("ANSWER p 1 B") == "ERR closed"
     hall.run_to(300)
     expect hall.left("section m") == [3_500, 3_360, 3_360, 3_360]
@@ -97,7 +97,7 @@ test "a section that has closed stays closed, and the supervisor is told what it
 test "a declaration gives back a break that's still going on" {
   with_hall(short_then_long(5), [("a", 70, 130)], hall => {
     hall.run_to(150)
-    expect declare("a --from 0:01:10 --to 0:02:10") == "declared outage 1\n"
+    expect run_declare("a --from 0:01:10 --to 0:02:10") == "declared outage 1\n"
     hall.run_to(300)
     expect hall.left("break") == [120, 60, 60, 60]
   })
@@ -108,7 +108,7 @@ test "a section that only runs out in undecided seconds is still open to a decla
     (second, too_late, reply) =
       each((119, "", "OK section p 50"), (120, "a 0:00:50 too late\n", "OK section m 3600"))
     hall.run_to(second)
-    expect declare("--from 0:00:10") == "declared outage 1\n{too_late}"
+    expect run_declare("--from 0:00:10") == "declared outage 1\n{too_late}"
     expect sit("a").last_reply == reply
   })
 }
@@ -116,7 +116,7 @@ test "a section that only runs out in undecided seconds is still open to a decla
 test "an open declaration outlasts a kill, and ends with the exam" {
   with_hall(one_hour, [("a", 10, 200)], hall => {
     hall.run_to(20)
-    _ = declare("a")
+    _ = run_declare("a")
     hall.run_to(50)
     main_host().kill()
     wait(9s + 500ms)
@@ -135,14 +135,14 @@ test "an open declaration outlasts a kill, and ends with the exam" {
 
 test "a declaration stays with its own exam" {
   with_hall(one_hour, [], hall => {
-    _ = declare("")
+    _ = run_declare("")
     hall.run_to(5)
     write_file("next.json", (read_file("exam.json") else "").replace("mock", "next"))
     for command in ["end", "load next.json", "start"] { _ = supervise(command) }
     _ = sit("a")
     wait(40s)
     expect sit("a").last_reply == "OK section p 3590"
-    expect declare("b") == "declared outage 1\n"
+    expect run_declare("b") == "declared outage 1\n"
     expect listed_by("report --exam mock") == ["1 0:00:00 0:00:05 0:00:00 (all) phase failed"]
   })
 }
@@ -184,7 +184,7 @@ test "a refusal changes nothing, and uses no number" {
     }
 
     expect supervise("report") == report
-    expect declare("a a") == "declared outage 1\n"
+    expect run_declare("a a") == "declared outage 1\n"
     expect listed_by("report") == ["1 0:01:40 now 0:01:40 a phase failed"]
     expect supervise("lift 1") == "lifted outage 1\n"
     expect refusal_of("lift 1") == (1, "outage 1 has already ended")
@@ -216,7 +216,7 @@ test "orders that race each other and the student's return get a number each, an
     hall.run_to(21)  // The grace period ends here, however late the sign-in is.
     var shown: List<Text> = ["", "", ""]
     simulate(only: [], () => tasks.each(edit shown, (position, text) => {
-      if position == 0 { _ = sit("a") } else { text = declare("a --from 0:00:00 --to 0:00:01") }
+      if position == 0 { _ = sit("a") } else { text = run_declare("a --from 0:00:00 --to 0:00:01") }
     }))
 
     expect shown.sorted() == ["", "declared outage 1\n", "declared outage 2\n"]
