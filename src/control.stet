@@ -15,7 +15,7 @@ import ./orders { Change, Order, Query }
 import ./policy { Policy }
 import ./pulse
 import ./queries
-import ./queueing { Served }
+import ./queueing { Ticket }
 import ./refused { Refused }
 import ./state { database }
 import ./supervisor
@@ -24,7 +24,12 @@ import ./timeline { Reading }
 const max_order_bytes = 1 << 20  // The largest plan takes about 140 KB.
 
 pub const options: listener.Options = listener.Options {
-  max_connections: 128,  // One student's entries take turns.
+  // One student's slips take turns, and each keeps its connection while it waits. This leaves room
+  // for a burst of them from a script, which 16 didn't. Nothing else depends on the number.
+  max_connections: 128,
+
+  // When it's busy, the listener would hold new connections back unread. They already have places
+  // in the queue, so every later sign-in and slip would wait for them.
   queues_new_callers: false,
   shutdown_timeout: 4s,
 }
@@ -43,14 +48,14 @@ pub fn handle_connection(edit connection: listener.Connection, policy: Policy, r
 
   claim never uses saved_state.Store except [respond]
 
-  _served = Served(connection.socket)
+  ticket = Ticket(connection.socket)
   line = connection.read_line(max_order_bytes)
 
   // The socket's mode follows the umask, which may let other users connect.
   is_trusted = Sockets.peer_credentials(connection.socket) is :known(peer)
     and (peer.user == Process.user() or peer.user == 0)
   outcome: Outcome = if is_trusted {
-    respond(connection.socket, line, policy, timeline.read_clocks(run))
+    respond(ticket, line, policy, timeline.read_clocks(run))
   } else {
     :failed("only the daemon's user may supervise")
   }
@@ -58,12 +63,12 @@ pub fn handle_connection(edit connection: listener.Connection, policy: Policy, r
   connection.send("{json.encode(outcome)}\n")
 }
 
-fn respond(socket: net.ConnId, line: [u8], policy: Policy, reading: Reading) -> Outcome {
+fn respond(ticket: Ticket, line: [u8], policy: Policy, reading: Reading) -> Outcome {
   // allow(mass-assignment): the supervisor sets every field of a plan.
   order = json.decode_strict<Order>(line) catch e { return :failed("that isn't an order: {e}") }
   match order {
     :change(change) => {
-      if change is :enter(slip) { queueing.wait_turn(socket, slip.student, :entry) }
+      if change is :enter(slip) { ticket.wait_turn(slip.student, :slip) }
       save(change, policy, reading)
     }
     :query(query) => look_up(query)

@@ -8,7 +8,7 @@ import server/saved_state
 import ./control
 import ./policy { Policy }
 import ./pulse { Beats, Pulse }
-import ./queueing { Line, Places }
+import ./queueing { Places, Queue }
 import ./state { database }
 import ./terminals
 import ./timeline
@@ -17,7 +17,7 @@ pub fn serve(folder: Path, control_socket: Path, terminal_socket: Path, policy: 
   run = timeline.new_run()
 
   // The store locks its folder, so a second daemon stops here, before it touches any socket.
-  with saved_state.Store = database.open_in(folder), Line = Places(), Pulse = Beats() {
+  with saved_state.Store = database.open_in(folder), Queue = Places(), Pulse = Beats() {
     // Terminals run as other users, and can do nothing without a student's code.
     config.any_socket_world_access(terminal_socket)
     database.upkeep().run(() => {

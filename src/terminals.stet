@@ -5,7 +5,7 @@ import server/listener
 import server/rules
 import server/saved_state
 import ./protocol { Refusal, Reply, Request, SignIn }
-import ./queueing { Line, Served }
+import ./queueing { Ticket }
 import ./state { State, database }
 import ./student { Session }
 import ./timeline
@@ -16,15 +16,16 @@ pub const options: listener.Options = listener.Options {
   idle_timeout: 10m,
   shutdown_timeout: 4s,
   files_per_connection: 0,
-  queues_new_callers: false,  // A later connection waits for an earlier one to be read.
+  queues_new_callers: false,  // `control.options` says why.
 }
 
 pub fn handle_connection(edit connection: listener.Connection, run: Int) {
-  _served = Served(connection.socket)
-  session = sign_in(edit connection, run) catch Refusal(refusal) {
+  ticket = Ticket(connection.socket)
+  session = sign_in(edit connection, ticket, run) catch Refusal(refusal) {
     return refuse(edit connection, refusal)
   }
 
+  (_, name) = session.key
   loop {
     news = database.watch(state => session.is_replaced(state)) catch _ {
       fail listener.EndReason.aborted
@@ -34,28 +35,25 @@ pub fn handle_connection(edit connection: listener.Connection, run: Int) {
     if session.is_replaced(database.state()) { return refuse(edit connection, :replaced) }
 
     connection.mark_idle()
-    if not connection.buffered().has('\n') { Line.move(connection.socket, :reading(session.key.1)) }
-    line = connection.read_line_or(max_line_bytes, news.key, () => news.is_due()) else continue
+    line = ticket.read_line_or(name, edit connection, max_line_bytes, news.key, () => news.is_due())
+      else continue
     request = protocol.parse_request(line) else return refuse(edit connection, :bad_request)
-    Line.move(connection.socket, :saving(session.key.1))
-    reply = save(session, request, run)
-    Line.move(connection.socket, :replying(session.key.1))
+    reply = ticket.while_saving(name, () => save(session, request, run))
     connection.send(reply.line())
     if reply is :refused(refusal) and refusal.ends_connection { return }
     connection.flush()
   }
 }
 
-fn sign_in(edit connection: listener.Connection, run: Int) -> Session {
+fn sign_in(edit connection: listener.Connection, ticket: Ticket, run: Int) -> Session {
   connection.mark_idle()
   given = protocol.parse_sign_in(connection.read_line(max_line_bytes)) else fail Refusal.bad_request
-  (session, reply) = take_seat(connection.socket, given, run) else {
-    Line.move(connection.socket, :out_of_line)
+  seated = ticket.while_signing_in(given.student, () => take_seat(ticket, given, run))
+  (session, reply) = seated else {
     _ = tasks.sleep(1s)  // This slows down guessing.
     fail Refusal.denied
   }
 
-  Line.move(connection.socket, :replying(given.student))
   if Sockets.peer_credentials(connection.socket) is :known(peer) {
     Log.line(
       "{given.student} signed in at {given.terminal} (user {peer.user}, process {peer.process})"
@@ -69,10 +67,10 @@ fn sign_in(edit connection: listener.Connection, run: Int) -> Session {
 }
 
 // Returns none if the code is wrong.
-fn take_seat(socket: net.ConnId, given: SignIn, run: Int) -> (Session, Reply)? {
+fn take_seat(ticket: Ticket, given: SignIn, run: Int) -> (Session, Reply)? {
   // Wrong codes mustn't hold the student up.
   _ = try student.seat_for(database.state(), given)
-  queueing.wait_turn(socket, given.student, :sign_in)
+  ticket.wait_turn(given.student, :sign_in)
   loop {
     reading = timeline.read_clocks(run)
     outcome = database.change(
@@ -85,7 +83,7 @@ fn take_seat(socket: net.ConnId, given: SignIn, run: Int) -> (Session, Reply)? {
     (session, reply) = try outcome
 
     // An earlier connection may have asked for the seat while this one was waiting for the disk.
-    queueing.wait_turn(socket, given.student, :sign_in)
+    ticket.wait_turn(given.student, :sign_in)
     if not session.is_replaced(database.state()) { return (session, reply) }
   }
 }
