@@ -11,6 +11,7 @@ import ./orders { Declare, Extra, Order, Reason, Slip, SlipChoice }
 import ./plan { Name, Plan, Question }
 import ./policy { Percent, Policy }
 import ./privacy
+import ./slip_help
 
 // Keeps each student's exam clock through dead terminals and power cuts.
 data Options {
@@ -18,6 +19,7 @@ data Options {
   command: Command,
 }
 
+// An option that `enter` takes, here or of its own, has to be listed in slip_help.stet too.
 Options is cli.Cli { control as "--control SOCKET", command as "COMMAND" }
 
 type Command =
@@ -84,7 +86,7 @@ fn Serve.policy(self) -> Policy {
 
 pub fn main() -> u8 {
   system.private_file_modes()
-  if mixes_help_with_slip(Env.args().map(word => word.text())) {
+  if slip_help.is_mixed_with_slip(Env.args().map(word => word.text())) {
     return complain(2, "nothing was entered: for a choice of -h or --help, put -- first")
   }
 
@@ -128,26 +130,6 @@ pub fn main() -> u8 {
   }
 
   send(control_socket, order)
-}
-
-// The help would exit with 0, and a script would take the slip for saved. `cli.read` stops at the
-// first -h, so it can't say whether any words come after it.
-fn mixes_help_with_slip(arguments: [Text]) -> Bool {
-  dashes = arguments.find("--") else arguments.size
-  if not arguments[..dashes].any(word => word is "-h" | "--help") { return false }
-  var is_entering = false
-  for position, word in arguments {
-    is_socket = arguments.get(position - 1) == "--control"
-    if is_entering {
-      is_option = is_socket or word.cut('=').0 == "--control" or word is "-h" | "--help" | "--"
-      if position > dashes or not is_option { return true }
-    } else if not is_socket and not word.starts_with("-") {
-      if word != "enter" { return false }
-      is_entering = true
-    }
-  }
-
-  false
 }
 
 fn send(socket: Path, order: Order) -> u8 {
