@@ -126,8 +126,8 @@ fn is_silent(seat: Seat, exam: Exam) -> Bool {
   seat.link is :cut_off or exam.timeline.now - seat.last_heard > exam.policy.silence
 }
 
-fn ran_out(seat: Seat, key: SeatKey, declarations: Declarations, exam: Exam) -> Seconds? {
-  cover = cover_for(declarations, exam, key.1)
+fn ran_out(seat: Seat, student: Name, declarations: Declarations, exam: Exam) -> Seconds? {
+  cover = cover_for(declarations, exam, student)
   exam.room.ran_out(seat.clock, seat.last_heard, exam.timeline.now, cover)
 }
 
@@ -179,14 +179,13 @@ fn call_roll(
 
     seat = row.value()
     if seat.link is :not_arrived { continue }
-    is_cut_off = seat.is_sitting() and (was_down or is_silent(seat, exam))
-    sitters.push(
-      seat.sitter(
-        is_cut_off,
-        if is_cut_off { ran_out(seat, row.key(), declarations, exam) } else { none },
-      )
-    )
-    if is_cut_off { cut_off.push(row.key()) }
+    if seat.is_sitting() and (was_down or is_silent(seat, exam)) {
+      seat_key = row.key()
+      sitters.push(seat.sitter(true, ran_out(seat, seat_key.1, declarations, exam)))
+      cut_off.push(seat_key)
+    } else {
+      sitters.push(seat.sitter(false, none))
+    }
   }
 
   (sitters, cut_off)
