@@ -41,9 +41,10 @@ There are none.
 - Time that's left in a submitted section doesn't carry over, and a break can't be skipped.
 - `enter` waits until the student's terminal has been served all that it sent, unless that terminal has stopped reading its replies. So it comes after a terminal that connected before a stall. If both connected during the stall and one hangs up, the other's answer stands.
 - A sign-in that an earlier connection overtakes while it's being saved is made again, and the report counts both.
-- Sending a closed section the answer that it already has gets `OK`, and changes nothing. `enter` is refused even then.
-- Extra time is at most 24 hours a section. It can be lowered, but has to leave some time, and is refused once the section has closed. It's judged as if the student had just checked in, and a refusal that rests on their undecided seconds says to try again.
-- An exam that's ended without being started is reported as starting when it was loaded.
+- Sending a closed section the answer that it already has gets `OK`, and changes nothing. So does clearing an answer that was already cleared, but not one that was never given. `enter` is refused even then.
+- Extra time can be lowered, but has to leave some time, and is refused once the section has closed. It's judged as if the student had just checked in.
+- An exam that's ended without being started is reported as starting when it was loaded, and as lasting no time.
+- Students are listed in the order of their names' characters, so a10 comes before a2. Their answers go by the exam's order of sections, and then by question.
+- A request's first word has to be in capitals. Spaces and tabs around its words don't matter, and nor do zeros before a question's number.
 - A sign-in code ignores case, and is good for one exam. An exam's name can't be used again.
 - A connection that's silent for 10 minutes is closed, and its terminal has to sign in again.
-- An exam has at most 2,000 students and 20 sections. A section has at most 1,000 questions, and it and its break last at most 24 hours each.
