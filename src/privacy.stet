@@ -33,6 +33,7 @@ pub fn others_answer_changes_no_reply(
   prove session.is_replaced(state) == session.is_replaced(changed)
   reply = student.respond(edit state, session, request, reading)
   other_reply = student.respond(edit changed, session, request, reading)
+  prove identical(state.seats, changed.seats) and identical(state.exams, changed.exams)
   prove if request is :check_in { reply == other_reply }
   prove if request is :submit(_) { reply == other_reply }
   prove if request is :answer(_, _, _) { reply == other_reply }
